@@ -1,0 +1,73 @@
+// Finds the level of smoke that a neighborhood's sensors agree on.
+//
+// A mean would follow any spike, and even a median moves up when its lowest sensor jumps to the
+// top. So a reading counts here only if it's close to those of its neighbors.
+
+// Fine particles, in whole micrograms per cubic meter. A sensor shows four digits.
+pub type Smoke = Int where 0 <= it <= 9999
+
+// The fewest sensors that have to be reporting before a neighborhood has a level.
+pub const sensor_quorum = 3
+
+// The highest reading that still agrees with this level.
+pub fn reach(level: Smoke) -> Int {
+  claim result == level + 10 + level * 15 / 100
+
+  level + 10 + level * 3 / 20
+}
+
+pub fn backs(reading: Smoke?, level: Smoke) -> Bool {
+  reading is some(smoke) and level <= smoke <= reach(level)
+}
+
+pub fn count_reporting(readings: [Smoke?]) -> Int { readings.count(reading => reading is not none) }
+
+// Whether at least half of the sensors that are reporting back this level.
+pub fn is_agreed(readings: [Smoke?], level: Smoke) -> Bool {
+  readings.count(reading => backs(reading, level)) >= (count_reporting(readings) + 1) / 2
+}
+
+// The highest reading that's agreed, or none if too few sensors are reporting.
+//
+// If they agree on nothing, the level is 0 and not none. Otherwise a spike could strike a clean
+// minute from the record, and so raise its neighborhood's average.
+pub fn shared_level(readings: [Smoke?]) -> Smoke? {
+  claim (result is none) == (readings.count(reading => reading is not none) < 3)
+  claim if result is some(level) {
+    level == 0 or (readings.has(some(level)) and is_agreed(readings, level))
+  }
+
+  claim if result is some(level) {
+    every reading in readings {
+      if reading is some(smoke) and is_agreed(readings, smoke) { smoke <= level }
+    }
+  }
+
+  if count_reporting(readings) < sensor_quorum { return none }
+  var highest: Smoke = 0
+  for reading in readings {
+    if reading is some(smoke) and smoke > highest and is_agreed(readings, smoke) { highest = smoke }
+  }
+
+  highest
+}
+
+// Whether `after` differs from `before` only by a spike at this sensor: it reports in both, and its
+// new reading is more than 10 µg/m³ plus 15% above that of every neighbor.
+pub spec fn is_lone_spike(before: [Smoke?], after: [Smoke?], sensor: Int) -> Bool {
+  0 <= sensor < before.size
+    and before.size == after.size
+    and before[sensor] is not none
+    and after[sensor] is some(spike)
+    and every other in 0..before.size {
+      other == sensor
+        or (after[other] == before[other]
+          and if before[other] is some(smoke) { spike > smoke + 10 + smoke * 15 / 100 })
+    }
+}
+
+pub proof fn lone_spike_never_raises_level(before: [Smoke?], after: [Smoke?], sensor: Int) {
+  require is_lone_spike(before, after, sensor)
+  claim (shared_level(after) is none) == (shared_level(before) is none)
+  claim (shared_level(after) else 0) <= (shared_level(before) else 0)
+}
