@@ -1,0 +1,22 @@
+// The district is invented. Its neighborhoods are named for everyday Mongolian words, from west to
+// east, so that no real place is blamed for smoke that it didn't make.
+
+pub const neighborhood_count = 6
+pub const sensors_per_neighborhood = 5
+pub const sensor_count = neighborhood_count * sensors_per_neighborhood
+
+pub table Neighborhood | label: Str | meaning: Str {
+  salkhit              | "Salkhit"  | "the windy ridge"
+  denj                 | "Denj"     | "the terrace"
+  khonkhor             | "Khonkhor" | "the hollow"
+  zakh                 | "Zakh"     | "the market"
+  guur                 | "Guur"     | "the bridge"
+  bulag                | "Bulag"    | "the spring"
+}
+
+// A sensor's place among those of its neighborhood.
+pub type Slot = Int where 0 <= it < sensors_per_neighborhood
+
+pub data Sensor { neighborhood: Neighborhood, slot: Slot }
+
+pub fn Sensor.label(self) -> Text { "{@neighborhood.label} {@slot + 1}" }

@@ -1,0 +1,73 @@
+// One minute's readings across the district, and how each is peeled into its layers.
+import ./agreement { Smoke, reach, shared_level }
+import ./district { Neighborhood, Sensor, neighborhood_count, sensors_per_neighborhood }
+import ./haze { city_haze }
+
+// A row for each neighborhood, with none for a sensor that isn't reporting.
+pub type Readings = [[Smoke?; sensors_per_neighborhood]; neighborhood_count]
+
+// The levels and the haze are worked out once, and are always those of these readings.
+pub type Minute {
+  pub readonly readings: Readings,
+  pub readonly levels: [Smoke?; neighborhood_count],
+  pub readonly haze: Smoke?,
+}
+  claim every row in 0..neighborhood_count { @levels[row] == shared_level(@readings[row]) }
+  claim @haze == city_haze(@levels)
+
+pub fn Minute.new(take readings: Readings) -> Minute {
+  claim result.readings == readings
+
+  var levels: [Smoke?; neighborhood_count] = [none; neighborhood_count]
+  for row in 0..neighborhood_count { levels[row] = shared_level(readings[row]) }
+  haze = city_haze(levels)
+  Minute { readings, levels, haze }
+}
+
+pub fn Minute.reading(self, sensor: Sensor) -> Smoke? {
+  @readings[Int(sensor.neighborhood)][sensor.slot]
+}
+
+// What a neighborhood adds to the haze, or none if too few sensors were reporting to tell.
+pub fn Minute.buildup(self, neighborhood: Neighborhood) -> Smoke? {
+  level = try @levels[Int(neighborhood)]
+  max(0, level - (try @haze))
+}
+
+pub data Layers { haze: Smoke, buildup: Smoke, plume: Smoke }
+
+pub type Peeled = silent | unsplit(reading: Smoke) | split(layers: Layers)
+
+pub fn Minute.peel(self, sensor: Sensor) -> Peeled {
+  spec row = @readings[Int(sensor.neighborhood)]
+  spec has_company = is_quorate(row) and @readings.count(other => is_quorate(other)) >= 4
+
+  // The layers add up to the reading, which is split exactly when enough others were reporting.
+  claim match result {
+    :silent => row[sensor.slot] is none
+    :unsplit(whole) => row[sensor.slot] == some(whole) and not has_company
+    :split(layers) =>
+      has_company and (row[sensor.slot] else -1) == layers.haze + layers.buildup + layers.plume
+  }
+
+  reading = @reading(sensor) else return :silent
+  level = @levels[Int(sensor.neighborhood)] else return :unsplit(reading)
+  haze = @haze else return :unsplit(reading)
+  :split(split(reading, level, haze))
+}
+
+spec fn is_quorate(row: [Smoke?]) -> Bool { row.count(reading => reading is not none) >= 3 }
+
+// A reading that agrees with its neighborhood has no plume, so a sensor that runs a little high
+// isn't taken for a stove.
+fn split(reading: Smoke, level: Smoke, haze: Smoke) -> Layers {
+  claim result.haze + result.buildup + result.plume == reading
+  claim result.haze == min(reading, haze)
+  claim (result.plume > 0) == (reading > reach(max(level, haze)))
+  claim if result.plume > 0 { result.buildup == max(0, level - haze) }
+
+  background = max(level, haze)
+  shared = if reading > reach(background) { background } else { reading }
+  hazy = min(shared, haze)
+  Layers { haze: hazy, buildup: shared - hazy, plume: reading - shared }
+}

@@ -1,0 +1,23 @@
+const clean: [Smoke?; 5] = [100, 100, 100, 100, 100]
+const dark: [Smoke?; 5] = [none, none, none, none, none]
+
+fn denj(slot: Int) -> Sensor { Sensor { neighborhood: :denj, slot } }
+
+test "a reading is peeled into haze, buildup and plume" {
+  minute = Minute([clean, [250, 700, 260, 240, 80], clean, clean, clean, clean])
+  expect minute.buildup(:denj) == some(140) and minute.buildup(:zakh) == some(0)
+  expect minute.peel(denj(1)) == :split(Layers { haze: 100, buildup: 140, plume: 460 })
+  expect minute.peel(denj(2)) == :split(Layers { haze: 100, buildup: 160, plume: 0 })
+  expect minute.peel(denj(4)) == :split(Layers { haze: 80, buildup: 0, plume: 0 })
+}
+
+test "a reading with one neighbor is left whole" {
+  minute = Minute([clean, [250, 700, none, none, none], clean, clean, clean, clean])
+  expect minute.peel(denj(1)) == :unsplit(700) and minute.peel(denj(2)) == :silent
+  expect minute.buildup(:denj) is none and minute.buildup(:zakh) == some(0)
+}
+
+test "nothing is split while half of the district is dark" {
+  minute = Minute([clean, [250, 700, 260, 240, 80], clean, dark, dark, dark])
+  expect minute.peel(denj(1)) == :unsplit(700) and minute.buildup(:denj) is none
+}
