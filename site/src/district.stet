@@ -20,3 +20,13 @@ pub type Slot = Int where 0 <= it < sensors_per_neighborhood
 pub data Sensor { neighborhood: Neighborhood, slot: Slot }
 
 pub fn Sensor.label(self) -> Text { "{@neighborhood.label} {@slot + 1}" }
+
+// A sensor's position in `all_sensors`.
+pub fn Sensor.index(self) -> Int { Int(@neighborhood) * sensors_per_neighborhood + @slot }
+
+pub fn Neighborhood.sensors(self) -> List<Sensor> {
+  List.filled_by(sensors_per_neighborhood, slot => Sensor { neighborhood: self, slot })
+}
+
+pub const all_sensors: List<Sensor> =
+  Neighborhood.all.flat_map(neighborhood => neighborhood.sensors())
