@@ -1,0 +1,85 @@
+// Adds up one sensor's layers over some minutes, and averages them in whole numbers.
+import ./district { Sensor }
+import ./minute { Minute, Peeled }
+
+// Smoke by its source. `unsplit` is from the readings that the page declined to split.
+pub data Parts { haze: Size = 0, buildup: Size = 0, plume: Size = 0, unsplit: Size = 0 }
+
+pub type Totals {
+  pub readonly parts: Parts = Parts {},
+  pub readonly reading: Size = 0,
+  pub readonly reported: Size = 0,  // The number of minutes that have a reading.
+  pub readonly declined: Size = 0,  // How many of those weren't split.
+}
+  claim @reading == @parts.haze + @parts.buildup + @parts.plume + @parts.unsplit
+
+pub fn Totals.new(minutes: [Minute], sensor: Sensor) -> Totals {
+  claim result.reading == minutes.sum(minute => Int(minute.reading(sensor) else 0))
+  claim result.reported == minutes.count(minute => minute.reading(sensor) is not none)
+
+  var totals = Totals {}
+  for minute in minutes { totals.count(minute.peel(sensor)) }
+  totals
+}
+
+fn Totals.count(edit self, peeled: Peeled) {
+  match peeled {
+    :silent => return
+    :unsplit(reading) => {
+      @parts.unsplit += reading
+      @reading += reading
+      @declined += 1
+    }
+    :split(layers) => {
+      @parts.haze += layers.haze
+      @parts.buildup += layers.buildup
+      @parts.plume += layers.plume
+      @reading += layers.haze + layers.buildup + layers.plume
+    }
+  }
+
+  @reported += 1
+}
+
+pub fn Totals.add(edit self, other: Totals) {
+  @parts.haze += other.parts.haze
+  @parts.buildup += other.parts.buildup
+  @parts.plume += other.parts.plume
+  @parts.unsplit += other.parts.unsplit
+  @reading += other.reading
+  @reported += other.reported
+  @declined += other.declined
+}
+
+// The average reading, or none if the sensor never reported.
+pub fn Totals.mean_reading(self) -> Size? {
+  if @reported == 0 { none } else { rounded(@reading, @reported) }
+}
+
+// The average of each part. Rounding them one by one could gain or lose a microgram, so this rounds
+// the boundaries between them.
+pub fn Totals.mean_parts(self) -> Parts? {
+  claim (result is none) == (@reported == 0)
+  claim if result is some(mean) {
+    mean.haze + mean.buildup + mean.plume + mean.unsplit == (@mean_reading() else 0)
+  }
+
+  claim if @reported == 1 { result == some(@parts) }
+
+  if @reported == 0 { return none }
+  haze_top = rounded(@parts.haze, @reported)
+  buildup_top = rounded(@parts.haze + @parts.buildup, @reported)
+  plume_top = rounded(@reading - @parts.unsplit, @reported)
+  Parts {
+    haze: haze_top,
+    buildup: buildup_top - haze_top,
+    plume: plume_top - buildup_top,
+    unsplit: rounded(@reading, @reported) - plume_top,
+  }
+}
+
+fn rounded(total: Size, count: Size) -> Size {
+  require count > 0
+
+  (total + count / 2) / count
+}
