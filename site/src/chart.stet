@@ -1,0 +1,81 @@
+// Turns a stretch of the winter into the columns and outlines that the lanes draw.
+import ./calendar { Period, hour, period_near }
+import ./district { Sensor }
+import ./totals { Parts }
+import ./winter { Winter }
+
+const most_columns = 720
+
+// From a quarter hour up, these are whole quarters, whose totals the winter has ready.
+const column_widths = [1, 2, 5, 15, 30, hour, 2 * hour, 3 * hour]
+
+// Columns are fixed to the clock and not to the screen, so they don't shimmer as the view moves.
+// The first and the last may stick out of it.
+pub data Columns { start: Int, width: Int, count: Int }
+
+pub fn Columns.new(shown: Period) -> Columns {
+  width = column_widths.first_where(minutes => minutes * most_columns >= shown.length())
+    else panic("the widest columns cover the winter")
+  first = shown.start / width
+  Columns { start: first * width, width, count: shown.end.ceil_div(width) - first }
+}
+
+// The minutes of the column that has this one in it.
+pub fn Columns.around(self, minute: Int) -> Period { period_near(minute - minute % @width, @width) }
+
+// A sensor's average in each column, which is all zeros where it was silent.
+pub fn Columns.means(self, winter: Winter, sensor: Sensor) -> List<Parts> {
+  List.filled_by(@count, column => {
+    winter.totals(sensor, @around(@start + column * @width)).mean_parts() else Parts {}
+  })
+}
+
+// An SVG path round a row of columns. Across it's in minutes, and upward in µg/m³.
+pub fn Columns.outline(self, heights: [Int]) -> Text {
+  var path = "M{@start} 0", top = 0
+  for column, height in heights {
+    if height == top { continue }
+    path.add("H{@start + column * @width}V{-height}")
+    top = height
+  }
+
+  path + "H{@start + heights.size * @width}V0Z"
+}
+
+// In the order that they're stacked, from the bottom.
+pub table Layer | label: Str             | meaning: Str {
+  haze          | "Citywide haze"        | "shared by all"
+  buildup       | "Neighborhood buildup" | "shared with neighbors"
+  plume         | "Stove plumes"         | "seen by one sensor"
+  unsplit       | "Not split"            | "too few were reporting"
+}
+
+pub fn Layer.of(self, parts: Parts) -> Int {
+  match self {
+    :haze => parts.haze
+    :buildup => parts.buildup
+    :plume => parts.plume
+    :unsplit => parts.unsplit
+  }
+}
+
+pub fn stack_height(parts: Parts, layers: [Layer]) -> Int { layers.sum(layer => layer.of(parts)) }
+
+// The smallest round number that's at least this high.
+pub fn round_ceiling(height: Int) -> Int {
+  step = if height <= 100 { 20 } else if height <= 500 { 50 } else { 100 }
+  max(1, height.ceil_div(step)) * step
+}
+
+// The height that all the lanes share. Plumes would flatten everything else, so they're left to run
+// off the top unless they're all that's shown.
+pub fn lane_ceiling(lanes: [List<Parts>], shown: [Layer]) -> Int {
+  shared = shown.filter(layer => layer is :haze | :buildup)
+  measured = if shared.is_empty() { shown } else { shared[..] }
+  var tallest = 0
+  for lane in lanes {
+    for parts in lane { tallest = max(tallest, stack_height(parts, measured)) }
+  }
+
+  round_ceiling(tallest)
+}
