@@ -1,13 +1,13 @@
 // Turns a stretch of the winter into the columns and outlines that the lanes draw.
-import ./calendar { Period, hour, period_near }
+import ./calendar { Period, day, hour, period_near }
 import ./district { Sensor }
 import ./totals { Parts }
 import ./winter { Winter }
 
-const most_columns = 720
+const most_columns = 480
 
 // From a quarter hour up, these are whole quarters, whose totals the winter has ready.
-const column_widths = [1, 2, 5, 15, 30, hour, 2 * hour, 3 * hour]
+const column_widths = [1, 2, 5, 15, 30, hour, 2 * hour, 3 * hour, day]
 
 // Columns are fixed to the clock and not to the screen, so they don't shimmer as the view moves.
 // The first and the last may stick out of it.

@@ -1,6 +1,6 @@
 import ./calendar { whole_winter }
 
-expect Columns(whole_winter) == Columns { start: 0, width: 180, count: 720 }
+expect Columns(whole_winter) == Columns { start: 0, width: 1440, count: 90 }
 expect Columns(period_near(1020, 360)) == Columns { start: 1020, width: 1, count: 360 }
 
 test "the columns cover the view, with less than one to spare at each end" (shown: Period) {
@@ -8,7 +8,7 @@ test "the columns cover the view, with less than one to spare at each end" (show
   end = columns.start + columns.count * columns.width
   expect columns.start <= shown.start < columns.start + columns.width
   expect end - columns.width < shown.end <= end
-  expect columns.count <= 721 and columns.around(shown.end - 1).end == end
+  expect columns.count <= 481 and columns.around(shown.end - 1).end == end
 }
 
 test "an outline steps from each column's height to the next" {

@@ -45,7 +45,7 @@ pub type Weather { rhythms: List<Rhythm>, stillness: Drift, gusts: Drift, locals
 pub fn Weather.new(edit rng: Rng) -> Weather {
   Weather {
     rhythms: List.filled_by(day, rhythm_at),
-    stillness: Drift(edit rng, 60 * hour),
+    stillness: Drift(edit rng, 44 * hour),
     gusts: Drift(edit rng, 70),
     locals: Neighborhood.all.map(_ => {
       LocalAir { spells: Drift(edit rng, 40 * hour), gusts: Drift(edit rng, 35) }
@@ -59,7 +59,7 @@ fn coldness(minute: Int) -> F64 { 0.6 + 0.4 * (pi * F64(minute) / F64(winter_len
 pub fn Weather.haze(self, minute: Int) -> F64 {
   rhythm = @rhythms[minute % day]
   stillness = @stillness.at(minute)
-  trapped = 25.0 + 230.0 * stillness * stillness
+  trapped = 60.0 + 190.0 * stillness * stillness
   daily = 0.4 + 0.45 * rhythm.morning + 0.75 * rhythm.night
   12.0 + trapped * daily * coldness(minute) * (0.85 + 0.3 * @gusts.at(minute))
 }

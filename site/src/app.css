@@ -1,0 +1,16 @@
+.page {
+  max-width: 110rem;
+  margin-inline: auto;
+  padding: 1rem 1.5rem 2rem;
+}
+
+h1 {
+  margin: 0;
+  font-size: 1.9rem;
+  line-height: 1.15;
+}
+
+hgroup p {
+  margin: 0.15rem 0 0;
+  color: var(--muted-foreground);
+}

@@ -1,0 +1,56 @@
+// Helpers for page tests, which open the page and read back what it has drawn.
+import test_tabs { BrowserTab, css, open_tab, wait }
+import ./calendar { Period, winter_days }
+import ./chart { Layer }
+import ./district { Sensor }
+import ./invent/inventor { Inventor }
+import ./minute { Minute }
+
+// Opens the page, and waits until it has invented its winter.
+pub fn open_page(address: Str = "/") -> BrowserTab {
+  tab = open_tab(address)
+  wait(1s)
+  tab
+}
+
+// The same minutes as the page invents, for a test to work its answers out from.
+pub fn invented(seed: Int = 1) -> List<Minute> {
+  inventor = Inventor(seed)
+  var minutes = List<Minute>()
+  for date in 0..winter_days { minutes.append(inventor.day(date)) }
+  minutes
+}
+
+// How high the path that a selector matches is at this minute.
+pub fn drawn_height(tab: BrowserTab, selector: Str, minute: Int) -> Int {
+  path = tab.attribute(css(selector), "d") else panic("a path has an outline")
+  var height = 0
+  for step in path.replace("Z", "").split('H') {
+    (across, some(up)) = step.cut('V') else continue
+    if number(across) <= minute { height = -number(up) }
+  }
+
+  height
+}
+
+pub fn lane_top(tab: BrowserTab, sensor: Sensor, layer: Layer, minute: Int) -> Int {
+  drawn_height(tab, "#lane-{sensor.index()} path.{layer.name}", minute)
+}
+
+// The tops of the haze, the buildup, the plumes and the whole reading, averaged the slow way.
+pub fn expected_tops(minutes: [Minute], sensor: Sensor, period: Period) -> List<Int> {
+  var tops = [0, 0, 0, 0], reported = 0
+  for minute in minutes[period.start..period.end] {
+    reading = minute.reading(sensor) else continue
+    reported += 1
+    tops[3] += reading
+    :split(layers) = minute.peel(sensor) else continue
+    tops[0] += layers.haze
+    tops[1] += layers.haze + layers.buildup
+    tops[2] += reading
+  }
+
+  tops.map(total => if reported == 0 { 0 } else { (2 * total + reported) / (2 * reported) })
+}
+
+pub fn number(text: Str) -> Int { text.to_int() else panic("that isn't a whole number") }

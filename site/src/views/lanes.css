@@ -1,0 +1,58 @@
+.axis,
+.lanes {
+  position: relative;
+  margin-left: var(--gutter);
+}
+
+.axis {
+  height: 1.4rem;
+  overflow: hidden;
+  color: var(--muted-foreground);
+  font-size: 0.72rem;
+}
+
+.axis span {
+  position: absolute;
+  bottom: 0;
+  padding: 0 0 2px 4px;
+  border-left: 1px solid var(--rule);
+  white-space: nowrap;
+}
+
+.axis .date {
+  color: var(--foreground);
+}
+
+.group {
+  position: relative;
+  padding-block: 3px 4px;
+}
+
+.group::before {
+  content: "";
+  position: absolute;
+  inset: 0 0 auto calc(-1 * var(--gutter));
+  border-top: 1px solid var(--rule);
+}
+
+h3 {
+  position: absolute;
+  top: 8px;
+  left: calc(-1 * var(--gutter));
+  width: calc(var(--gutter) - 1.6rem);
+  margin: 0;
+  font: 600 0.9rem/1.25 var(--font-sans);
+}
+
+h3 small {
+  display: block;
+  color: var(--muted-foreground);
+  font-size: 0.7rem;
+  font-weight: 400;
+}
+
+.lane {
+  position: relative;
+  height: var(--lane-height);
+  padding-top: 1px;
+}

@@ -1,0 +1,42 @@
+// The thirty lanes, in their neighborhoods, under a time axis.
+import ../axis { percent_across, ticks }
+import ../calendar { Period, whole_winter }
+import ../chart { Columns, Layer, lane_ceiling }
+import ../district { Neighborhood, all_sensors }
+import ../state/readings
+import ./plot { Plot }
+
+pub view Lanes() {
+  live shown = whole_winter
+  live means = all_sensors.map(sensor => Columns(@shown).means(readings.winter, sensor))
+  live ceiling = lane_ceiling(@means, Layer.all)
+
+  <Axis shown={@shown}/>
+  <div class="lanes">
+    for neighborhood in Neighborhood.all {
+      <div class="group" role="group" aria-label={neighborhood.label}>
+        <h3>{neighborhood.label} <small>{neighborhood.meaning}</small></h3>
+        for sensor in neighborhood.sensors() key sensor.slot {
+          <div class="lane" id="lane-{sensor.index()}">
+            <Plot
+              means={@means[sensor.index()]}
+              layers={Layer.all}
+              shown={@shown}
+              ceiling={@ceiling}
+            />
+          </div>
+        }
+      </div>
+    }
+  </div>
+}
+
+view Axis(shown: Period) {
+  <div class="axis" aria-hidden="true">
+    for tick in ticks(shown) {
+      <span class.date={tick.is_date} style.left="{percent_across(shown, tick.minute)}%">
+        {tick.label}
+      </span>
+    }
+  </div>
+}
