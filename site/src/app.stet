@@ -1,5 +1,6 @@
 import site
 import ./views/lanes { Lanes }
+import ./views/toolbar { Toolbar }
 
 const config = site.Config { base: "./" }
 
@@ -13,6 +14,6 @@ view Page() {
         </p>
       </hgroup>
     </header>
-    <main><Lanes/></main>
+    <main><Toolbar/><Lanes/></main>
   </div>
 }

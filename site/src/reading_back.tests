@@ -10,8 +10,19 @@ import ./minute { Minute }
 pub fn open_page(address: Str = "/") -> BrowserTab {
   tab = open_tab(address)
   wait(1s)
+
+  // Every frame of a glide redraws the lanes, and a test has no need for sixty a second.
+  tab.set_frame_rate(5)
   tab
 }
+
+// Presses a button, and waits for the lanes to come to rest.
+pub fn go(tab: BrowserTab, button: Str) {
+  tab.click(button)
+  wait(1s)
+}
+
+pub fn text_of(tab: BrowserTab, selector: Str) -> Text { tab.texts(css(selector)).join(" | ") }
 
 // The same minutes as the page invents, for a test to work its answers out from.
 pub fn invented(seed: Int = 1) -> List<Minute> {

@@ -1,13 +1,14 @@
 // The thirty lanes, in their neighborhoods, under a time axis.
 import ../axis { percent_across, ticks }
-import ../calendar { Period, whole_winter }
+import ../calendar { Period }
 import ../chart { Columns, Layer, lane_ceiling }
 import ../district { Neighborhood, all_sensors }
 import ../state/readings
+import ../state/timeline
 import ./plot { Plot }
 
 pub view Lanes() {
-  live shown = whole_winter
+  live shown = timeline.drawn
   live means = all_sensors.map(sensor => Columns(@shown).means(readings.winter, sensor))
   live ceiling = lane_ceiling(@means, Layer.all)
 

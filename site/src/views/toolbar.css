@@ -1,0 +1,23 @@
+.toolbar,
+.buttons {
+  display: flex;
+  align-items: center;
+}
+
+.toolbar {
+  flex-wrap: wrap;
+  gap: 0.4rem 0.6rem;
+}
+
+.dates {
+  flex: 1 1 16rem;
+  justify-content: flex-end;
+}
+
+h2 {
+  min-width: 11rem;
+  margin: 0;
+  font: 600 0.95rem var(--font-sans);
+  font-variant-numeric: tabular-nums;
+  text-align: center;
+}
