@@ -1,0 +1,62 @@
+// Decides where the money should go, and says so in words.
+import ./district { Neighborhood }
+import ./ranking { Standing }
+
+// The neighborhoods to insulate, with the smokiest first. A tie is paid for in full or not at all.
+pub fn choose(standings: [Standing], budget: Size) -> List<Standing> {
+  claim result.size <= budget
+  claim every standing in result { standing.place is not none and standing.buildup.total > 0 }
+
+  for places in reverse 1..=budget {
+    chosen = standings.filter(standing => deserves(standing, places))
+    if chosen.size <= budget { return chosen.sorted_by(standing => standing.place else 0) }
+  }
+
+  []
+}
+
+// Whether a neighborhood is in the first few places, and adds any smoke at all.
+fn deserves(standing: Standing, places: Int) -> Bool {
+  standing.place is some(place) and place <= places and standing.buildup.total > 0
+}
+
+pub fn headline(standings: [Standing], budget: Size) -> Text {
+  chosen = choose(standings, budget)
+  if not chosen.is_empty() { return "Insulate {names(chosen)}." }
+  if standings.all(standing => standing.place is none) { return "Nobody can be ranked." }
+  if tied(standings, budget).is_empty() { "No neighborhood stands out." } else { "It's a tie." }
+}
+
+// What a planner should know before acting on the headline.
+pub fn cautions(standings: [Standing], budget: Size) -> List<Text> {
+  var found = List<Text>()
+  rivals = tied(standings, budget)
+  if not rivals.is_empty() {
+    found.push("{names(rivals)} are tied, and the money won't cover them all.")
+  }
+
+  unranked = standings.filter(standing => standing.place is none)
+  if unranked.size == standings.size {
+    found.push("Too few sensors were reporting for most of this period.")
+  } else if not unranked.is_empty() {
+    found.push(
+      "{names(unranked)} can't be ranked: too few sensors were reporting for most of this period."
+    )
+  }
+
+  found
+}
+
+fn tied(standings: [Standing], budget: Size) -> List<Standing> {
+  chosen = choose(standings, budget)
+  standings.filter(standing => deserves(standing, budget) and not chosen.has(standing))
+}
+
+fn names(standings: [Standing]) -> Text { listed(standings.map(standing => standing.neighborhood)) }
+
+// A list such as "Denj, Guur and Zakh".
+pub fn listed(neighborhoods: [Neighborhood]) -> Text {
+  labels = neighborhoods.map(neighborhood => neighborhood.label)
+  if labels.size < 2 { return labels.join("") }
+  "{labels[..labels.size - 1].join(", ")} and {labels[labels.size - 1]}"
+}

@@ -1,0 +1,30 @@
+import ./agreement { Smoke }
+import ./examples { even }
+import ./ranking { rank }
+
+fn advice(levels: [Smoke?; 6], budget: Size) -> Text {
+  standings = rank([even(levels)])
+  ([headline(standings, budget)] + cautions(standings, budget)).join(" ")
+}
+
+expect advice([100, 200, 400, 100, 300, 150], 1) == "Insulate Khonkhor."
+expect advice([100, 200, 400, 100, 300, 150], 3) == "Insulate Khonkhor, Guur and Denj."
+
+test "no money goes to a neighborhood that adds nothing" {
+  expect advice([100, 100, 400, 100, 100, 100], 3) == "Insulate Khonkhor."
+  expect advice([100, 100, 100, 100, 100, 100], 3) == "No neighborhood stands out."
+}
+
+test "a tie is never broken by the order of the list" {
+  expect advice([100, 300, 400, 100, 300, 100], 2)
+    == "Insulate Khonkhor. Denj and Guur are tied, and the money won't cover them all."
+  expect advice([100, 300, 400, 100, 300, 100], 3) == "Insulate Khonkhor, Denj and Guur."
+  expect advice([100, 300, 100, 100, 300, 100], 1).starts_with("It's a tie. Denj and Guur")
+}
+
+test "the advice says who was left out" {
+  expect advice([100, 200, none, 100, 300, 150], 1)
+    == "Insulate Guur. Khonkhor can't be ranked: too few sensors were reporting for most of this period."
+  expect advice([100, 200, none, none, none, 150], 1)
+    == "Nobody can be ranked. Too few sensors were reporting for most of this period."
+}

@@ -1,0 +1,44 @@
+// All that the page says about one period.
+import ./calendar { Period }
+import ./district { Neighborhood }
+import ./ranking { Average, Standing, place_among, rank }
+import ./winter { Winter }
+
+// The mean of all a neighborhood's readings, and the place that this would have given it. It's only
+// shown for contrast, since it follows every spike.
+pub data PlainAverage { reading: Average, place: Int? }
+
+// Both lists are in the district's own order.
+pub data Report { period: Period, standings: List<Standing>, plain: List<PlainAverage> }
+
+// It's none until the whole period has been invented.
+pub fn report_on(winter: Winter, period: Period) -> Report? {
+  claim (result is none) == (period.end > winter.minutes.size)
+  claim if result is some(report) {
+    report.period == period and report.standings == rank(winter.minutes[period.start..period.end])
+  }
+
+  if not winter.has(period) { return none }
+  standings = rank(winter.minutes[period.start..period.end])
+  Report { period, standings, plain: plain_averages(winter, period) }
+}
+
+fn plain_averages(winter: Winter, period: Period) -> List<PlainAverage> {
+  averages = Neighborhood.all.map(neighborhood => {
+    totals = neighborhood.sensors().map(sensor => winter.totals(sensor, period))
+    Average { total: totals.sum(one => one.reading), count: totals.sum(one => one.reported) }
+  })
+
+  // A plain average makes do with a single reading, so it's given no length to cover.
+  averages.map(reading => PlainAverage { reading, place: place_among(reading, averages, 0) })
+}
+
+// Those that a plain average would have paid for, though others add more smoke than they do.
+pub fn Report.wrongly_blamed(self, budget: Int) -> List<Neighborhood> {
+  Neighborhood.all.filter(neighborhood => {
+    @plain[Int(neighborhood)].place is some(plain)
+      and plain <= budget
+      and @standings[Int(neighborhood)].place is some(own)
+      and own > budget
+  })
+}
