@@ -28,3 +28,16 @@ body,
 .buildup { --layer: var(--buildup) }
 .plume { --layer: var(--plume) }
 .unsplit { --layer: var(--unsplit) }
+
+.panel {
+  display: grid;
+  grid-template-columns: minmax(0, 1fr);
+  gap: 0.55rem;
+  padding: 0.9rem 1rem;
+  border-radius: 10px;
+  background: var(--panel);
+}
+
+.panel :is(h2, p) {
+  margin: 0;
+}

@@ -14,3 +14,19 @@ hgroup p {
   margin: 0.15rem 0 0;
   color: var(--muted-foreground);
 }
+
+main {
+  display: grid;
+  grid-template-columns: minmax(0, 1fr) 25rem;
+  align-items: start;
+  gap: 1.5rem;
+  margin-top: 0.9rem;
+}
+
+aside {
+  position: sticky;
+  top: 0.75rem;
+  display: grid;
+  grid-template-columns: minmax(0, 1fr);
+  gap: 0.75rem;
+}

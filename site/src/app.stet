@@ -1,6 +1,7 @@
 import site
 import ./views/lanes { Lanes }
 import ./views/toolbar { Toolbar }
+import ./views/verdict { Verdict }
 
 const config = site.Config { base: "./" }
 
@@ -14,6 +15,9 @@ view Page() {
         </p>
       </hgroup>
     </header>
-    <main><Toolbar/><Lanes/></main>
+    <main>
+      <section aria-label="Readings"><Toolbar/><Lanes/></section>
+      <aside><Verdict/></aside>
+    </main>
   </div>
 }

@@ -53,6 +53,11 @@ pub fn place_among(own: Average, rivals: [Average], length: Int) -> Int? {
 
 pub data Standing { neighborhood: Neighborhood, buildup: Average, place: Int? }
 
+// The average buildup, unless too little of the period was split to rank it.
+pub fn Standing.ranked_buildup(self) -> F64? {
+  if @place is none { none } else { @buildup.value() }
+}
+
 // A standing for each neighborhood, in the district's own order.
 pub fn rank(minutes: [Minute]) -> List<Standing> {
   claim result.size == Neighborhood.all.size

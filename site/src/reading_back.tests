@@ -1,8 +1,9 @@
 // Helpers for page tests, which open the page and read back what it has drawn.
 import test_tabs { BrowserTab, css, open_tab, wait }
+import ./agreement { Smoke }
 import ./calendar { Period, winter_days }
 import ./chart { Layer }
-import ./district { Sensor }
+import ./district { Neighborhood, Sensor }
 import ./invent/inventor { Inventor }
 import ./minute { Minute }
 
@@ -65,3 +66,30 @@ pub fn expected_tops(minutes: [Minute], sensor: Sensor, period: Period) -> List<
 }
 
 pub fn number(text: Str) -> Int { text.to_int() else panic("that isn't a whole number") }
+
+pub fn table_rows(tab: BrowserTab) -> List<Text> { tab.texts(css(".ranking tbody tr")) }
+
+// The rows that the ranking should have, worked out without any of the page's sums.
+pub fn expected_rows(minutes: [Minute], period: Period) -> List<Text> {
+  during = minutes[period.start..period.end]
+  buildups = Neighborhood.all.map(area => during.filter_map(minute => minute.buildup(area)))
+  adds = buildups.map(known => if 2 * known.size < during.size { -1.0 } else { mean(known) })
+  plains = Neighborhood.all.map(area => {
+    mean(during.flat_map(minute => minute.readings[Int(area)].filter_map(reading => reading)))
+  })
+
+  Neighborhood.all.sorted_by(area => place(adds, Int(area))).map(area => {
+    row = Int(area)
+    start = if adds[row] < 0.0 {
+      "– {area.label} unknown"
+    } else {
+      "{place(adds, row)} {area.label} {adds[row].to_fixed(1)}"
+    }
+
+    "{start} {100 * buildups[row].size / during.size}% {place(plains, row)}"
+  })
+}
+
+fn mean(values: [Smoke]) -> F64 { F64(values.sum(value => Int(value))) / F64(values.size) }
+
+fn place(scores: [F64], row: Int) -> Int { 1 + scores.count(score => score > scores[row]) }

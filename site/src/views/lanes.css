@@ -46,6 +46,7 @@ h3 {
 
 h3 small {
   display: block;
+  margin-bottom: 0.4rem;
   color: var(--muted-foreground);
   font-size: 0.7rem;
   font-weight: 400;

@@ -3,9 +3,11 @@ import ../axis { percent_across, ticks }
 import ../calendar { Period }
 import ../chart { Columns, Layer, lane_ceiling }
 import ../district { Neighborhood, all_sensors }
+import ../state/findings
 import ../state/readings
 import ../state/timeline
 import ./plot { Plot }
+import ./ranking_table { Place }
 
 pub view Lanes() {
   live shown = timeline.drawn
@@ -16,7 +18,7 @@ pub view Lanes() {
   <div class="lanes">
     for neighborhood in Neighborhood.all {
       <div class="group" role="group" aria-label={neighborhood.label}>
-        <h3>{neighborhood.label} <small>{neighborhood.meaning}</small></h3>
+        <Heading neighborhood={neighborhood}/>
         for sensor in neighborhood.sensors() key sensor.slot {
           <div class="lane" id="lane-{sensor.index()}">
             <Plot
@@ -30,6 +32,16 @@ pub view Lanes() {
       </div>
     }
   </div>
+}
+
+view Heading(neighborhood: Neighborhood) {
+  <h3>
+    {neighborhood.label}
+    <small>{neighborhood.meaning}</small>
+    if findings.standings.get(Int(neighborhood)) is some(standing) {
+      <Place place={standing.place} is_chosen={findings.chosen.has(neighborhood)}/>
+    }
+  </h3>
 }
 
 view Axis(shown: Period) {

@@ -1,0 +1,58 @@
+// The answer for the period: where the money should go, and the ranking behind that.
+import ../advice { cautions, headline, listed }
+import ../calendar { length_text }
+import ../report { Report }
+import ../state/findings
+import ../state/timeline
+import ./ranking_table { RankingTable }
+
+pub view Verdict() {
+  <section class="panel" aria-label="Verdict">
+    <p id="ranked-period">
+      <b>{timeline.in_view.text()}</b>
+      " · {length_text(timeline.in_view.length())}"
+    </p>
+    <h2 id="headline" aria-live="polite">
+      if findings.report is some(report) {
+        "{headline(report.standings, findings.budget)}"
+      } else {
+        "Inventing the winter…"
+      }
+    </h2>
+    <Budget/>
+    <RankingTable/>
+    if findings.report is some(report) { <Remarks report={report}/> }
+  </section>
+}
+
+view Budget() {
+  <div class="budget" role="group" aria-label="Budget">
+    "Money for"
+    <span class="segmented">
+      for count in 1..=3 {
+        <button
+          class="small"
+          aria-label="Money for {count}"
+          aria-pressed={findings.budget == count}
+          on.click={findings.set_budget(count)}
+        >
+          "{count}"
+        </button>
+      }
+    </span>
+    if findings.budget == 1 { "neighborhood" } else { "neighborhoods" }
+  </div>
+}
+
+view Remarks(report: Report) {
+  live blamed = report.wrongly_blamed(findings.budget)
+
+  for caution in cautions(report.standings, findings.budget) {
+    <p class="remark unsplit">{caution}</p>
+  }
+  if not @blamed.is_empty() {
+    <p class="remark plume">
+      "A plain average of the readings would have sent money to {listed(@blamed)}."
+    </p>
+  }
+}

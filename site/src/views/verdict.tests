@@ -1,0 +1,33 @@
+import test_tabs { open_tab, wait }
+import ../calendar { day, hour, period_near, whole_winter }
+import ../reading_back { expected_rows, go, invented, open_page, table_rows, text_of }
+
+with test_tabs
+
+test "the ranking and the advice follow the view and the budget" {
+  set_time_limit(2m)
+  (tab, minutes) = (open_page(), invented())
+  expect table_rows(tab) == expected_rows(minutes, whole_winter)
+  expect text_of(tab, "#headline") == "Insulate Khonkhor and Guur."
+  expect text_of(tab, ".remark") == "A plain average of the readings would have sent money to Zakh."
+  expect text_of(tab, ".lanes .place") == "6 | 3 | 1 | 4 | 2 | 5"
+
+  tab.click("Money for 1")
+  expect text_of(tab, "#headline") == "Insulate Khonkhor." and text_of(tab, ".remark") == ""
+  tab.click("Money for 3")
+  expect text_of(tab, "#headline") == "Insulate Khonkhor, Guur and Denj."
+  expect text_of(tab, ".ranking .chosen") == "1 | 2 | 3"
+
+  go(tab, "Evening")
+  expect text_of(tab, "#ranked-period") == "15 Jan, 18:00 – 24:00 · 6 h"
+  expect table_rows(tab) == expected_rows(minutes, period_near(45 * day + 18 * hour, 6 * hour))
+}
+
+test "no advice is given from half of a winter" {
+  set_time_limit(2m)
+  tab = open_tab("/")
+  wait(100ms)
+  expect text_of(tab, "#headline") == "Inventing the winter…"
+  wait(1s)
+  expect text_of(tab, "#headline") == "Insulate Khonkhor and Guur."
+}
