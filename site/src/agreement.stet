@@ -22,9 +22,9 @@ pub fn backs(reading: Smoke?, level: Smoke) -> Bool {
 
 pub fn count_reporting(readings: [Smoke?]) -> Int { readings.count(reading => reading is not none) }
 
-// Whether at least half of the sensors that are reporting back this level.
+// Whether most of the sensors that are reporting back this level.
 pub fn is_agreed(readings: [Smoke?], level: Smoke) -> Bool {
-  readings.count(reading => backs(reading, level)) >= (count_reporting(readings) + 1) / 2
+  readings.count(reading => backs(reading, level)) > count_reporting(readings) / 2
 }
 
 // The highest reading that's agreed, or none if too few sensors are reporting.

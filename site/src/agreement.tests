@@ -9,6 +9,10 @@ test "two stoves that happen to match are outvoted by three neighbors" {
   expect shared_level([500, 505, 100, 104, 108]) == some(100)
 }
 
+test "two against two is no agreement" {
+  expect shared_level([500, 505, none, 104, 108]) == some(0)
+}
+
 test "a rise that most of the sensors see is the neighborhood's" {
   expect shared_level([500, 505, 510, 104, 108]) == some(500)
   expect shared_level([500, 505, none, none, 108]) == some(500)

@@ -53,8 +53,13 @@ pub fn Minute.peel(self, sensor: Sensor) -> Peeled {
   reading = @reading(sensor) else return :silent
   level = @levels[Int(sensor.neighborhood)] else return :unsplit(reading)
   haze = @haze else return :unsplit(reading)
-  :split(split(reading, level, haze))
+  shared = if level == 0 { lowest(@readings[Int(sensor.neighborhood)]) } else { level }
+  :split(split(reading, shared, haze))
 }
+
+// Overlapping plumes can leave a neighborhood's sensors agreeing on nothing. The ranking then gives
+// it the benefit of the doubt, but smoke that every one of them saw is still no lone plume.
+fn lowest(row: [Smoke?]) -> Smoke { row.filter_map(reading => reading).min() else 0 }
 
 spec fn is_quorate(row: [Smoke?]) -> Bool { row.count(reading => reading is not none) >= 3 }
 

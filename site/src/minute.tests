@@ -21,3 +21,10 @@ test "nothing is split while half of the district is dark" {
   minute = Minute([clean, [250, 700, 260, 240, 80], clean, dark, dark, dark])
   expect minute.peel(denj(1)) == :unsplit(700) and minute.buildup(:denj) is none
 }
+
+test "among three plumes, the other two sensors aren't given plumes too" {
+  minute = Minute([clean, [250, 700, 260, 400, 900], clean, clean, clean, clean])
+  expect minute.buildup(:denj) == some(0)
+  expect minute.peel(denj(2)) == :split(Layers { haze: 100, buildup: 160, plume: 0 })
+  expect minute.peel(denj(3)) == :split(Layers { haze: 100, buildup: 150, plume: 150 })
+}

@@ -10,14 +10,14 @@ fn is_by_chimney(sensor: Sensor) -> Bool { sensor.neighborhood == :zakh and sens
 // The smoke that plumes add at each minute of one day.
 pub fn day_of_plumes(edit rng: Rng, sensor: Sensor) -> List<F64> {
   var smoke = List.filled(day, 0.0)
-  for _ in 0..rng.between(2, 6) {
+  for _ in 0..rng.between(2, 5) {
     lit = if rng.chance(0.65) {
       rng.between(17 * hour, 23 * hour)
     } else {
       rng.between(6 * hour, 10 * hour)
     }
 
-    add_plume(edit smoke, lit, 120.0 + 380.0 * rng.float(), 2.0 + 2.5 * rng.float())
+    add_plume(edit smoke, lit, 100.0 + 300.0 * rng.float(), 1.5 + 2.0 * rng.float())
   }
 
   if is_by_chimney(sensor) {
