@@ -93,3 +93,9 @@ pub fn expected_rows(minutes: [Minute], period: Period) -> List<Text> {
 fn mean(values: [Smoke]) -> F64 { F64(values.sum(value => Int(value))) / F64(values.size) }
 
 fn place(scores: [F64], row: Int) -> Int { 1 + scores.count(score => score > scores[row]) }
+
+// Moves the pointer to the middle of the lanes' `column`th column, out of `count`.
+pub fn point_at_column(tab: BrowserTab, lane: Int, column: Int, count: Int) {
+  target = css("#lane-{lane}")
+  tab.point_at(target, tab.bounding_box(target).width * (F64(column) + 0.5) / F64(count), 10.0)
+}

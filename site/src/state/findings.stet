@@ -2,12 +2,14 @@
 import ../advice { choose }
 import ../report { report_on }
 import ./readings
+import ./selection
 import ./timeline
 
 // How many neighborhoods there's money for.
 pub var budget: Size = 2
 
-pub live report = report_on(readings.winter, timeline.in_view)
+pub live period = selection.period else timeline.in_view
+pub live report = report_on(readings.winter, @period)
 pub live standings = @report?.standings else []
 pub live chosen = choose(@standings, @budget).map(standing => standing.neighborhood)
 

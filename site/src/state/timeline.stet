@@ -1,5 +1,7 @@
 // What's in view.
 import extra/gestures { Motion }
+import ./selection
+import ../axis { percent_across }
 import ../calendar { Period, whole_winter }
 import ../viewport { Span, Viewport, stepped }
 
@@ -13,7 +15,9 @@ var passing: Viewport? = none
 pub live in_view = @goal.period()
 pub live drawn = (@passing else @goal).period()
 
-live middle = @in_view.start + @in_view.length() / 2
+// The buttons zoom toward the selection while it's in view, and otherwise toward the middle.
+live focus = selection.period?.overlap(@in_view) else @in_view
+live middle = @focus.start + @focus.length() / 2
 
 pub fn show(period: Period) { glide_to(Viewport(period)) }
 
@@ -21,7 +25,9 @@ pub fn show_span(span: Span) { show(span.around(@middle)) }
 
 pub fn step(direction: Int) { show(stepped(@in_view, direction)) }
 
-pub fn zoom(scale: F64) { glide_to(@goal.moved(0.5, 0.5, scale)) }
+pub fn zoom(scale: F64) {
+  glide_to(@goal.moved(percent_across(@in_view, @middle) / 100.0, 0.5, scale))
+}
 
 // Follows a gesture on lanes that are `width` pixels wide.
 pub fn follow(motion: Motion, width: F64) {

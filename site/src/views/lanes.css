@@ -1,10 +1,6 @@
-.axis,
-.lanes {
+.axis {
   position: relative;
   margin-left: var(--gutter);
-}
-
-.axis {
   height: 1.4rem;
   overflow: hidden;
   color: var(--muted-foreground);

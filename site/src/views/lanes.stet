@@ -8,6 +8,7 @@ import ../state/readings
 import ../state/timeline
 import ./plot { Plot }
 import ./ranking_table { Place }
+import ./surface { Surface }
 
 pub view Lanes() {
   live shown = timeline.drawn
@@ -15,7 +16,7 @@ pub view Lanes() {
   live ceiling = lane_ceiling(@means, Layer.all)
 
   <Axis shown={@shown}/>
-  <div class="lanes">
+  <Surface>
     for neighborhood in Neighborhood.all {
       <div class="group" role="group" aria-label={neighborhood.label}>
         <Heading neighborhood={neighborhood}/>
@@ -31,7 +32,7 @@ pub view Lanes() {
         }
       </div>
     }
-  </div>
+  </Surface>
 }
 
 view Heading(neighborhood: Neighborhood) {

@@ -1,6 +1,17 @@
-#ranked-period {
+.period {
+  display: flex;
+  flex-wrap: wrap;
+  gap: 0 0.9rem;
   color: var(--muted-foreground);
   font-size: 0.85rem;
+}
+
+.period button {
+  font-size: inherit;
+}
+
+#ranked-period {
+  width: 100%;
 }
 
 #ranked-period b {

@@ -3,15 +3,13 @@ import ../advice { cautions, headline, listed }
 import ../calendar { length_text }
 import ../report { Report }
 import ../state/findings
+import ../state/selection
 import ../state/timeline
 import ./ranking_table { RankingTable }
 
 pub view Verdict() {
   <section class="panel" aria-label="Verdict">
-    <p id="ranked-period">
-      <b>{timeline.in_view.text()}</b>
-      " · {length_text(timeline.in_view.length())}"
-    </p>
+    <RankedPeriod/>
     <h2 id="headline" aria-live="polite">
       if findings.report is some(report) {
         "{headline(report.standings, findings.budget)}"
@@ -23,6 +21,22 @@ pub view Verdict() {
     <RankingTable/>
     if findings.report is some(report) { <Remarks report={report}/> }
   </section>
+}
+
+view RankedPeriod() {
+  <div class="period">
+    <p id="ranked-period">
+      if selection.period is none { "In view: " } else { "Selected: " }
+      <b>{findings.period.text()}</b>
+      " · {length_text(findings.period.length())}"
+    </p>
+    if selection.period is some(period) {
+      <button class="link" on.click={timeline.show(period)}>"Zoom to it"</button>
+      <button class="link" on.click={selection.set(none)}>"Clear"</button>
+    } else {
+      <span>"Drag across the lanes to rank any other period."</span>
+    }
+  </div>
 }
 
 view Budget() {

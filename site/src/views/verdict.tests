@@ -10,7 +10,7 @@ test "the ranking and the advice follow the view and the budget" {
   expect table_rows(tab) == expected_rows(minutes, whole_winter)
   expect text_of(tab, "#headline") == "Insulate Khonkhor and Guur."
   expect text_of(tab, ".remark") == "A plain average of the readings would have sent money to Zakh."
-  expect text_of(tab, ".lanes .place") == "6 | 3 | 1 | 4 | 2 | 5"
+  expect text_of(tab, ".surface .place") == "6 | 3 | 1 | 4 | 2 | 5"
 
   tab.click("Money for 1")
   expect text_of(tab, "#headline") == "Insulate Khonkhor." and text_of(tab, ".remark") == ""
@@ -19,7 +19,7 @@ test "the ranking and the advice follow the view and the budget" {
   expect text_of(tab, ".ranking .chosen") == "1 | 2 | 3"
 
   go(tab, "Evening")
-  expect text_of(tab, "#ranked-period") == "15 Jan, 18:00 – 24:00 · 6 h"
+  expect text_of(tab, "#ranked-period") == "In view: 15 Jan, 18:00 – 24:00 · 6 h"
   expect table_rows(tab) == expected_rows(minutes, period_near(45 * day + 18 * hour, 6 * hour))
 }
 

@@ -1,0 +1,25 @@
+.surface {
+  position: relative;
+  margin-left: var(--gutter);
+  cursor: crosshair;
+  touch-action: pan-y;
+  user-select: none;
+  -webkit-user-select: none;
+}
+
+.shade {
+  position: absolute;
+  inset-block: 0;
+  background: color-mix(in srgb, var(--night) 62%, transparent);
+  pointer-events: none;
+}
+
+.before {
+  left: 0;
+  box-shadow: inset -1px 0 var(--foreground);
+}
+
+.after {
+  right: 0;
+  box-shadow: inset 1px 0 var(--foreground);
+}

@@ -1,0 +1,75 @@
+// Turns gestures on the lanes into changes of the selection and the view.
+import extra/gestures
+import ../axis { percent_across }
+import ../calendar { Period }
+import ../chart { Columns }
+import ../state/selection
+import ../state/timeline
+import ../viewport { minute_at }
+
+// One pointer selects. Two fingers, the wheel or a drag with Shift move the view.
+pub view Surface(children: view()) {
+  var pointers = gestures.Pointers.new()
+
+  fn press(event: PointerEvent) {
+    if event.button != 0 or event.x < 0.0 { return }
+    @pointers.press(event)
+    if @pointers.count() > 1 or event.shift {
+      selection.abandon_sweep()
+    } else {
+      selection.begin_sweep(column_under(event))
+    }
+  }
+
+  fn move(event: PointerEvent) {
+    motion = @pointers.move(event) else return
+    if selection.is_sweeping {
+      selection.sweep_to(column_under(event))
+    } else if motion.pointer_count > 1 or event.shift {
+      timeline.follow(motion, event.width)
+    }
+  }
+
+  <div
+    class="surface"
+    on.pointerdown={press(event)}
+    on.pointermove={move(event)}
+    on.pointerup={
+      @pointers.lift(event)
+      selection.finish_sweep()
+    }
+    on.pointercancel={
+      @pointers.cancel(event)
+      selection.abandon_sweep()
+    }
+    on.wheel={turn_wheel(event)}
+  >
+    children()
+    if selection.period is some(period) { <Shade selected={period} shown={timeline.drawn}/> }
+  </div>
+}
+
+fn column_under(event: PointerEvent) -> Period {
+  Columns(timeline.drawn).around(minute_at(timeline.drawn, event.x / event.width))
+}
+
+fn turn_wheel(event: PointerEvent) {
+  motion = wheel_motion(event) else return
+  event.prevent_default()
+  timeline.follow(motion, event.width)
+}
+
+// A plain turn of the wheel is left to scroll the page.
+fn wheel_motion(event: PointerEvent) -> gestures.Motion? {
+  motion = gestures.wheel(event)
+  if motion.scale != 1.0 or motion.dx.abs() > motion.dy.abs() { motion } else { none }
+}
+
+// Dims all that's outside the selection.
+view Shade(selected: Period, shown: Period) {
+  live left = percent_across(shown, selected.start).clamp(0.0, 100.0)
+  live right = percent_across(shown, selected.end).clamp(0.0, 100.0)
+
+  <div class="shade before" style.width="{@left}%"></div>
+  <div class="shade after" style.width="{100.0 - @right}%"></div>
+}
