@@ -1,6 +1,7 @@
 @import "stet/look";
 
-@palette { color: #f5a742; gray: cool }
+/* Controls are the color of ice, which leaves the warm colors to mean smoke. */
+@palette { color: #a9c2ee; gray: cool }
 
 /* The page is always dark, since its subject is smoke on a winter night. */
 :root {
@@ -21,6 +22,14 @@
 body,
 .page.dark {
   background: var(--night);
+}
+
+.dark {
+  --background: var(--night);
+  --muted: #222c41;
+  --muted-foreground: #9faac0;
+  --popover: var(--panel);
+  --card: var(--panel);
 }
 
 /* Anything that stands for a layer takes its color from one of these. */

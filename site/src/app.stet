@@ -1,5 +1,6 @@
 import site
 import ./views/lanes { Lanes }
+import ./views/overview { Overview }
 import ./views/toolbar { Toolbar }
 import ./views/verdict { Verdict }
 
@@ -16,7 +17,11 @@ view Page() {
       </hgroup>
     </header>
     <main>
-      <section aria-label="Readings"><Toolbar/><Lanes/></section>
+      <section aria-label="Readings">
+        <Toolbar/>
+        <Overview/>
+        <Lanes/>
+      </section>
       <aside><Verdict/></aside>
     </main>
   </div>

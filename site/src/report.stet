@@ -25,8 +25,8 @@ pub fn report_on(winter: Winter, period: Period) -> Report? {
 
 fn plain_averages(winter: Winter, period: Period) -> List<PlainAverage> {
   averages = Neighborhood.all.map(neighborhood => {
-    totals = neighborhood.sensors().map(sensor => winter.totals(sensor, period))
-    Average { total: totals.sum(one => one.reading), count: totals.sum(one => one.reported) }
+    pool = winter.pooled(neighborhood.sensors(), period)
+    Average { total: pool.reading, count: pool.reported }
   })
 
   // A plain average makes do with a single reading, so it's given no length to cover.

@@ -13,6 +13,8 @@ pub type Totals {
 }
   claim @reading == @parts.haze + @parts.buildup + @parts.plume + @parts.unsplit
 
+pub fn Totals.empty() -> Totals { Totals {} }
+
 pub fn Totals.new(minutes: [Minute], sensor: Sensor) -> Totals {
   claim result.reading == minutes.sum(minute => Int(minute.reading(sensor) else 0))
   claim result.reported == minutes.count(minute => minute.reading(sensor) is not none)

@@ -73,3 +73,11 @@ pub fn stepped(shown: Period, direction: Int) -> Period {
 
   Span.evening.around((shown.start + direction * day).clamp(0, winter_length - 1))
 }
+
+// Where a view goes when it's carried to another part of the winter. It moves by whole days, so an
+// evening stays an evening. The whole winter has nowhere to go, so it gives way to a week.
+pub fn carried_to(shown: Period, minute: Int) -> Period {
+  if shown.length() == winter_length { return Span.week.around(minute) }
+  days = minute / day - (shown.start + shown.length() / 2) / day
+  period_near(shown.start + days * day, shown.length())
+}

@@ -38,3 +38,10 @@ pub fn Winter.totals(self, sensor: Sensor, period: Period) -> Totals {
   totals.add(Totals(@minutes[last * quarter_hour..end], sensor))
   totals
 }
+
+// The totals of several sensors together.
+pub fn Winter.pooled(self, sensors: [Sensor], period: Period) -> Totals {
+  var pool = Totals.empty()
+  for sensor in sensors { pool.add(@totals(sensor, period)) }
+  pool
+}

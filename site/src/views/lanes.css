@@ -1,7 +1,8 @@
 .axis {
   position: relative;
   margin-left: var(--gutter);
-  height: 1.4rem;
+  height: 1.2rem;
+  margin-top: 0.5rem;
   overflow: hidden;
   color: var(--muted-foreground);
   font-size: 0.72rem;

@@ -6,6 +6,7 @@ import ../district { Neighborhood, all_sensors }
 import ../state/findings
 import ../state/readings
 import ../state/timeline
+import ./handles { Handles }
 import ./plot { Plot }
 import ./ranking_table { Place }
 import ./surface { Surface }
@@ -16,6 +17,7 @@ pub view Lanes() {
   live ceiling = lane_ceiling(@means, Layer.all)
 
   <Axis shown={@shown}/>
+  <Handles/>
   <Surface>
     for neighborhood in Neighborhood.all {
       <div class="group" role="group" aria-label={neighborhood.label}>
