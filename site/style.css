@@ -50,3 +50,7 @@ body,
 .panel :is(h2, p) {
   margin: 0;
 }
+
+.segmented {
+  background: var(--muted);
+}

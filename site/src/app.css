@@ -4,6 +4,13 @@
   padding: 1rem 1.5rem 2rem;
 }
 
+header {
+  display: flex;
+  flex-wrap: wrap;
+  justify-content: space-between;
+  gap: 0.6rem 1.5rem;
+}
+
 h1 {
   margin: 0;
   font-size: 1.9rem;
@@ -20,7 +27,7 @@ main {
   grid-template-columns: minmax(0, 1fr) 25rem;
   align-items: start;
   gap: 1.5rem;
-  margin-top: 0.9rem;
+  margin-top: 0.5rem;
 }
 
 aside {

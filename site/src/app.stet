@@ -1,5 +1,6 @@
 import site
 import ./views/lanes { Lanes }
+import ./views/legend { Legend }
 import ./views/overview { Overview }
 import ./views/toolbar { Toolbar }
 import ./views/verdict { Verdict }
@@ -15,6 +16,7 @@ view Page() {
           "An invented winter in a ger district of Ulaanbaatar, as thirty smoke sensors saw it."
         </p>
       </hgroup>
+      <Legend/>
     </header>
     <main>
       <section aria-label="Readings">

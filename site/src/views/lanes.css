@@ -1,11 +1,22 @@
-.axis {
+.scales {
   position: relative;
-  margin-left: var(--gutter);
-  height: 1.2rem;
   margin-top: 0.5rem;
-  overflow: hidden;
   color: var(--muted-foreground);
   font-size: 0.72rem;
+}
+
+#scale {
+  position: absolute;
+  margin: 0;
+  font-size: 0.68rem;
+  line-height: 1.25;
+}
+
+.axis {
+  position: relative;
+  height: 1.2rem;
+  margin-left: var(--gutter);
+  overflow: hidden;
 }
 
 .axis span {

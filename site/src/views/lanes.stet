@@ -1,9 +1,10 @@
 // The thirty lanes, in their neighborhoods, under a time axis.
 import ../axis { percent_across, ticks }
-import ../calendar { Period }
-import ../chart { Columns, Layer, lane_ceiling }
+import ../calendar { Period, length_text }
+import ../chart { Columns, lane_ceiling }
 import ../district { Neighborhood, all_sensors }
 import ../state/findings
+import ../state/peeling
 import ../state/readings
 import ../state/timeline
 import ./handles { Handles }
@@ -14,9 +15,9 @@ import ./surface { Surface }
 pub view Lanes() {
   live shown = timeline.drawn
   live means = all_sensors.map(sensor => Columns(@shown).means(readings.winter, sensor))
-  live ceiling = lane_ceiling(@means, Layer.all)
+  live ceiling = lane_ceiling(@means, peeling.shown)
 
-  <Axis shown={@shown}/>
+  <Axis shown={@shown} ceiling={@ceiling}/>
   <Handles/>
   <Surface>
     for neighborhood in Neighborhood.all {
@@ -26,7 +27,7 @@ pub view Lanes() {
           <div class="lane" id="lane-{sensor.index()}">
             <Plot
               means={@means[sensor.index()]}
-              layers={Layer.all}
+              layers={peeling.shown}
               shown={@shown}
               ceiling={@ceiling}
             />
@@ -47,12 +48,17 @@ view Heading(neighborhood: Neighborhood) {
   </h3>
 }
 
-view Axis(shown: Period) {
-  <div class="axis" aria-hidden="true">
-    for tick in ticks(shown) {
-      <span class.date={tick.is_date} style.left="{percent_across(shown, tick.minute)}%">
-        {tick.label}
-      </span>
-    }
+view Axis(shown: Period, ceiling: Int) {
+  live column = length_text(Columns(shown).width)
+
+  <div class="scales">
+    <p id="scale">"Lanes: 0–{ceiling} µg/m³" <br/> " Steps: {@column}"</p>
+    <div class="axis" aria-hidden="true">
+      for tick in ticks(shown) {
+        <span class.date={tick.is_date} style.left="{percent_across(shown, tick.minute)}%">
+          {tick.label}
+        </span>
+      }
+    </div>
   </div>
 }

@@ -1,5 +1,6 @@
 import test_tabs { css }
 import ../calendar { day, period_near }
+import ../chart { Layer }
 import ../reading_back { expected_tops, invented, lane_top, open_page }
 
 with test_tabs
