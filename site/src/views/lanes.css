@@ -65,3 +65,7 @@ h3 small {
   height: var(--lane-height);
   padding-top: 1px;
 }
+
+.lane:hover {
+  background: var(--panel);
+}

@@ -2,14 +2,18 @@
 import ../axis { percent_across, ticks }
 import ../calendar { Period, length_text }
 import ../chart { Columns, lane_ceiling }
-import ../district { Neighborhood, all_sensors }
+import ../district { Neighborhood, Sensor, all_sensors }
 import ../state/findings
 import ../state/peeling
+import ../state/pointing
 import ../state/readings
+import ../state/selection
 import ../state/timeline
+import ../totals { Parts }
 import ./handles { Handles }
 import ./plot { Plot }
 import ./ranking_table { Place }
+import ./readout { Readout }
 import ./surface { Surface }
 
 pub view Lanes() {
@@ -24,18 +28,27 @@ pub view Lanes() {
       <div class="group" role="group" aria-label={neighborhood.label}>
         <Heading neighborhood={neighborhood}/>
         for sensor in neighborhood.sensors() key sensor.slot {
-          <div class="lane" id="lane-{sensor.index()}">
-            <Plot
-              means={@means[sensor.index()]}
-              layers={peeling.shown}
-              shown={@shown}
-              ceiling={@ceiling}
-            />
-          </div>
+          <Lane sensor={sensor} means={@means[sensor.index()]} ceiling={@ceiling}/>
         }
       </div>
     }
   </Surface>
+}
+
+view Lane(sensor: Sensor, means: List<Parts>, ceiling: Int) {
+  live is_pointed_at = pointing.sensor == some(sensor) and not selection.is_sweeping
+
+  <div
+    class="lane"
+    id="lane-{sensor.index()}"
+    on.pointerenter={pointing.enter(sensor)}
+    on.pointerleave={pointing.enter(none)}
+  >
+    <Plot means={means} layers={peeling.shown} shown={timeline.drawn} ceiling={ceiling}/>
+    if @is_pointed_at and pointing.column is some(column) and pointing.across is some(across) {
+      <Readout sensor={sensor} column={column} across={across}/>
+    }
+  </div>
 }
 
 view Heading(neighborhood: Neighborhood) {

@@ -23,3 +23,10 @@
   right: 0;
   box-shadow: inset 1px 0 var(--foreground);
 }
+
+.cursor {
+  position: absolute;
+  inset-block: 0;
+  border-left: 1px solid rgb(255 255 255 / 45%);
+  pointer-events: none;
+}

@@ -3,6 +3,7 @@ import extra/gestures
 import ../axis { percent_across }
 import ../calendar { Period }
 import ../chart { Columns }
+import ../state/pointing
 import ../state/selection
 import ../state/timeline
 import ../viewport { minute_at }
@@ -22,6 +23,8 @@ pub view Surface(children: view()) {
   }
 
   fn move(event: PointerEvent) {
+    is_over_lanes = not event.touch and 0.0 <= event.x <= event.width
+    pointing.move_to(if is_over_lanes { event.x / event.width } else { none })
     motion = @pointers.move(event) else return
     if selection.is_sweeping {
       selection.sweep_to(column_under(event))
@@ -42,9 +45,11 @@ pub view Surface(children: view()) {
       @pointers.cancel(event)
       selection.abandon_sweep()
     }
+    on.pointerleave={pointing.move_to(none)}
     on.wheel={turn_wheel(event)}
   >
     children()
+    if pointing.across is some(across) { <div class="cursor" style.left="{100.0 * across}%"></div> }
     if selection.period is some(period) { <Shade selected={period} shown={timeline.drawn}/> }
   </div>
 }

@@ -1,0 +1,16 @@
+// Where the mouse is on the lanes.
+import ../chart { Columns }
+import ../district { Sensor }
+import ../viewport { minute_at }
+import ./timeline
+
+pub var sensor: Sensor? = none
+
+// This is kept as a place on the screen, so that the column follows when the lanes move under it.
+pub var across: F64? = none
+
+pub live column = @across.map(at => Columns(timeline.drawn).around(minute_at(timeline.drawn, at)))
+
+pub fn enter(lane: Sensor?) { @sensor = lane }
+
+pub fn move_to(at: F64?) { @across = at }
