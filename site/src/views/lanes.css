@@ -69,3 +69,27 @@ h3 small {
 .lane:hover {
   background: var(--panel);
 }
+
+.lane.open {
+  height: auto;
+  margin-block: 4px;
+}
+
+.lane > button.plain {
+  position: absolute;
+  top: 0;
+  right: 100%;
+  width: 1.5rem;
+  height: var(--lane-height);
+  min-height: 0;
+  justify-content: center;
+  color: var(--muted-foreground);
+  font-size: 0.7rem;
+  text-align: center;
+  cursor: pointer;
+}
+
+.lane:is(:hover, .open) > button.plain {
+  color: var(--foreground);
+  font-weight: 700;
+}

@@ -4,12 +4,14 @@ import ../calendar { Period, length_text }
 import ../chart { Columns, lane_ceiling }
 import ../district { Neighborhood, Sensor, all_sensors }
 import ../state/findings
+import ../state/opened
 import ../state/peeling
 import ../state/pointing
 import ../state/readings
 import ../state/selection
 import ../state/timeline
 import ../totals { Parts }
+import ./close_up { CloseUp }
 import ./handles { Handles }
 import ./plot { Plot }
 import ./ranking_table { Place }
@@ -36,15 +38,27 @@ pub view Lanes() {
 }
 
 view Lane(sensor: Sensor, means: List<Parts>, ceiling: Int) {
+  live is_open = opened.sensor == some(sensor)
   live is_pointed_at = pointing.sensor == some(sensor) and not selection.is_sweeping
 
   <div
     class="lane"
     id="lane-{sensor.index()}"
+    class.open={@is_open}
     on.pointerenter={pointing.enter(sensor)}
     on.pointerleave={pointing.enter(none)}
   >
-    <Plot means={means} layers={peeling.shown} shown={timeline.drawn} ceiling={ceiling}/>
+    <button
+      class="plain"
+      aria-label="Lane of {sensor.label()}"
+      aria-expanded={@is_open}
+      on.click={opened.toggle(sensor)}
+    >"{sensor.slot + 1}"</button>
+    if @is_open {
+      <CloseUp sensor={sensor} means={means}/>
+    } else {
+      <Plot means={means} layers={peeling.shown} shown={timeline.drawn} ceiling={ceiling}/>
+    }
     if @is_pointed_at and pointing.column is some(column) and pointing.across is some(across) {
       <Readout sensor={sensor} column={column} across={across}/>
     }

@@ -3,18 +3,22 @@ import extra/gestures
 import ../axis { percent_across }
 import ../calendar { Period }
 import ../chart { Columns }
+import ../district { Sensor }
+import ../state/opened
 import ../state/pointing
 import ../state/selection
 import ../state/timeline
 import ../viewport { minute_at }
 
-// One pointer selects. Two fingers, the wheel or a drag with Shift move the view.
+// A drag selects, and a tap opens a lane. Two fingers, the wheel or a drag with Shift move the view.
 pub view Surface(children: view()) {
   var pointers = gestures.Pointers.new()
+  var pressed_lane: Sensor? = none
 
   fn press(event: PointerEvent) {
     if event.button != 0 or event.x < 0.0 { return }
     @pointers.press(event)
+    @pressed_lane = pointing.sensor
     if @pointers.count() > 1 or event.shift {
       selection.abandon_sweep()
     } else {
@@ -33,14 +37,16 @@ pub view Surface(children: view()) {
     }
   }
 
+  fn lift(event: PointerEvent) {
+    selection.finish_sweep()
+    if @pointers.lift(event) and @pressed_lane is some(lane) { opened.toggle(lane) }
+  }
+
   <div
     class="surface"
     on.pointerdown={press(event)}
     on.pointermove={move(event)}
-    on.pointerup={
-      @pointers.lift(event)
-      selection.finish_sweep()
-    }
+    on.pointerup={lift(event)}
     on.pointercancel={
       @pointers.cancel(event)
       selection.abandon_sweep()

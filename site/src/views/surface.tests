@@ -25,6 +25,9 @@ test "a drag in either direction selects a period, and ranks it" {
   expect (tab.bounding_box(css(".shade.before")).width - width * 9.0 / 90.0).abs() < 1.0
   expect (tab.bounding_box(css(".shade.after")).width - width * 71.0 / 90.0).abs() < 1.0
 
+  // A drag isn't a tap, so it opens no lane.
+  expect tab.count(css(".close-up")) == 0
+
   // Once the button is up, the pointer no longer changes it.
   point_at_column(tab, 2, 50, 90)
   expect text_of(tab, "#ranked-period b") == "10 Dec – 19 Dec"

@@ -1,0 +1,44 @@
+// One lane taken apart: the whole reading, and under it each layer by itself.
+import icons { Icon }
+import ../chart { Layer, round_ceiling, stack_height }
+import ../district { Sensor }
+import ../state/findings
+import ../state/opened
+import ../state/readings
+import ../state/timeline
+import ../totals { Parts }
+import ./plot { Plot }
+
+pub view CloseUp(sensor: Sensor, means: List<Parts>) {
+  live totals = readings.winter.totals(sensor, findings.period)
+  live has_unsplit = @totals.declined > 0 or means.any(parts => parts.unsplit > 0)
+
+  <div class="close-up">
+    // A press on these buttons mustn't begin a drag on the lanes.
+    <header on.pointerdown={event.stop_propagation()}>
+      <h4>{sensor.label()} <small>" averages for {findings.period.text()}"</small></h4>
+      <button class="ghost icon small" aria-label="Close the lane" on.click={opened.set(none)}>
+        <Icon name={icons.x}/>
+      </button>
+    </header>
+    <Row label="Reading" mean={@totals.mean_reading()} means={means} layers={Layer.all}/>
+    for layer in Layer.all if layer != :unsplit or @has_unsplit {
+      <Row
+        label="{if layer == :haze { "=" } else { "+" }} {layer.label}"
+        mean={@totals.mean_parts().map(parts => layer.of(parts))}
+        means={means}
+        layers={[layer]}
+      />
+    }
+  </div>
+}
+
+// The rows share the height in proportion to their ceilings, so all are drawn to the same scale.
+view Row(label: Str, mean: Int?, means: List<Parts>, layers: List<Layer>) {
+  live ceiling = round_ceiling(means.map(parts => stack_height(parts, layers)).max() else 0)
+
+  <p>"{label} " <b>{mean.map(smoke => "{smoke}") else "–"}</b></p>
+  <div class="chart" style.flex-grow="{@ceiling}">
+    <Plot means={means} layers={layers} shown={timeline.drawn} ceiling={@ceiling}/>
+  </div>
+}

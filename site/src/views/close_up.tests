@@ -1,0 +1,48 @@
+import test_tabs { css }
+import ../calendar { day, period_near, whole_winter }
+import ../district { all_sensors }
+import ../reading_back {
+  drawn_height, expected_tops, invented, open_page, point_at_column, text_of,
+}
+
+with test_tabs
+
+test "an opened lane shows each layer by itself, with averages that add up" {
+  set_time_limit(2m)
+  (tab, minutes) = (open_page(), invented())
+  tab.click("Lane of Zakh 2")
+  tops = expected_tops(minutes, all_sensors[16], whole_winter)
+  expect tab.texts(css(".close-up p")) == [
+    "Reading {tops[3]}",
+    "= Citywide haze {tops[0]}",
+    "+ Neighborhood buildup {tops[1] - tops[0]}",
+    "+ Stove plumes {tops[2] - tops[1]}",
+    "+ Not split {tops[3] - tops[2]}",
+  ]
+
+  daily = expected_tops(minutes, all_sensors[16], period_near(20 * day, day))
+  expect drawn_height(tab, ".chart:nth-of-type(1) .unsplit", 20 * day) == daily[3]
+  expect drawn_height(tab, ".chart:nth-of-type(3) .buildup", 20 * day) == daily[1] - daily[0]
+  expect drawn_height(tab, ".chart:nth-of-type(4) .plume", 20 * day) == daily[2] - daily[1]
+
+  tab.type("Start of the period", "{20 * day}")
+  tab.type("End of the period", "{21 * day}")
+  expect text_of(tab, ".close-up h4") == "Zakh 2 averages for 21 Dec"
+  expect tab.texts(css(".close-up p"))[0] == "Reading {daily[3]}"
+}
+
+test "a click or a tap opens one lane at a time, and selects nothing" {
+  set_time_limit(2m)
+  tab = open_page()
+  point_at_column(tab, 6, 30, 90)
+  tab.pointer_down()
+  tab.pointer_up()
+  expect text_of(tab, ".close-up h4") == "Denj 2 averages for 1 Dec – 28 Feb"
+  tab.tap(css("#lane-1"))
+  expect text_of(tab, ".close-up h4") == "Salkhit 2 averages for 1 Dec – 28 Feb"
+  tab.click("Lane of Salkhit 2")
+  expect tab.count(css(".close-up")) == 0
+  tab.click("Lane of Salkhit 3")
+  tab.click("Close the lane")
+  expect tab.count(css(".close-up")) == 0 and text_of(tab, "#ranked-period").starts_with("In view")
+}
