@@ -1,4 +1,6 @@
 import site
+import ./state/readings
+import ./views/experiment { StoveReport }
 import ./views/lanes { Lanes }
 import ./views/legend { Legend }
 import ./views/overview { Overview }
@@ -24,7 +26,10 @@ view Page() {
         <Overview/>
         <Lanes/>
       </section>
-      <aside><Verdict/></aside>
+      <aside>
+        <Verdict/>
+        if readings.stove is some(stove) { <StoveReport stove={stove}/> }
+      </aside>
     </main>
   </div>
 }

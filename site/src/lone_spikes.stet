@@ -6,7 +6,7 @@ import ./minute { Minute }
 import ./ranking { Average, average_buildup, average_buildups, is_ahead, rank }
 
 // Whether two minutes have the same readings, but for a lone spike that one may have in `spiked`.
-spec fn may_have_spike(before: Minute, after: Minute, spiked: Neighborhood) -> Bool {
+pub spec fn may_have_spike(before: Minute, after: Minute, spiked: Neighborhood) -> Bool {
   own = Int(spiked)
   every row in 0..neighborhood_count {
     after.readings[row] == before.readings[row]

@@ -19,6 +19,15 @@ pub fn Winter.append(edit self, take minutes: List<Minute>) {
   }
 }
 
+// Puts these minutes in place of as many from `start` on.
+pub fn Winter.overwrite(edit self, start: Int, minutes: [Minute]) {
+  for at, minute in minutes { @minutes[start + at] = minute }
+  last = min((start + minutes.size).ceil_div(quarter_hour), @minutes.size / quarter_hour)
+  for quarter in start / quarter_hour..last {
+    for index, sensor in all_sensors { @quarters[index][quarter] = @add_up(quarter, sensor) }
+  }
+}
+
 fn Winter.add_up(self, quarter: Int, sensor: Sensor) -> Totals {
   Totals(@minutes[quarter * quarter_hour..(quarter + 1) * quarter_hour], sensor)
 }

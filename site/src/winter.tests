@@ -21,3 +21,13 @@ test "a period that hasn't come yet has no readings" {
   expect not Winter().has(period_near(0, 1))
   expect Winter().totals(all_sensors[0], period_near(500, 60)).reported == 0
 }
+
+test "overwriting minutes brings the totals up to date" {
+  (first, second) = (Inventor(1).day(40), Inventor(1).day(41))
+  (start, end) = each((7, 52), (15, 30), (90, 100))
+  var changed = Winter(), fresh = Winter()
+  changed.append(first[..100])
+  changed.overwrite(start, second[start..end])
+  fresh.append(first[..start] + second[start..end] + first[end..100])
+  expect changed == fresh
+}

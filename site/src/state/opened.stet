@@ -5,4 +5,6 @@ pub var sensor: Sensor? = none
 
 pub fn set(lane: Sensor?) { @sensor = lane }
 
-pub fn toggle(lane: Sensor) { @sensor = if @sensor == some(lane) { none } else { lane } }
+pub fn toggle(lane: Sensor) {
+  @sensor = if @sensor == some(lane) { none } else { lane }
+}

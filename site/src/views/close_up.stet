@@ -7,6 +7,7 @@ import ../state/opened
 import ../state/readings
 import ../state/timeline
 import ../totals { Parts }
+import ./experiment { StoveButton }
 import ./plot { Plot }
 
 pub view CloseUp(sensor: Sensor, means: List<Parts>) {
@@ -17,6 +18,7 @@ pub view CloseUp(sensor: Sensor, means: List<Parts>) {
     // A press on these buttons mustn't begin a drag on the lanes.
     <header on.pointerdown={event.stop_propagation()}>
       <h4>{sensor.label()} <small>" averages for {findings.period.text()}"</small></h4>
+      <StoveButton sensor={sensor}/>
       <button class="ghost icon small" aria-label="Close the lane" on.click={opened.set(none)}>
         <Icon name={icons.x}/>
       </button>

@@ -53,7 +53,9 @@ view Lane(sensor: Sensor, means: List<Parts>, ceiling: Int) {
       aria-label="Lane of {sensor.label()}"
       aria-expanded={@is_open}
       on.click={opened.toggle(sensor)}
-    >"{sensor.slot + 1}"</button>
+    >
+      "{sensor.slot + 1}"
+    </button>
     if @is_open {
       <CloseUp sensor={sensor} means={means}/>
     } else {

@@ -10,7 +10,8 @@ import ../state/selection
 import ../state/timeline
 import ../viewport { minute_at }
 
-// A drag selects, and a tap opens a lane. Two fingers, the wheel or a drag with Shift move the view.
+// A drag selects, and a tap opens a lane. Two fingers, the wheel or a drag with Shift move the
+// view.
 pub view Surface(children: view()) {
   var pointers = gestures.Pointers.new()
   var pressed_lane: Sensor? = none

@@ -1,0 +1,48 @@
+import test_tabs { css }
+import ../calendar { day, hour, period_near }
+import ../district { all_sensors }
+import ../reading_back { expected_rows, go, invented, lane_top, open_page, table_rows, text_of }
+import ../stove { with_stove }
+
+with test_tabs
+
+expect change(2, 3) == "drops from rank 2 to 3"
+expect change(none, none) == "can't be ranked"
+
+test "a stove that burns all winter fools the plain average, and not the ranking" {
+  set_time_limit(2m)
+  tab = open_page()
+  before = table_rows(tab)
+  tab.click("Lane of Salkhit 1")
+  tab.click("Light a stove beside it")
+  expect text_of(tab, ".stove p")
+    == "Your stove beside Salkhit 1 burns through 1 Dec – 28 Feb. "
+      + "By a plain average, Salkhit climbs from rank 6 to 1. By its own smoke, it stays at rank 6."
+  expect table_rows(tab)[5].starts_with("6 Salkhit") and table_rows(tab)[5].ends_with("% 1")
+  tab.click("Put it out")
+  expect table_rows(tab) == before and tab.count(css(".stove")) == 0
+}
+
+test "a second stove puts out the first, and none can be lit beside a silent sensor" {
+  set_time_limit(2m)
+  (tab, minutes) = (open_page(), invented())
+  (first, evening) = (all_sensors[5], 45 * day + 18 * hour)
+  go(tab, "Evening")
+  tab.click("Lane of Denj 1")
+  tab.click("Light a stove beside it")
+  tab.click("Lane of Guur 3")
+  expect lane_top(tab, first, :plume, evening + 1) > 2400
+  tab.click("Light a stove beside it")
+  expect some(lane_top(tab, first, :plume, evening + 1)) == minutes[evening + 1].reading(first)
+  stoked = with_stove(minutes[evening..evening + 6 * hour], all_sensors[22])
+  expect table_rows(tab) == expected_rows(stoked, period_near(0, 6 * hour))
+
+  // The stove is put out where it was lit, though the view has moved on.
+  go(tab, "Later")
+  tab.click("Put the stove out")
+  go(tab, "Earlier")
+  expect table_rows(tab) == expected_rows(minutes, period_near(evening, 6 * hour))
+
+  tab.click("Lane of Zakh 1")
+  expect tab.is_disabled("Light a stove beside it")
+}
