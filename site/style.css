@@ -27,6 +27,9 @@ body,
 .dark {
   --background: var(--night);
   --muted: #222c41;
+  --secondary: #334060;
+  --accent: #334060;
+  --border: var(--rule);
   --muted-foreground: #9faac0;
   --popover: var(--panel);
   --card: var(--panel);

@@ -5,6 +5,7 @@ import ./views/lanes { Lanes }
 import ./views/legend { Legend }
 import ./views/overview { Overview }
 import ./views/toolbar { Toolbar }
+import ./views/tour { Tour }
 import ./views/verdict { Verdict }
 
 const config = site.Config { base: "./" }
@@ -22,6 +23,7 @@ view Page() {
     </header>
     <main>
       <section aria-label="Readings">
+        <Tour/>
         <Toolbar/>
         <Overview/>
         <Lanes/>

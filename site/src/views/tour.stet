@@ -1,0 +1,56 @@
+// Buttons that go straight to the evenings that are worth a look.
+import ../calendar { Period, whole_winter }
+import ../sights { Sight, Visit, plan_visit }
+import ../state/findings
+import ../state/opened
+import ../state/peeling
+import ../state/readings
+import ../state/selection
+import ../state/timeline
+
+pub view Tour() {
+  var latest: Visit? = none
+
+  // A caption only stays for as long as it's true of what's on the page.
+  live current = if @latest is some(visit) and is_current(visit, findings.period, readings.stove) {
+    @latest
+  } else {
+    none
+  }
+
+  fn go_to(sight: Sight) {
+    readings.put_out_stove()
+    visit = plan_visit(readings.winter, sight)
+    if sight == :decoy and visit.sensor is some(sensor) {
+      readings.light_stove(sensor, visit.period)
+    }
+
+    selection.set(none)
+    peeling.restore()
+    opened.set(visit.sensor)
+    timeline.show(visit.period)
+    @latest = visit
+  }
+
+  <nav class="tour" aria-label="Worth a look">
+    <span>"Worth a look"</span>
+    for sight in Sight.all {
+      <button
+        class="small"
+        aria-current={@current?.sight == some(sight)}
+        disabled={not readings.winter.has(whole_winter)}
+        on.click={go_to(sight)}
+      >
+        {sight.label}
+      </button>
+    }
+    <p id="caption" role="status">
+      {@current?.caption else "Click a lane to take it apart. Pinch, or scroll with Ctrl, to zoom."}
+    </p>
+  </nav>
+}
+
+fn is_current(visit: Visit, ranked: Period, stove: readings.Stove?) -> Bool {
+  visit.period == ranked
+    and stove?.sensor == if visit.sight == :decoy { visit.sensor } else { none }
+}

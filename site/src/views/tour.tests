@@ -1,0 +1,36 @@
+import test_tabs { css, open_tab }
+import ../reading_back { go, open_page, text_of }
+
+with test_tabs
+
+test "each sight sets the page up afresh, and its caption goes when it's no longer true" {
+  set_time_limit(2m)
+  tab = open_page()
+  hint = text_of(tab, "#caption")
+  tab.click("Stove plumes")
+  tab.type("End of the period", "1440")
+  go(tab, "The busiest stove")
+  expect text_of(tab, "#caption").starts_with("Zakh")
+    and text_of(tab, ".close-up h4").starts_with("Zakh")
+  expect text_of(tab, "#ranked-period").starts_with("In view")
+    and tab.count(css("#lane-0 .plume")) == 1
+
+  go(tab, "Try to fool it")
+  expect text_of(tab, ".stove p").contains("Salkhit climbs from rank 6 to")
+  expect text_of(tab, ".stove p").ends_with("it stays at rank 6.")
+  expect text_of(tab, "#caption").starts_with("A stove has been lit")
+  tab.click("Put it out")
+  expect text_of(tab, "#caption") == hint
+
+  go(tab, "Try to fool it")
+  go(tab, "The blackout")
+  expect text_of(tab, "#in-view") == "12 Jan, 18:00 – 24:00"
+  expect tab.count(css(".stove")) == 0 and tab.count(css(".close-up")) == 0
+  expect text_of(tab, ".tour [aria-current=true]") == "The blackout"
+  go(tab, "Later")
+  expect text_of(tab, "#caption") == hint
+}
+
+test "there's nothing to visit until the winter has been invented" {
+  expect open_tab("/").is_disabled("The worst evening")
+}
