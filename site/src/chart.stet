@@ -68,14 +68,11 @@ pub fn round_ceiling(height: Int) -> Int {
 }
 
 // The height that all the lanes share. Plumes would flatten everything else, so they're left to run
-// off the top unless they're all that's shown.
+// off the top unless they're all that's shown. So is the tallest column in every 400, in case it's
+// a moment when several plumes agreed by chance.
 pub fn lane_ceiling(lanes: [List<Parts>], shown: [Layer]) -> Int {
   shared = shown.filter(layer => layer is :haze | :buildup)
   measured = if shared.is_empty() { shown } else { shared[..] }
-  var tallest = 0
-  for lane in lanes {
-    for parts in lane { tallest = max(tallest, stack_height(parts, measured)) }
-  }
-
-  round_ceiling(tallest)
+  heights = lanes.flat_map(lane => lane.map(parts => stack_height(parts, measured))).sorted()
+  round_ceiling(heights[..heights.size - heights.size / 400].last() else 0)
 }

@@ -23,3 +23,9 @@ test "lanes are as tall as the shared smoke, or else as what's left" {
   expect lane_ceiling(lanes, [:plume]) == 700
   expect lane_ceiling(lanes, []) == 20
 }
+
+test "one freak column doesn't flatten the rest" {
+  var lane = List.filled(400, Parts { haze: 90 })
+  lane[7].buildup = 900
+  expect lane_ceiling([lane], Layer.all) == 100
+}

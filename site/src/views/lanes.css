@@ -1,6 +1,13 @@
+.ruler {
+  position: sticky;
+  top: 0;
+  z-index: 3;
+  padding-top: 0.5rem;
+  background: var(--night);
+}
+
 .scales {
   position: relative;
-  margin-top: 0.5rem;
   color: var(--muted-foreground);
   font-size: 0.72rem;
 }

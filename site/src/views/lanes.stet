@@ -23,8 +23,10 @@ pub view Lanes() {
   live means = all_sensors.map(sensor => Columns(@shown).means(readings.winter, sensor))
   live ceiling = lane_ceiling(@means, peeling.shown)
 
-  <Axis shown={@shown} ceiling={@ceiling}/>
-  <Handles/>
+  <div class="ruler">
+    <Axis shown={@shown} ceiling={@ceiling}/>
+    <Handles/>
+  </div>
   <Surface>
     for neighborhood in Neighborhood.all {
       <div class="group" role="group" aria-label={neighborhood.label}>

@@ -1,7 +1,7 @@
 .readout {
   position: absolute;
   top: 50%;
-  z-index: 3;
+  z-index: 4;
   display: grid;
   gap: 0.15rem;
   width: 14.5rem;
