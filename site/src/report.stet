@@ -1,15 +1,23 @@
 // All that the page says about one period.
 import ./calendar { Period }
-import ./district { Neighborhood }
+import ./district { Neighborhood, all_sensors }
+import ./minute { Minute }
 import ./ranking { Average, Standing, place_among, rank }
+import ./totals { Totals }
 import ./winter { Winter }
 
 // The mean of all a neighborhood's readings, and the place that this would have given it. It's only
 // shown for contrast, since it follows every spike.
 pub data PlainAverage { reading: Average, place: Int? }
 
-// Both lists are in the district's own order.
-pub data Report { period: Period, standings: List<Standing>, plain: List<PlainAverage> }
+// The lists are in the district's own order.
+pub data Report {
+  period: Period,
+  standings: List<Standing>,
+  plain: List<PlainAverage>,
+  haze: Average,
+  plumes: List<F64>,  // Each sensor's average, over the minutes that were split.
+}
 
 // It's none until the whole period has been invented.
 pub fn report_on(winter: Winter, period: Period) -> Report? {
@@ -19,8 +27,25 @@ pub fn report_on(winter: Winter, period: Period) -> Report? {
   }
 
   if not winter.has(period) { return none }
-  standings = rank(winter.minutes[period.start..period.end])
-  Report { period, standings, plain: plain_averages(winter, period) }
+  minutes = winter.minutes[period.start..period.end]
+  Report {
+    period,
+    standings: rank(minutes),
+    plain: plain_averages(winter, period),
+    haze: average_haze(minutes),
+    plumes: all_sensors.map(sensor => average_plume(winter.totals(sensor, period))),
+  }
+}
+
+fn average_haze(minutes: [Minute]) -> Average {
+  Average {
+    total: minutes.sum(minute => Int(minute.haze else 0)),
+    count: minutes.count(minute => minute.haze is not none),
+  }
+}
+
+fn average_plume(totals: Totals) -> F64 {
+  Average { total: totals.parts.plume, count: totals.reported - totals.declined }.value() else 0.0
 }
 
 fn plain_averages(winter: Winter, period: Period) -> List<PlainAverage> {

@@ -14,6 +14,8 @@
 }
 
 .ranking :global(th) {
+  border-inline: 0;
+  box-shadow: none;
   font-size: 0.72rem;
 }
 

@@ -20,8 +20,7 @@
 
 #headline {
   color: var(--buildup);
-  font-size: 1.5rem;
-  line-height: 1.15;
+  font: 700 1.6rem/1.15 var(--font-heading);
 }
 
 .budget {

@@ -6,9 +6,11 @@ import ../state/findings
 import ../state/selection
 import ../state/timeline
 import ./ranking_table { RankingTable }
+import ./valley { Valley }
 
 pub view Verdict() {
   <section class="panel" aria-label="Verdict">
+    <Valley report={findings.report}/>
     <RankedPeriod/>
     <h2 id="headline" aria-live="polite">
       if findings.report is some(report) {

@@ -1,0 +1,29 @@
+import test_tabs { BrowserTab, css }
+import ../calendar { day, hour, period_near }
+import ../reading_back { expected_tops, go, invented, open_page }
+
+with test_tabs
+
+fn measure(tab: BrowserTab, selector: Str, attribute: Str) -> F64 {
+  tab.attribute(css(selector), attribute)?.to_float() else panic("that isn't a number")
+}
+
+test "the haze, the domes and the wisps are drawn to one scale, with no dome where nothing is known" {
+  set_time_limit(2m)
+  (tab, minutes) = (open_page(), invented())
+  go(tab, "Evening")
+  evening = minutes[45 * day + 18 * hour..46 * day]
+  haze = F64(evening.sum(minute => Int(minute.haze else panic("the haze is known"))))
+  drawn_haze = ground - measure(tab, ".valley .haze", "y")
+  for neighborhood in Neighborhood.all {
+    buildup = F64(evening.sum(minute => Int(minute.buildup(neighborhood) else 0)))
+    dome = measure(tab, ".valley ellipse:nth-of-type({Int(neighborhood) + 1})", "ry")
+    expect (dome / drawn_haze - buildup / haze).abs() < 0.001
+  }
+
+  tops = expected_tops(minutes, all_sensors[11], period_near(45 * day + 18 * hour, 6 * hour))
+  (_, some(stretch)) = (tab.attribute(css("#wisp-11"), "transform") else "").cut_text("scale(1 ")
+    else panic("a wisp is stretched to its height")
+  wisp = stretch.replace(")", "").to_float() else panic("that isn't a number")
+  expect (wisp / drawn_haze * haze / 360.0 - F64(tops[2] - tops[1])).abs() < 1.0
+}
