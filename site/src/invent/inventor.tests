@@ -28,7 +28,7 @@ test "the ranking finds the smoke that was really added" {
     expect standing.place == some(1 + truths.count(truth => truth > truths[row]))
 
     // What even the cleanest neighborhoods add is taken for haze, so each figure is a little low.
-    expect truths[row] - 25.0 < (standing.buildup.value() else -99.0) < truths[row]
+    expect truths[row] - 20.0 < (standing.buildup.value() else -99.0) < truths[row]
     expect winter_length * 9 / 10 < standing.buildup.count < winter_length
   }
 }

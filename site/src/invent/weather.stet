@@ -9,12 +9,12 @@ import ./drift { Drift }
 data Character { morning: F64, noon: F64, evening: F64, trapping: F64 }
 
 table character(neighborhood: Neighborhood) -> Character {
-  :salkhit  => Character { morning: 20.0, noon: 0.0, evening: 30.0, trapping: 0.2 }
+  :salkhit  => Character { morning: 12.0, noon: 0.0, evening: 18.0, trapping: 0.2 }
   :denj     => Character { morning: 230.0, noon: 20.0, evening: 120.0, trapping: 0.4 }
   :khonkhor => Character { morning: 150.0, noon: 10.0, evening: 330.0, trapping: 1.0 }
   :zakh     => Character { morning: 60.0, noon: 110.0, evening: 90.0, trapping: 0.4 }
   :guur     => Character { morning: 110.0, noon: 25.0, evening: 230.0, trapping: 0.5 }
-  :bulag    => Character { morning: 45.0, noon: 5.0, evening: 70.0, trapping: 0.6 }
+  :bulag    => Character { morning: 24.0, noon: 3.0, evening: 34.0, trapping: 0.6 }
 }
 
 // How busy the stoves are in each part of the day, from 0 to 1.
@@ -70,6 +70,6 @@ pub fn Weather.buildup(self, neighborhood: Neighborhood, minute: Int) -> F64 {
   air = @locals[Int(neighborhood)]
   burning = own.morning * rhythm.morning + own.noon * rhythm.noon + own.evening * rhythm.evening
   trapped = 1.0 + own.trapping * (1.6 * @stillness.at(minute) - 0.8)
-  stirred = (0.45 + air.spells.at(minute)) * (0.8 + 0.4 * air.gusts.at(minute))
+  stirred = (0.25 + 1.4 * air.spells.at(minute)) * (0.8 + 0.4 * air.gusts.at(minute))
   burning * trapped * stirred * coldness(minute)
 }
