@@ -37,3 +37,10 @@ aside {
   grid-template-columns: minmax(0, 1fr);
   gap: 0.75rem;
 }
+
+footer {
+  display: flex;
+  flex-wrap: wrap;
+  justify-content: space-between;
+  gap: 0.4rem;
+}

@@ -1,5 +1,9 @@
+import icons { Icon }
 import site
+import widgets/shortcuts
+import ./commands { commands, run }
 import ./state/readings
+import ./views/about { About }
 import ./views/experiment { StoveReport }
 import ./views/lanes { Lanes }
 import ./views/legend { Legend }
@@ -11,7 +15,13 @@ import ./views/verdict { Verdict }
 const config = site.Config { base: "./" }
 
 view Page() {
-  <div class="page dark">
+  var listener = shortcuts.Listener()
+  var is_explaining = false
+
+  <div
+    class="page dark"
+    on.keydown={if @listener.press(event, commands) is some(chosen) { run(chosen) }}
+  >
     <header>
       <hgroup>
         <h1>"Whose Smoke Is It"</h1>
@@ -31,7 +41,14 @@ view Page() {
       <aside>
         <Verdict/>
         if readings.stove is some(stove) { <StoveReport stove={stove}/> }
+        <footer>
+          <button class="ghost small" on.click={@is_explaining = true}>
+            <Icon name={icons.info}/>
+            "How it works"
+          </button>
+        </footer>
       </aside>
     </main>
+    if @is_explaining { <About on.close={@is_explaining = false}/> }
   </div>
 }

@@ -1,0 +1,62 @@
+// The dialog that explains the method.
+import ../commands { commands }
+import widgets/dialog
+import widgets/shortcuts
+
+pub view About(on.close) {
+  <dialog.Dialog class="about" aria-label="How it works" on.close={on.close()}>
+    <header>
+      <h2>"How it works"</h2>
+      <button class="small" on.click={on.close()}>"Close"</button>
+    </header>
+    <p>
+      "Gers are felt homes heated by stoves, and there's money to insulate them in only a few "
+      "neighborhoods. The dirtiest air isn't always where the smoke is made, so every minute's "
+      "reading from every sensor is peeled into layers. They always add up to the reading."
+    </p>
+    <Layers/>
+    <h3>"The ranking"</h3>
+    <p>
+      <b>"Adds"</b>
+      " is how far a neighborhood's level stood above the haze, on average, in the minutes that could be split. "
+      <b>"Split"</b>
+      " is the share of the period that could, and it takes half to be ranked. "
+      <b>"Plain rank"</b>
+      " is the order that a simple average of the readings would give."
+    </p>
+    <p>
+      "A lone spike agrees with no neighbor, so it can never raise its neighborhood's rank. It can "
+      "lower the figure, since that sensor no longer backs the others."
+    </p>
+    <h3>"The lanes"</h3>
+    <p>
+      "Each step is an average, and a gap is a sensor that wasn't reporting. Whatever is taller "
+      "than its lane is cut off, so click the lane to see it whole. Drag to select, and hold Shift "
+      "to pan. The places and the readings are all invented."
+    </p>
+    <h3>"Keys"</h3>
+    <shortcuts.Sheet commands={commands}/>
+  </dialog.Dialog>
+}
+
+view Layers() {
+  <p class="layer buildup">
+    <b>"Neighborhood buildup. "</b>
+    "A neighborhood's level is the highest reading that most of its sensors agree on, to within "
+    "10 µg/m³ plus 15%. Buildup is the part of that above the haze."
+  </p>
+  <p class="layer haze">
+    <b>"Citywide haze. "</b>
+    "This is the level that every neighborhood reaches. The very lowest is let off, so that no one "
+    "neighborhood can decide it."
+  </p>
+  <p class="layer plume">
+    <b>"Stove plumes. "</b>
+    "When a sensor reads too high to agree with its neighbors, the rest is a plume."
+  </p>
+  <p class="layer unsplit">
+    <b>"Not split. "</b>
+    "It takes 3 of a neighborhood's 5 sensors, and 4 of the 6 neighborhoods. With fewer, the "
+    "reading is left whole."
+  </p>
+}
