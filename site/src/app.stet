@@ -2,6 +2,7 @@ import icons { Icon }
 import site
 import widgets/shortcuts
 import ./commands { commands, run }
+import ./state/address
 import ./state/readings
 import ./views/about { About }
 import ./views/experiment { StoveReport }
@@ -18,6 +19,8 @@ view Page() {
   var listener = shortcuts.Listener()
   var is_explaining = false
 
+  task start { address.open_link() }
+
   <div
     class="page dark"
     on.keydown={if @listener.press(event, commands) is some(chosen) { run(chosen) }}
@@ -33,7 +36,7 @@ view Page() {
     </header>
     <main>
       <section aria-label="Readings">
-        <Tour/>
+        <Tour key={readings.seed}/>
         <Toolbar/>
         <Overview/>
         <Lanes/>
@@ -45,6 +48,14 @@ view Page() {
           <button class="ghost small" on.click={@is_explaining = true}>
             <Icon name={icons.info}/>
             "How it works"
+          </button>
+          <button
+            class="ghost small"
+            aria-label="Invent another winter"
+            on.click={readings.invent_another()}
+          >
+            <Icon name={icons.dices}/>
+            "Invent another winter" <span class="muted">"No. {readings.seed}"</span>
           </button>
         </footer>
       </aside>

@@ -1,5 +1,6 @@
-import test_tabs { css, role }
-import ./reading_back { open_page, text_of }
+import test_tabs { css, role, wait }
+import ./calendar { day, period_near, whole_winter }
+import ./reading_back { expected_rows, go, invented, open_page, table_rows, text_of }
 
 with test_tabs
 
@@ -26,4 +27,31 @@ test "the keys do what the help says, but not from behind it" {
   expect text_of(tab, "#ranked-period b") == "1 Dec – 28 Feb" and tab.count(css(".close-up")) == 1
   tab.press("escape")
   expect tab.count(css(".close-up")) == 0
+}
+
+test "a link opens on its own winter and period, and a reload keeps what has changed since" {
+  set_time_limit(2m)
+  tab = open_page("/?winter=2&view=0-10080&rank=1440-4320&budget=1")
+  expect text_of(tab, "#in-view") == "1 Dec – 7 Dec"
+  expect text_of(tab, ".budget [aria-pressed=true]") == "1"
+  expect table_rows(tab) == expected_rows(invented(2), period_near(day, 2 * day))
+
+  tab.click("Clear")
+  go(tab, "Later")
+  expect tab.address() == "/?winter=2&view=10080-20160&rank=&budget=1"
+  tab.reload()
+  expect text_of(tab, "#ranked-period") == "In view: 8 Dec – 14 Dec · 7 days"
+}
+
+test "another winter puts out the stove, and a second press starts afresh" {
+  set_time_limit(2m)
+  tab = open_page()
+  go(tab, "Try to fool it")
+  go(tab, "Winter")
+  tab.click("Invent another winter")
+  wait(500ms)
+  expect tab.count(css(".stove")) == 0 and tab.is_disabled("Light a stove beside it")
+  tab.click("Invent another winter")
+  wait(4s)
+  expect table_rows(tab) == expected_rows(invented(3), whole_winter)
 }

@@ -1,16 +1,17 @@
 // What the page has found for the period that's being ranked.
 import ../advice { choose }
+import ../link { Budget, Link }
 import ../report { report_on }
 import ./readings
 import ./selection
 import ./timeline
 
 // How many neighborhoods there's money for.
-pub var budget: Size = 2
+pub var budget: Budget = Link {}.budget
 
 pub live period = selection.period else timeline.in_view
 pub live report = report_on(readings.winter, @period)
 pub live standings = @report?.standings else []
 pub live chosen = choose(@standings, @budget).map(standing => standing.neighborhood)
 
-pub fn set_budget(count: Size) { @budget = count }
+pub fn set_budget(count: Budget) { @budget = count }

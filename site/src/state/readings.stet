@@ -2,6 +2,7 @@
 import ../calendar { Period, winter_days }
 import ../district { Sensor }
 import ../invent/inventor { Inventor }
+import ../link { Link, Seed, most_seeds }
 import ../minute { Minute }
 import ../report { Report, report_on }
 import ../stove { with_stove }
@@ -10,7 +11,7 @@ import ../winter { Winter }
 // The winter takes a second or two to invent, so it's drawn as it comes.
 const days_per_frame = 6
 
-pub var seed = 1
+pub var seed: Seed = Link {}.seed
 pub var winter = Winter()
 
 // The stove of the experiment, with the reports on its period without it and with it.
@@ -31,6 +32,10 @@ task invent_winter {
     @winter.append(inventor.day(date))
   }
 }
+
+pub fn set_seed(chosen: Seed) { @seed = chosen }
+
+pub fn invent_another() { @seed = @seed % most_seeds + 1 }
 
 // Only one stove burns at a time.
 pub fn light_stove(sensor: Sensor, period: Period) {

@@ -1,6 +1,7 @@
 // The answer for the period: where the money should go, and the ranking behind that.
 import ../advice { cautions, headline, listed }
 import ../calendar { length_text }
+import ../link { largest_budget }
 import ../report { Report }
 import ../state/findings
 import ../state/selection
@@ -45,7 +46,7 @@ view Budget() {
   <div class="budget" role="group" aria-label="Budget">
     "Money for"
     <span class="segmented">
-      for count in 1..=3 {
+      for count in 1..=largest_budget {
         <button
           class="small"
           aria-label="Money for {count}"
