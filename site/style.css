@@ -57,3 +57,15 @@ body,
 .segmented {
   background: var(--muted);
 }
+
+@media (width < 640px) {
+  :root {
+    --gutter: 1.5rem;
+  }
+}
+
+@media (prefers-reduced-motion: reduce) {
+  * {
+    transition: none !important;
+  }
+}

@@ -44,3 +44,29 @@ footer {
   justify-content: space-between;
   gap: 0.4rem;
 }
+
+/* In one column the answer comes first, and the legend moves down to be beside the lanes. */
+@media (width < 1000px) {
+  .page {
+    display: grid;
+    grid-template-columns: minmax(0, 1fr);
+    gap: 0.9rem;
+    padding-inline: 1.1rem;
+  }
+
+  header,
+  main {
+    display: contents;
+  }
+
+  hgroup,
+  aside {
+    position: static;
+    order: -1;
+  }
+
+  aside {
+    width: min(100%, 34rem);
+    margin-inline: auto;
+  }
+}

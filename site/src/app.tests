@@ -55,3 +55,14 @@ test "another winter puts out the stove, and a second press starts afresh" {
   wait(4s)
   expect table_rows(tab) == expected_rows(invented(3), whole_winter)
 }
+
+test "the page fits a phone and a tablet" {
+  set_time_limit(2m)
+  tab = open_page()
+  go(tab, "Try to fool it")
+  for width in [360, 700, 1024] {
+    tab.resize(width, 800)
+    expect not tab.overflows_horizontally(css("html"))
+      and not tab.overflows_horizontally(css(".ranking"))
+  }
+}

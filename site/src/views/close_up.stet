@@ -14,7 +14,7 @@ pub view CloseUp(sensor: Sensor, means: List<Parts>) {
   live totals = readings.winter.totals(sensor, findings.period)
   live has_unsplit = @totals.declined > 0 or means.any(parts => parts.unsplit > 0)
 
-  <div class="close-up" id="close-up" on.mount={Window.scroll_into_view("close-up")}>
+  <div class="close-up" id="close-up">
     // A press on these buttons mustn't begin a drag on the lanes.
     <header on.pointerdown={event.stop_propagation()}>
       <h4>{sensor.label()} <small>" averages for {findings.period.text()}"</small></h4>

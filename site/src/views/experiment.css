@@ -8,3 +8,12 @@
 button :global(svg) {
   color: var(--plume);
 }
+
+/* In one column the lanes are far from the verdict, so this stays in sight. */
+@media (width < 1000px) {
+  .stove {
+    position: fixed;
+    inset: auto 0.6rem 0.6rem;
+    z-index: 5;
+  }
+}

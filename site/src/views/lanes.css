@@ -100,3 +100,35 @@ h3 small {
   color: var(--foreground);
   font-weight: 700;
 }
+
+/* A phone has no room for names beside the lanes, so they go above. */
+@media (width < 640px) {
+  #scale {
+    position: static;
+    margin-bottom: 0.2rem;
+  }
+
+  #scale span {
+    margin-left: 0.6rem;
+  }
+
+  #scale br,
+  .axis .at-edge,
+  .axis span:nth-child(even) {
+    display: none;
+  }
+
+  h3 {
+    position: static;
+    display: flex;
+    align-items: center;
+    gap: 0.5rem;
+    width: auto;
+    padding-top: 0.3rem;
+  }
+
+  h3 small {
+    flex: 1;
+    margin: 0;
+  }
+}

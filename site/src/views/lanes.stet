@@ -83,10 +83,11 @@ view Axis(shown: Period, ceiling: Int) {
   live column = length_text(Columns(shown).width)
 
   <div class="scales">
-    <p id="scale">"Lanes: 0–{ceiling} µg/m³" <br/> " Steps: {@column}"</p>
+    <p id="scale">"Lanes: 0–{ceiling} µg/m³" <br/> <span>" Steps: {@column}"</span></p>
     <div class="axis" aria-hidden="true">
       for tick in ticks(shown) {
-        <span class.date={tick.is_date} style.left="{percent_across(shown, tick.minute)}%">
+        across = percent_across(shown, tick.minute)
+        <span class.date={tick.is_date} class.at-edge={across > 88.0} style.left="{across}%">
           {tick.label}
         </span>
       }

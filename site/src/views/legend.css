@@ -45,3 +45,10 @@ p {
   margin: 0;
   text-align: right;
 }
+
+@media (width < 640px) {
+  .legend {
+    grid-template-columns: 1fr 1fr;
+    gap: 0.4rem;
+  }
+}

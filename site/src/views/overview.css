@@ -38,3 +38,13 @@ small {
   box-shadow: 0 0 0 100vw color-mix(in srgb, var(--night) 55%, transparent);
   cursor: grab;
 }
+
+@media (width < 640px) {
+  .overview {
+    display: block;
+  }
+
+  p {
+    display: none;
+  }
+}

@@ -64,3 +64,9 @@
   background: var(--buildup);
   transition: width 0.2s;
 }
+
+@media (width < 640px) {
+  .track {
+    min-width: 1rem;
+  }
+}

@@ -21,3 +21,23 @@ h2 {
   font-variant-numeric: tabular-nums;
   text-align: center;
 }
+
+@media (width < 640px) {
+  .segmented {
+    width: 100%;
+  }
+
+  .segmented button {
+    flex: 1;
+    padding-inline: 0;
+  }
+
+  .dates {
+    flex-basis: 14rem;
+  }
+
+  h2 {
+    min-width: 0;
+    font-size: 0.85rem;
+  }
+}

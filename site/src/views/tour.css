@@ -1,12 +1,15 @@
 .tour {
-  display: grid;
-  grid-template-columns: var(--gutter) repeat(4, auto) 1fr;
+  display: flex;
+  flex-wrap: wrap;
   align-items: center;
   gap: 0.2rem 0;
   margin-bottom: 0.5rem;
+  padding-left: var(--gutter);
 }
 
 span {
+  width: var(--gutter);
+  margin-left: calc(-1 * var(--gutter));
   font-size: 0.9rem;
   font-weight: 600;
 }
@@ -25,7 +28,7 @@ button[aria-current="true"] {
 }
 
 p {
-  grid-column: 2 / -1;
+  width: 100%;
   margin: 0;
   color: var(--muted-foreground);
   font-size: 0.8rem;
@@ -33,4 +36,16 @@ p {
 
 .tour:has([aria-current="true"]) p {
   color: var(--foreground);
+}
+
+@media (width < 640px) {
+  .tour {
+    row-gap: 0.4rem;
+    padding: 0;
+  }
+
+  span {
+    width: 100%;
+    margin: 0;
+  }
 }
