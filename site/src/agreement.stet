@@ -53,7 +53,7 @@ pub fn shared_level(readings: [Smoke?]) -> Smoke? {
 }
 
 // Whether `after` differs from `before` only by a spike at this sensor: it reports in both, and its
-// new reading is more than 10 µg/m³ plus 15% above that of every neighbor.
+// new reading is far from that of every neighbor. A neighbor may have a larger spike of its own.
 pub spec fn is_lone_spike(before: [Smoke?], after: [Smoke?], sensor: Int) -> Bool {
   0 <= sensor < before.size
     and before.size == after.size
@@ -62,9 +62,13 @@ pub spec fn is_lone_spike(before: [Smoke?], after: [Smoke?], sensor: Int) -> Boo
     and every other in 0..before.size {
       other == sensor
         or (after[other] == before[other]
-          and if before[other] is some(smoke) { spike > smoke + 10 + smoke * 15 / 100 })
+          and if before[other] is some(smoke) {
+            is_far_above(spike, smoke) or is_far_above(smoke, spike)
+          })
     }
 }
+
+spec fn is_far_above(high: Int, low: Int) -> Bool { high > low + 10 + low * 15 / 100 }
 
 pub proof fn lone_spike_never_raises_level(before: [Smoke?], after: [Smoke?], sensor: Int) {
   require is_lone_spike(before, after, sensor)

@@ -66,3 +66,11 @@ test "the page fits a phone and a tablet" {
       and not tab.overflows_horizontally(css(".ranking"))
   }
 }
+
+test "nothing that a person does at random breaks the page" {
+  set_time_limit(5m)
+  tab = open_page()
+  tab.run_random_steps(40)
+  wait(4s)
+  expect tab.count(css(".lane")) == 30 and table_rows(tab).size == 6
+}

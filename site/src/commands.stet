@@ -1,11 +1,11 @@
 // What the keyboard can do. The same list feeds the keys and the help.
+import widgets/shortcuts { Command }
 import ./chart { Layer }
 import ./state/opened
 import ./state/peeling
 import ./state/selection
 import ./state/timeline
 import ./viewport { Span }
-import widgets/shortcuts { Command }
 
 pub type Action = step(Int) | zoom_in | zoom_out | show(Span) | peel(Layer) | back_out
 

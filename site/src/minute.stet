@@ -30,6 +30,8 @@ pub fn Minute.reading(self, sensor: Sensor) -> Smoke? {
 
 // What a neighborhood adds to the haze, or none if too few sensors were reporting to tell.
 pub fn Minute.buildup(self, neighborhood: Neighborhood) -> Smoke? {
+  claim (result is not none) == has_company(@readings, neighborhood)
+
   level = try @levels[Int(neighborhood)]
   max(0, level - (try @haze))
 }
@@ -39,15 +41,15 @@ pub data Layers { haze: Smoke, buildup: Smoke, plume: Smoke }
 pub type Peeled = silent | unsplit(reading: Smoke) | split(layers: Layers)
 
 pub fn Minute.peel(self, sensor: Sensor) -> Peeled {
-  spec row = @readings[Int(sensor.neighborhood)]
-  spec has_company = is_quorate(row) and @readings.count(other => is_quorate(other)) >= 4
+  spec original = @readings[Int(sensor.neighborhood)][sensor.slot]
+  spec can_split = has_company(@readings, sensor.neighborhood)
 
   // The layers add up to the reading, which is split exactly when enough others were reporting.
   claim match result {
-    :silent => row[sensor.slot] is none
-    :unsplit(whole) => row[sensor.slot] == some(whole) and not has_company
+    :silent => original is none
+    :unsplit(whole) => original == some(whole) and not can_split
     :split(layers) =>
-      has_company and (row[sensor.slot] else -1) == layers.haze + layers.buildup + layers.plume
+      can_split and (original else -1) == layers.haze + layers.buildup + layers.plume
   }
 
   reading = @reading(sensor) else return :silent
@@ -60,6 +62,11 @@ pub fn Minute.peel(self, sensor: Sensor) -> Peeled {
 // Overlapping plumes can leave a neighborhood's sensors agreeing on nothing. The ranking then gives
 // it the benefit of the doubt, but smoke that every one of them saw is still no lone plume.
 fn lowest(row: [Smoke?]) -> Smoke { row.filter_map(reading => reading).min() else 0 }
+
+// It takes three of the neighborhood's own sensors, and three in each of four neighborhoods.
+spec fn has_company(readings: Readings, neighborhood: Neighborhood) -> Bool {
+  is_quorate(readings[Int(neighborhood)]) and readings.count(row => is_quorate(row)) >= 4
+}
 
 spec fn is_quorate(row: [Smoke?]) -> Bool { row.count(reading => reading is not none) >= 3 }
 

@@ -47,6 +47,8 @@ pub fn is_ahead(rival: Average, own: Average, length: Int) -> Bool {
 
 // The smokiest is in place 1, and a tie shares its place.
 pub fn place_among(own: Average, rivals: [Average], length: Int) -> Int? {
+  claim (result is none) == (own.count <= 0 or 2 * own.count < length)
+
   if not is_ranked(own, length) { return none }
   1 + rivals.count(rival => is_ahead(rival, own, length))
 }

@@ -1,11 +1,11 @@
 // Keeps the page's address in step with what it shows.
+import router
 import ../link { Link, period_code, read_link }
 import ../viewport { Viewport }
 import ./findings
 import ./readings
 import ./selection
 import ./timeline
-import router
 
 live shown = Link {
   seed: readings.seed,

@@ -1,7 +1,7 @@
 // The dialog that explains the method.
-import ../commands { commands }
 import widgets/dialog
 import widgets/shortcuts
+import ../commands { commands }
 
 pub view About(on.close) {
   <dialog.Dialog class="about" aria-label="How it works" on.close={on.close()}>
