@@ -8,6 +8,7 @@ import ../state/timeline
 import ../totals { Parts }
 import ../viewport { Viewport, carried_to, minute_at }
 import ./plot { Plot }
+import ./surface { is_plain_press }
 
 pub view Overview() {
   var is_held = false
@@ -23,7 +24,7 @@ pub view Overview() {
     <div
       class="strip"
       on.pointerdown={
-        @is_held = event.button == 0
+        @is_held = is_plain_press(event)
         if @is_held { carry_view(event) }
       }
       on.pointermove={if @is_held { carry_view(event) }}

@@ -17,7 +17,7 @@ pub view Surface(children: view()) {
   var pressed_lane: Sensor? = none
 
   fn press(event: PointerEvent) {
-    if event.button != 0 or event.x < 0.0 { return }
+    if not is_plain_press(event) or event.x < 0.0 { return }
     @pointers.press(event)
     @pressed_lane = pointing.sensor
     if @pointers.count() > 1 or event.shift {
@@ -60,6 +60,9 @@ pub view Surface(children: view()) {
     if selection.period is some(period) { <Shade selected={period} shown={timeline.drawn}/> }
   </div>
 }
+
+// On a Mac, a press with Ctrl opens a menu, and the page never hears that it has ended.
+pub fn is_plain_press(event: PointerEvent) -> Bool { event.button == 0 and not event.ctrl }
 
 fn column_under(event: PointerEvent) -> Period {
   Columns(timeline.drawn).around(minute_at(timeline.drawn, event.x / event.width))

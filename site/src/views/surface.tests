@@ -83,3 +83,27 @@ test "the wheel zooms while Ctrl is held" {
   expect (wheel_motion(PointerEvent { dy: -100.0, ctrl: true })?.scale else 0.0) > 1.0
   expect wheel_motion(PointerEvent { dy: -100.0 }) is none
 }
+
+expect not is_plain_press(PointerEvent { ctrl: true })
+  and not is_plain_press(PointerEvent { button: 2 })
+
+test "Escape gives up a drag, and a drag with Shift pans" {
+  set_time_limit(2m)
+  tab = open_page("/?view=14400-28800&rank=15840-17280")
+  point_at_column(tab, 2, 4, 10)
+  tab.pointer_down()
+  point_at_column(tab, 2, 6, 10)
+  tab.press("escape")
+  point_at_column(tab, 2, 8, 10)
+  tab.pointer_up()
+  expect text_of(tab, "#ranked-period b") == "12 Dec"
+    and text_of(tab, "#in-view") == "11 Dec – 20 Dec"
+
+  tab.key_down("shift")
+  point_at_column(tab, 2, 6, 10)
+  tab.pointer_down()
+  point_at_column(tab, 2, 4, 10)
+  tab.pointer_up()
+  expect text_of(tab, "#ranked-period b") == "12 Dec"
+    and text_of(tab, "#in-view") == "13 Dec – 22 Dec"
+}
