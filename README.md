@@ -29,7 +29,7 @@ It's written in Stet, whose pages are experimental, and it has only been tried i
    sensor backs a level if it reads that much, or up to 10 µg/m³ plus 15% more.
 2. The **haze** is the second lowest of the neighborhoods' levels.
 3. A reading is haze up to that height. Above it, it's **buildup**, unless it's too high to back the
-   level. Then the part above the level is a **plume**.
+   level, or the haze if that's higher. Then the part above that is a **plume**.
 4. A neighborhood **adds** its level less the haze, or nothing if it's below the haze. It's ranked by
    the average of that over the minutes that could be split, if those are at least half of the
    period. A tie shares its place.
