@@ -99,3 +99,10 @@ pub fn point_at_column(tab: BrowserTab, lane: Int, column: Int, count: Int) {
   target = css("#lane-{lane}")
   tab.point_at(target, tab.bounding_box(target).width * (F64(column) + 0.5) / F64(count), 10.0)
 }
+
+// The number in an element's only inline style, such as the 40 of `width: 40%`.
+pub fn style_number(tab: BrowserTab, selector: Str) -> F64 {
+  (_, some(value)) =
+    (tab.attribute(css(selector), "style") else "").cut(':') else panic("that element has no style")
+  value.replace("%", "").replace(";", "").trim().to_float() else panic("that isn't a number")
+}

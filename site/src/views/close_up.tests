@@ -2,7 +2,7 @@ import test_tabs { css }
 import ../calendar { day, period_near, whole_winter }
 import ../district { all_sensors }
 import ../reading_back {
-  drawn_height, expected_tops, invented, open_page, point_at_column, text_of,
+  drawn_height, expected_tops, invented, number, open_page, point_at_column, text_of,
 }
 
 with test_tabs
@@ -24,6 +24,15 @@ test "an opened lane shows each layer by itself, with averages that add up" {
   expect drawn_height(tab, ".chart:nth-of-type(1) .unsplit", 20 * day) == daily[3]
   expect drawn_height(tab, ".chart:nth-of-type(3) .buildup", 20 * day) == daily[1] - daily[0]
   expect drawn_height(tab, ".chart:nth-of-type(4) .plume", 20 * day) == daily[2] - daily[1]
+
+  // Every row is drawn to the same scale.
+  pixels = List.filled_by(3, row => {
+    plot = css(".chart:nth-of-type({row + 1}) svg")
+    ceiling = number((tab.attribute(plot, "viewBox") else "").words().list()[3])
+    tab.bounding_box(plot).height / F64(ceiling)
+  })
+
+  expect pixels.all(scale => (scale / pixels[0] - 1.0).abs() < 0.01)
 
   tab.type("Start of the period", "{20 * day}")
   tab.type("End of the period", "{21 * day}")

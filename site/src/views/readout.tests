@@ -19,6 +19,12 @@ test "the card adds a reading up, or says why it can't" {
     "Average reading {tops[3]}",
   ]
 
+  // Part of 15 January wasn't split, so its average has a fourth part.
+  mixed = expected_tops(minutes, all_sensors[16], period_near(45 * day, day))
+  point_at_column(tab, 16, 45, 90)
+  expect tab.texts(css(".readout p"))[4..]
+    == ["Not split {mixed[3] - mixed[2]}", "Average reading {mixed[3]}"]
+
   go(tab, "Evening")
   minute = minutes[45 * day + 20 * hour]
   :split(layers) = minute.peel(all_sensors[11]) else panic("the hollow is reporting")

@@ -2,7 +2,7 @@ import test_tabs { css, wait }
 import ../calendar { day, hour, period_near }
 import ../chart { Layer }
 import ../district { all_sensors }
-import ../reading_back { expected_tops, go, invented, lane_top, open_page, text_of }
+import ../reading_back { expected_tops, go, invented, lane_top, open_page, style_number, text_of }
 
 with test_tabs
 
@@ -16,6 +16,7 @@ test "the lanes zoom from the winter to the minutes of one evening, and back" {
   expect text_of(tab, "#in-view") == "15 Jan, 18:00 – 24:00"
   expect text_of(tab, ".toolbar [aria-pressed=true]") == "Evening"
   expect text_of(tab, ".axis span") == "18:00 | 19:00 | 20:00 | 21:00 | 22:00 | 23:00"
+  expect style_number(tab, ".axis span:nth-of-type(4)") == 50.0
 
   evening = 45 * day + 18 * hour
   expect tab.attribute(css("#lane-0 svg"), "viewBox")?.starts_with("{evening} ") else false

@@ -1,6 +1,6 @@
-import test_tabs { open_tab, wait }
+import test_tabs { css, open_tab, wait }
 import ../calendar { day, hour, period_near, whole_winter }
-import ../reading_back { expected_rows, go, invented, open_page, table_rows, text_of }
+import ../reading_back { expected_rows, go, invented, open_page, style_number, table_rows, text_of }
 
 with test_tabs
 
@@ -11,6 +11,15 @@ test "the ranking and the advice follow the view and the budget" {
   expect text_of(tab, "#headline") == "Insulate Khonkhor and Guur."
   expect text_of(tab, ".remark") == "A plain average of the readings would have sent money to Zakh."
   expect text_of(tab, ".surface .place") == "6 | 3 | 1 | 4 | 2 | 5"
+
+  expect text_of(tab, ".surface .chosen") == "1 | 2"
+
+  // The bars are in proportion to the figures, to within their rounding.
+  figures = tab.texts(css(".amount b")).filter_map(figure => figure.to_float())
+  for row in 0..6 {
+    bar = style_number(tab, ".ranking tbody tr:nth-of-type({row + 1}) .track span")
+    expect (bar - 100.0 * figures[row] / figures[0]).abs() < 0.2
+  }
 
   tab.click("Money for 1")
   expect text_of(tab, "#headline") == "Insulate Khonkhor." and text_of(tab, ".remark") == ""
