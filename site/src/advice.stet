@@ -2,6 +2,8 @@
 import ./district { Neighborhood }
 import ./ranking { Standing }
 
+const close_margin = 3.0  // In µg/m³.
+
 // The neighborhoods to insulate, with the smokiest first. A tie is paid for in full or not at all.
 pub fn choose(standings: [Standing], budget: Size) -> List<Standing> {
   claim result.size <= budget
@@ -35,6 +37,10 @@ pub fn cautions(standings: [Standing], budget: Size) -> List<Text> {
     found.push("{names(rivals)} are tied, and the money won't cover them all.")
   }
 
+  if close_call(standings, budget) is some(pair) {
+    found.push("It's a close call between {names(pair)}.")
+  }
+
   unranked = standings.filter(standing => standing.place is none)
   if unranked.size == standings.size {
     found.push("Too few sensors were reporting for most of this period.")
@@ -45,6 +51,16 @@ pub fn cautions(standings: [Standing], budget: Size) -> List<Text> {
   }
 
   found
+}
+
+// The last that's chosen and the first that isn't, if a sensor's error could have swapped them.
+fn close_call(standings: [Standing], budget: Size) -> List<Standing>? {
+  chosen = choose(standings, budget)
+  last = try chosen.last()
+  others = standings.filter(standing => standing.buildup.total > 0 and not chosen.has(standing))
+  next = try others.max_by(standing => standing.ranked_buildup() else 0.0)
+  if (try last.ranked_buildup()) - (try next.ranked_buildup()) >= close_margin { return none }
+  [last, next]
 }
 
 fn tied(standings: [Standing], budget: Size) -> List<Standing> {

@@ -28,3 +28,10 @@ test "the advice says who was left out" {
   expect advice([100, 200, none, none, none, 150], 1)
     == "Nobody can be ranked. Too few sensors were reporting for most of this period."
 }
+
+test "a close call is only mentioned where it decides who's paid" {
+  expect advice([100, 200, 400, 100, 202, 100], 2)
+    == "Insulate Khonkhor and Guur. It's a close call between Guur and Denj."
+  expect advice([100, 200, 400, 100, 203, 100], 2) == "Insulate Khonkhor and Guur."
+  expect advice([100, 200, 400, 100, 202, 100], 1) == "Insulate Khonkhor."
+}
