@@ -24,6 +24,12 @@ pub fn count_reporting(readings: [Smoke?]) -> Int { readings.count(reading => re
 
 // Whether most of the sensors that are reporting back this level.
 pub fn is_agreed(readings: [Smoke?], level: Smoke) -> Bool {
+  spec backers = readings.count(reading => {
+    reading is some(smoke) and smoke >= level and not is_far_above(smoke, level)
+  })
+
+  claim result == (2 * backers > readings.count(reading => reading is not none))
+
   readings.count(reading => backs(reading, level)) > count_reporting(readings) / 2
 }
 
@@ -68,7 +74,7 @@ pub spec fn is_lone_spike(before: [Smoke?], after: [Smoke?], sensor: Int) -> Boo
     }
 }
 
-spec fn is_far_above(high: Int, low: Int) -> Bool { high > low + 10 + low * 15 / 100 }
+pub spec fn is_far_above(high: Int, low: Int) -> Bool { high > low + 10 + low * 15 / 100 }
 
 pub proof fn lone_spike_never_raises_level(before: [Smoke?], after: [Smoke?], sensor: Int) {
   require is_lone_spike(before, after, sensor)

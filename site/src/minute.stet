@@ -1,5 +1,5 @@
 // One minute's readings across the district, and how each is peeled into its layers.
-import ./agreement { Smoke, reach, shared_level }
+import ./agreement { Smoke, is_far_above, reach, shared_level }
 import ./district { Neighborhood, Sensor, neighborhood_count, sensors_per_neighborhood }
 import ./haze { city_haze }
 
@@ -31,6 +31,18 @@ pub fn Minute.reading(self, sensor: Sensor) -> Smoke? {
 // What a neighborhood adds to the haze, or none if too few sensors were reporting to tell.
 pub fn Minute.buildup(self, neighborhood: Neighborhood) -> Smoke? {
   claim (result is not none) == has_company(@readings, neighborhood)
+  claim if result is some(added) {
+    @levels[Int(neighborhood)] is some(level)
+      and @haze is some(haze)
+      and added == if level > haze { level - haze } else { 0 }
+  }
+
+  // Nobody is blamed for smoke that most of their own sensors didn't see above the haze.
+  spec row = @readings[Int(neighborhood)]
+  claim if result is some(added) and added > 0 {
+    2 * row.count(reading => reading is some(smoke) and smoke >= (@haze else 0) + added)
+      > row.count(reading => reading is not none)
+  }
 
   level = try @levels[Int(neighborhood)]
   max(0, level - (try @haze))
@@ -52,6 +64,15 @@ pub fn Minute.peel(self, sensor: Sensor) -> Peeled {
       can_split and (original else -1) == layers.haze + layers.buildup + layers.plume
   }
 
+  // The reading is haze up to the haze's height. If it's far above the background, all that's above
+  // the background is a plume. The sum leaves the rest to be buildup.
+  claim if result is :split(layers) {
+    original is some(whole)
+      and @haze is some(haze)
+      and layers.haze == min(whole, haze)
+      and layers.plume == plume_above(@background(sensor.neighborhood), whole)
+  }
+
   reading = @reading(sensor) else return :silent
   level = @levels[Int(sensor.neighborhood)] else return :unsplit(reading)
   haze = @haze else return :unsplit(reading)
@@ -61,7 +82,26 @@ pub fn Minute.peel(self, sensor: Sensor) -> Peeled {
 
 // Overlapping plumes can leave a neighborhood's sensors agreeing on nothing. The ranking then gives
 // it the benefit of the doubt, but smoke that every one of them saw is still no lone plume.
-fn lowest(row: [Smoke?]) -> Smoke { row.filter_map(reading => reading).min() else 0 }
+fn lowest(row: [Smoke?]) -> Smoke {
+  claim every reading in row {
+    if reading is some(smoke) { result <= smoke }
+  }
+
+  claim row.has(some(result)) or row.all(reading => reading is none)
+
+  row.filter_map(reading => reading).min() else 0
+}
+
+// What a plume stands on: the neighborhood's level, or its lowest reading if it agreed on nothing,
+// or the haze if that's higher.
+spec fn Minute.background(self, neighborhood: Neighborhood) -> Int {
+  level = @levels[Int(neighborhood)] else 0
+  max(@haze else 0, if level > 0 { level } else { lowest(@readings[Int(neighborhood)]) })
+}
+
+spec fn plume_above(background: Int, reading: Int) -> Int {
+  if is_far_above(reading, background) { reading - background } else { 0 }
+}
 
 // It takes three of the neighborhood's own sensors, and three in each of four neighborhoods.
 spec fn has_company(readings: Readings, neighborhood: Neighborhood) -> Bool {

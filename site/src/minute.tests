@@ -28,3 +28,16 @@ test "among three plumes, the other two sensors aren't given plumes too" {
   expect minute.peel(denj(2)) == :split(Layers { haze: 100, buildup: 160, plume: 0 })
   expect minute.peel(denj(3)) == :split(Layers { haze: 100, buildup: 150, plume: 150 })
 }
+
+test "a plume starts just past the level's reach, and takes all that's above the level" {
+  close = Minute([clean, [200, 200, 200, 240, 241], clean, clean, clean, clean])
+  expect close.peel(denj(3)) == :split(Layers { haze: 100, buildup: 140, plume: 0 })
+  expect close.peel(denj(4)) == :split(Layers { haze: 100, buildup: 100, plume: 41 })
+}
+
+test "in a neighborhood that's below the haze, a plume stands on the haze" {
+  minute = Minute([clean, [40, 40, 40, 125, 126], clean, clean, clean, clean])
+  expect minute.buildup(:denj) == some(0)
+  expect minute.peel(denj(3)) == :split(Layers { haze: 100, buildup: 25, plume: 0 })
+  expect minute.peel(denj(4)) == :split(Layers { haze: 100, buildup: 0, plume: 26 })
+}
