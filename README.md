@@ -44,6 +44,9 @@ These are proved, for any readings from 0 to 9999 and not only for the invented 
   (`lone_spikes_never_raise_rank`). That holds for any period, and any number of spikes at that
   neighborhood's sensors, one to a minute. A spike is alone if it's more than 10 µg/m³ plus 15% from
   every neighbor's reading. The stove that you can light only adds such spikes (`with_stove`).
+- **A reading that's drawn with a plume never raises its neighborhood's rank**
+  (`plumes_never_raise_rank`), even if it isn't alone, and even several in one minute. Whatever those
+  sensors had read instead, the figure would have been no lower and the rank no lower.
 - **Where too few were reporting, a reading isn't split,** and otherwise it always is
   (`Minute.peel`). It takes 3 of the neighborhood's 5 sensors, and that many in 4 of the 6
   neighborhoods. A minute that isn't split is left out of the neighborhood's average.
@@ -75,8 +78,8 @@ The rest is only tested:
 ## The code
 
 All of it is in site/src. The rules are in agreement, haze, minute and ranking, in that order, and
-lone_spikes has the proof that spans them. invent/ makes the readings, state/ has the vars, and views/
-draws them.
+lone_spikes, drawn_plumes and lower_levels have the proofs that span them.
+invent/ makes the readings, state/ has the vars, and views/ draws them.
 
 The page uses Stet's look, data_table, gestures, range_slider, dialog, shortcuts and icons. It leaves
 out two parts that might have fitted. extra/zoomable magnifies a picture in both directions, but the

@@ -81,3 +81,15 @@ pub proof fn lone_spike_never_raises_level(before: [Smoke?], after: [Smoke?], se
   claim (shared_level(after) is none) == (shared_level(before) is none)
   claim (shared_level(after) else 0) <= (shared_level(before) else 0)
 }
+
+// Readings that don't back the level aren't what holds it up, so it would be at least as high
+// whatever those sensors had reported.
+pub proof fn level_rests_on_its_backers(other: [Smoke?], found: [Smoke?], level: Smoke) {
+  require other.size == found.size, shared_level(found) == some(level), level > 0
+  require every slot in 0..found.size {
+    other[slot] == found[slot]
+      or (other[slot] is not none and found[slot] is not none and not backs(found[slot], level))
+  }
+
+  claim shared_level(other) is some(otherwise) and otherwise >= level
+}

@@ -25,6 +25,9 @@ pub fn Sensor.label(self) -> Text { "{@neighborhood.label} {@slot + 1}" }
 pub fn Sensor.index(self) -> Int { Int(@neighborhood) * sensors_per_neighborhood + @slot }
 
 pub fn Neighborhood.sensors(self) -> List<Sensor> {
+  claim result.size == sensors_per_neighborhood
+  claim every slot, sensor in result { sensor.neighborhood == self and sensor.slot == slot }
+
   List.filled_by(sensors_per_neighborhood, slot => Sensor { neighborhood: self, slot })
 }
 
