@@ -63,13 +63,29 @@ The rest is only tested:
   page draws and does. Page tests read back the lanes, the table, the card and the picture, and
   compare them with sums of their own.
 
-## What the method can't do
+## Where the proofs about spikes stop
 
-- No method can ignore every rise at a single sensor, since a shared rise is just five of those. So
-  a reading that comes close to its neighbors' counts, and so do plumes that happen to match at most
-  of a neighborhood's sensors.
-- A lone spike can *lower* its neighborhood's figure, because that sensor no longer backs the
-  others. That may let another neighborhood past it.
+**A real plume can raise a rank.** It rises and trails off through readings that are close to the
+neighbors'. Those aren't alone, they're drawn as buildup, and they count. Say that Zakh reads 190,
+195, 200, 205 and 210, Khonkhor 201 and the rest 100. Moving the 190 to 240 takes Zakh from second
+to first, though moving it to 250 doesn't. No method can ignore every rise at a single sensor, since
+a shared rise is just five of those.
+
+The stove that you can light never makes such a reading, so failing to fool the ranking with it says
+nothing about this case. The invented plumes do make them. When that was measured once, over the 270
+evenings of winters 1 to 3, a neighborhood's own plumes raised its rank twice, and its figure by
+2.7 µg/m³ at most.
+
+- Plumes that happen to match at most of a neighborhood's sensors count too, and are drawn as
+  buildup.
+- The proofs compare a spike with another reading, and not with silence. A sensor with a plume is
+  still reporting, so it can be the third that lets a minute be split and counted.
+- They're about a neighborhood's own spikes. A spike can *lower* its neighborhood's level, because
+  that sensor no longer backs the others. That may let another neighborhood past it, or lower the
+  haze and so raise the others' figures.
+
+## What else the method can't do
+
 - If a neighborhood's sensors agree on nothing, it's charged nothing for that minute, since leaving
   the minute out would let a spike raise its average. The lanes still draw the smoke that all its
   sensors saw as buildup. This is also why the haze lets off the lowest neighborhood.

@@ -25,8 +25,13 @@ pub view About(on.close) {
       " is the order that a simple average of the readings would give."
     </p>
     <p>
-      "A lone spike agrees with no neighbor, so it can never raise its neighborhood's rank. It can "
-      "lower the figure, since that sensor no longer backs the others."
+      "A lone spike agrees with no neighbor, so it can never raise its neighborhood's rank, and "
+      "nor can any reading that's drawn with a plume. It can lower the figure, since that sensor "
+      "no longer backs the others."
+    </p>
+    <p>
+      "But as a real plume rises and fades, it passes through readings that do agree with the "
+      "neighbors. Those are drawn as buildup, and they can tip a close ranking."
     </p>
     <h3>"The lanes"</h3>
     <p>
