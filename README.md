@@ -51,8 +51,10 @@ These are proved, for any readings from 0 to 9999 and not only for the invented 
   (`Minute.peel`). It takes 3 of the neighborhood's 5 sensors, and that many in 4 of the 6
   neighborhoods. A minute that isn't split is left out of the neighborhood's average.
 - Of two ranked neighborhoods, the one with the higher average comes first (`smokier_comes_first`).
-- The advice never picks more neighborhoods than there's money for, or one that's unranked or adds
-  nothing (`choose`). That it picks the right ones is only tested.
+- **The money goes to the smokiest** (`choose`, `money_goes_to_the_smokiest`). A neighborhood is
+  picked exactly when it's ranked, adds some smoke, and there's money for it and for every ranked one
+  that adds as much or more. They're listed with the smokiest first. A neighborhood's own lone spikes
+  and plumes never win it money that it wouldn't have had.
 
 The rest is only tested:
 

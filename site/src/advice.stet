@@ -8,13 +8,67 @@ const close_margin = 3.0  // In µg/m³.
 pub fn choose(standings: [Standing], budget: Size) -> List<Standing> {
   claim result.size <= budget
   claim every standing in result { standing.place is not none and standing.buildup.total > 0 }
+  claim is_permutation(result, standings.filter(standing => is_funded(standing, standings, budget)))
+  claim every at in 1..result.size { (result[at - 1].place else 0) <= (result[at].place else 0) }
 
   for places in reverse 1..=budget {
+    invariant places == budget or claimants(standings, places + 1) > budget
+
     chosen = standings.filter(standing => deserves(standing, places))
-    if chosen.size <= budget { return chosen.sorted_by(standing => standing.place else 0) }
+    if chosen.size <= budget {
+      proof funded_up_to(standings, budget, places)
+      return chosen.sorted_by(standing => standing.place else 0)
+    }
   }
 
+  proof funded_up_to(standings, budget, 0)
   []
+}
+
+// Whether it adds smoke, and the money covers it along with all that are ahead of it or tied.
+pub spec fn is_funded(own: Standing, standings: [Standing], budget: Int) -> Bool {
+  own.buildup.total > 0
+    and own.place is some(place)
+    and place <= budget
+    and claimants(standings, place) <= budget
+}
+
+spec fn claimants(standings: [Standing], places: Int) -> Int {
+  standings.count(rival => is_claimant(rival, places))
+}
+
+pub spec fn is_claimant(rival: Standing, places: Int) -> Bool {
+  rival.buildup.total > 0 and rival.place is some(place) and place <= places
+}
+
+// If the money runs out just after this place, it goes to those that deserve it up to there.
+proof fn funded_up_to(standings: [Standing], budget: Size, last: Size) {
+  require last <= budget, last == 0 or claimants(standings, last) <= budget
+  require last == budget or claimants(standings, last + 1) > budget
+  claim identical(
+    standings.filter(standing => deserves(standing, last)),
+    standings.filter(standing => is_funded(standing, standings, budget)),
+  )
+
+  prove every own in standings { deserves(own, last) == is_funded(own, standings, budget) } by {
+    place = own.place else 0
+    if place <= last {
+      claimants_grow(standings, place, last)
+    } else {
+      claimants_grow(standings, last + 1, place)
+    }
+  }
+
+  filter_same(
+    standings,
+    standing => deserves(standing, last),
+    standing => is_funded(standing, standings, budget),
+  )
+}
+
+proof fn claimants_grow(standings: [Standing], fewer: Int, more: Int) {
+  require fewer <= more
+  claim claimants(standings, fewer) <= claimants(standings, more)
 }
 
 // Whether a neighborhood is in the first few places, and adds any smoke at all.

@@ -22,6 +22,11 @@ test "a tie is never broken by the order of the list" {
   expect advice([100, 300, 100, 100, 300, 100], 1).starts_with("It's a tie. Denj and Guur")
 }
 
+test "money that can't cover a tie doesn't skip to a cleaner neighborhood" {
+  expect advice([100, 300, 300, 100, 300, 200], 2)
+    == "It's a tie. Denj, Khonkhor and Guur are tied, and the money won't cover them all."
+}
+
 test "the advice says who was left out" {
   expect advice([100, 200, none, 100, 300, 150], 1)
     == "Insulate Guur. Khonkhor can't be ranked: too few sensors were reporting for most of this period."

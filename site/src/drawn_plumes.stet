@@ -1,7 +1,9 @@
 // The proof that a reading which the lanes draw with a plume never raises its neighborhood's rank.
 import ./agreement { backs, level_rests_on_its_backers }
 import ./district { Neighborhood, Sensor, neighborhood_count, sensors_per_neighborhood }
-import ./lower_levels { is_level_no_higher, is_rank_no_higher, lower_levels_never_raise_rank }
+import ./lower_levels {
+  is_level_no_higher, is_rank_no_higher, lower_levels_never_raise_rank, wins_no_money,
+}
 import ./minute { Minute }
 
 // Whether two minutes have the same readings, but for those in the area that `drawn` shows with a
@@ -23,6 +25,7 @@ pub proof fn plumes_never_raise_rank(other: [Minute], drawn: [Minute], area: Nei
   require other.size == drawn.size
   require every at in 0..other.size { differs_only_in_plumes(other[at], drawn[at], area) }
   claim is_rank_no_higher(other, drawn, area)
+  claim wins_no_money(other, drawn, area)
 
   prove every at in 0..other.size { is_level_no_higher(other[at], drawn[at], area) } by {
     in_one_minute(other[at], drawn[at], area)

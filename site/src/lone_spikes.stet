@@ -1,7 +1,9 @@
 // The proof that a spike seen by one sensor alone never raises its neighborhood's rank.
 import ./agreement { is_lone_spike, lone_spike_never_raises_level }
 import ./district { Neighborhood, neighborhood_count, sensors_per_neighborhood }
-import ./lower_levels { is_level_no_higher, is_rank_no_higher, lower_levels_never_raise_rank }
+import ./lower_levels {
+  is_level_no_higher, is_rank_no_higher, lower_levels_never_raise_rank, wins_no_money,
+}
 import ./minute { Minute }
 import ./ranking { rank }
 
@@ -24,6 +26,7 @@ pub proof fn lone_spikes_never_raise_rank(before: [Minute], after: [Minute], spi
   claim (rank(after)[Int(spiked)].place is none) == (rank(before)[Int(spiked)].place is none)
   claim (rank(after)[Int(spiked)].place else 0) >= (rank(before)[Int(spiked)].place else 0)
   claim is_rank_no_higher(before, after, spiked)
+  claim wins_no_money(before, after, spiked)
 
   prove every at in 0..before.size { is_level_no_higher(before[at], after[at], spiked) } by {
     in_one_minute(before[at], after[at], spiked)

@@ -1,6 +1,8 @@
 // The proof that a neighborhood whose level is no higher is no nearer to first place. The proofs
 // about spikes and plumes only have to show that they don't raise a level.
+import ./counting { count_is_no_less }
 import ./district { Neighborhood, neighborhood_count }
+import ./funding { is_as_smoky, is_chosen, money_goes_to_the_smokiest }
 import ./haze { haze_follows_a_fall }
 import ./minute { Minute }
 import ./ranking { Average, average_buildup, average_buildups, is_ahead, rank }
@@ -23,37 +25,44 @@ pub spec fn is_rank_no_higher(before: [Minute], after: [Minute], area: Neighborh
     and now.buildup.total <= was.buildup.total
 }
 
+// Whatever the budget, the area is only chosen if it was before.
+pub spec fn wins_no_money(before: [Minute], after: [Minute], area: Neighborhood) -> Bool {
+  every budget: Size {
+    if is_chosen(after, area, budget) { is_chosen(before, area, budget) }
+  }
+}
+
 pub proof fn lower_levels_never_raise_rank(before: [Minute], after: [Minute], area: Neighborhood) {
   require before.size == after.size
   require every at in 0..before.size { is_level_no_higher(before[at], after[at], area) }
   claim is_rank_no_higher(before, after, area)
+  claim wins_no_money(before, after, area)
 
   prove every other: Neighborhood { is_no_worse(before, after, area, other) } by {
     over_a_period(before, after, area, other)
   }
 
   (was, now) = (average_buildups(before), average_buildups(after))
-  rivals_stay_ahead(was, now, was[Int(area)], now[Int(area)], before.size)
-}
+  (own_was, own_now, length) = (was[Int(area)], now[Int(area)], before.size)
 
-proof fn rivals_stay_ahead(
-  was: [Average],
-  now: [Average],
-  own_was: Average,
-  own_now: Average,
-  length: Int,
-) {
-  require was.size == now.size
-  require every row in 0..was.size {
-    if is_ahead(was[row], own_was, length) { is_ahead(now[row], own_now, length) }
-  }
-
-  claim was.count(rival => is_ahead(rival, own_was, length))
-    <= now.count(rival => is_ahead(rival, own_now, length))
-
-  if was.size > 0 {
-    last = was.size - 1
-    rivals_stay_ahead(was[..last], now[..last], own_was, own_now, length)
+  // A rival that was ahead still is, and one that was at least tied still is too.
+  count_is_no_less(
+    was,
+    now,
+    rival => is_ahead(rival, own_was, length),
+    rival => is_ahead(rival, own_now, length),
+  )
+  count_is_no_less(
+    was,
+    now,
+    rival => is_as_smoky(rival, own_was, length),
+    rival => is_as_smoky(rival, own_now, length),
+  )
+  prove every budget: Size {
+    if is_chosen(after, area, budget) { is_chosen(before, area, budget) }
+  } by {
+    money_goes_to_the_smokiest(before, area, budget)
+    money_goes_to_the_smokiest(after, area, budget)
   }
 }
 

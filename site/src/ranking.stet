@@ -54,6 +54,7 @@ pub fn place_among(own: Average, rivals: [Average], length: Int) -> Int? {
 }
 
 pub data Standing { neighborhood: Neighborhood, buildup: Average, place: Int? }
+  where (place else 1) >= 1
 
 // The average buildup, unless too little of the period was split to rank it.
 pub fn Standing.ranked_buildup(self) -> F64? {
