@@ -1,6 +1,7 @@
 // Adds up one sensor's layers over some minutes, and averages them in whole numbers.
 import ./district { Sensor }
 import ./minute { Minute, Peeled }
+import ./sums { Sums, sums_of }
 
 // Smoke by its source. `unsplit` is from the readings that the page declined to split.
 pub data Parts { haze: Size = 0, buildup: Size = 0, plume: Size = 0, unsplit: Size = 0 }
@@ -13,11 +14,24 @@ pub type Totals {
 }
   claim @reading == @parts.haze + @parts.buildup + @parts.plume + @parts.unsplit
 
+pub spec fn Totals.sums(self) -> Sums {
+  Sums {
+    haze: @parts.haze,
+    buildup: @parts.buildup,
+    plume: @parts.plume,
+    unsplit: @parts.unsplit,
+    reading: @reading,
+    reported: @reported,
+    declined: @declined,
+  }
+}
+
 pub fn Totals.empty() -> Totals { Totals {} }
 
 pub fn Totals.new(minutes: [Minute], sensor: Sensor) -> Totals {
   claim result.reading == minutes.sum(minute => Int(minute.reading(sensor) else 0))
   claim result.reported == minutes.count(minute => minute.reading(sensor) is not none)
+  claim result.sums() == sums_of(minutes, sensor)
 
   var totals = Totals {}
   for minute in minutes { totals.count(minute.peel(sensor)) }
@@ -44,6 +58,8 @@ fn Totals.count(edit self, peeled: Peeled) {
 }
 
 pub fn Totals.add(edit self, other: Totals) {
+  claim @sums() == (old self).sums().plus(other.sums())
+
   @parts.haze += other.parts.haze
   @parts.buildup += other.parts.buildup
   @parts.plume += other.parts.plume
@@ -55,6 +71,9 @@ pub fn Totals.add(edit self, other: Totals) {
 
 // The average reading, or none if the sensor never reported.
 pub fn Totals.mean_reading(self) -> Size? {
+  claim (result is none) == (@reported == 0)
+  claim if result is some(mean) { is_nearest(mean, @reading, @reported) }
+
   if @reported == 0 { none } else { rounded(@reading, @reported) }
 }
 
@@ -67,6 +86,25 @@ pub fn Totals.mean_parts(self) -> Parts? {
   }
 
   claim if @reported == 1 { result == some(@parts) }
+
+  // The top of each layer is at the whole number that's nearest to its true average.
+  claim if result is some(mean) {
+    is_nearest(mean.haze, @parts.haze, @reported)
+      and is_nearest(mean.haze + mean.buildup, @parts.haze + @parts.buildup, @reported)
+      and is_nearest(
+        mean.haze + mean.buildup + mean.plume,
+        @parts.haze + @parts.buildup + @parts.plume,
+        @reported,
+      )
+  }
+
+  // Rounding never moves a whole microgram between layers, so an empty layer stays empty.
+  claim if result is some(mean) {
+    is_within_one(mean.haze, @parts.haze, @reported)
+      and is_within_one(mean.buildup, @parts.buildup, @reported)
+      and is_within_one(mean.plume, @parts.plume, @reported)
+      and is_within_one(mean.unsplit, @parts.unsplit, @reported)
+  }
 
   if @reported == 0 { return none }
   haze_top = rounded(@parts.haze, @reported)
@@ -84,4 +122,13 @@ fn rounded(total: Size, count: Size) -> Size {
   require count > 0
 
   (total + count / 2) / count
+}
+
+// Whether `mean` is the whole number that's nearest to total / count. A half goes up.
+spec fn is_nearest(mean: Int, total: Int, count: Int) -> Bool {
+  -count <= 2 * (total - mean * count) < count
+}
+
+spec fn is_within_one(mean: Int, total: Int, count: Int) -> Bool {
+  -count < total - mean * count < count
 }

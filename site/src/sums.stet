@@ -1,0 +1,53 @@
+// What a sensor's totals should be, said the slow and obvious way. Only claims use this.
+import ./district { Sensor }
+import ./minute { Minute }
+
+pub spec data Sums {
+  haze: Int,
+  buildup: Int,
+  plume: Int,
+  unsplit: Int,
+  reading: Int,
+  reported: Int,
+  declined: Int,
+}
+
+pub spec fn sums_of(minutes: [Minute], sensor: Sensor) -> Sums {
+  Sums {
+    haze: minutes.sum(minute => if minute.peel(sensor) is :split(layers) {
+      Int(layers.haze)
+    } else {
+      0
+    }),
+    buildup: minutes.sum(minute => if minute.peel(sensor) is :split(layers) {
+      Int(layers.buildup)
+    } else {
+      0
+    }),
+    plume: minutes.sum(minute => if minute.peel(sensor) is :split(layers) {
+      Int(layers.plume)
+    } else {
+      0
+    }),
+    unsplit: minutes.sum(minute => if minute.peel(sensor) is :unsplit(whole) {
+      Int(whole)
+    } else {
+      0
+    }),
+    reading: minutes.sum(minute => Int(minute.reading(sensor) else 0)),
+    reported: minutes.count(minute => minute.reading(sensor) is not none),
+    declined: minutes.count(minute => minute.peel(sensor) is :unsplit(_)),
+  }
+}
+
+pub spec fn Sums.plus(self, other: Sums) -> Sums {
+  Sums {
+    haze: @haze + other.haze,
+    buildup: @buildup + other.buildup,
+    plume: @plume + other.plume,
+    unsplit: @unsplit + other.unsplit,
+    reading: @reading + other.reading,
+    reported: @reported + other.reported,
+    declined: @declined + other.declined,
+  }
+}
