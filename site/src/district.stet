@@ -22,7 +22,20 @@ pub data Sensor { neighborhood: Neighborhood, slot: Slot }
 pub fn Sensor.label(self) -> Text { "{@neighborhood.label} {@slot + 1}" }
 
 // A sensor's position in `all_sensors`.
-pub fn Sensor.index(self) -> Int { Int(@neighborhood) * sensors_per_neighborhood + @slot }
+pub fn Sensor.index(self) -> Int {
+  claim 0 <= result < sensor_count and sensor_at(result) == self
+
+  Int(@neighborhood) * sensors_per_neighborhood + @slot
+}
+
+pub fn sensor_at(index: Int) -> Sensor {
+  require 0 <= index < sensor_count
+
+  Sensor {
+    neighborhood: Neighborhood.all[index / sensors_per_neighborhood],
+    slot: index % sensors_per_neighborhood,
+  }
+}
 
 pub fn Neighborhood.sensors(self) -> List<Sensor> {
   claim result.size == sensors_per_neighborhood
@@ -31,5 +44,4 @@ pub fn Neighborhood.sensors(self) -> List<Sensor> {
   List.filled_by(sensors_per_neighborhood, slot => Sensor { neighborhood: self, slot })
 }
 
-pub const all_sensors: List<Sensor> =
-  Neighborhood.all.flat_map(neighborhood => neighborhood.sensors())
+pub const all_sensors: List<Sensor> = List.filled_by(sensor_count, index => sensor_at(index))

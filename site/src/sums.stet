@@ -51,3 +51,12 @@ pub spec fn Sums.plus(self, other: Sums) -> Sums {
     declined: @declined + other.declined,
   }
 }
+
+// A stretch of minutes can be added up in two pieces.
+pub proof fn sums_join(minutes: [Minute], start: Int, middle: Int, end: Int, sensor: Sensor) {
+  require 0 <= start <= middle <= end <= minutes.size
+  claim sums_of(minutes[start..end], sensor)
+    == sums_of(minutes[start..middle], sensor).plus(sums_of(minutes[middle..end], sensor))
+
+  prove identical(minutes[start..end], minutes[start..middle] + minutes[middle..end])
+}

@@ -1,49 +1,124 @@
 // Holds the winter's minutes, with totals by the quarter hour so that any zoom is quick to draw.
 import ./calendar { Period }
-import ./district { Sensor, all_sensors }
+import ./district { Sensor, sensor_at, sensor_count }
 import ./minute { Minute }
+import ./sums { Sums, sums_join, sums_of }
 import ./totals { Totals }
 
 pub const quarter_hour = 15
 
 // `quarters` has a list for each sensor, with the totals of every quarter hour that's complete.
 pub type Winter { pub readonly minutes: List<Minute>, quarters: List<List<Totals>> }
+  claim @quarters.size == sensor_count
+  claim every index, row in @quarters {
+    row.size == @minutes.size / quarter_hour and is_fresh(row, row.size, @minutes, index)
+  }
 
-pub fn Winter.new() -> Winter { Winter { minutes: [], quarters: all_sensors.map(_ => []) } }
+// Whether the first few totals in a sensor's row are those of their minutes.
+spec fn is_fresh(row: [Totals], count: Int, minutes: [Minute], index: Int) -> Bool {
+  every quarter in 0..count { row[quarter].sums() == quarter_sums(minutes, quarter, index) }
+}
+
+spec fn is_fresh_but(row: [Totals], from: Int, to: Int, minutes: [Minute], index: Int) -> Bool {
+  row.size == minutes.size / quarter_hour and every quarter in 0..row.size {
+    from <= quarter < to or row[quarter].sums() == quarter_sums(minutes, quarter, index)
+  }
+}
+
+spec fn quarter_sums(minutes: [Minute], quarter: Int, index: Int) -> Sums {
+  sums_of(minutes[quarter * quarter_hour..(quarter + 1) * quarter_hour], sensor_at(index))
+}
+
+pub fn Winter.new() -> Winter {
+  claim result.minutes.is_empty()
+
+  Winter { minutes: [], quarters: List.filled_by(sensor_count, _ => []) }
+}
 
 pub fn Winter.append(edit self, take minutes: List<Minute>) {
+  claim @minutes == old @minutes + old minutes
+
   first = @minutes.size / quarter_hour
   @minutes.append(minutes)
   for quarter in first..@minutes.size / quarter_hour {
-    for index, sensor in all_sensors { @quarters[index].push(@add_up(quarter, sensor)) }
+    invariant @quarters.size == sensor_count
+    invariant every at, row in @quarters {
+      row.size == quarter and is_fresh(row, row.size, @minutes, at)
+    }
+
+    for index in 0..sensor_count {
+      invariant @quarters.size == sensor_count
+      invariant every at, row in @quarters {
+        row.size == (if at < index { quarter + 1 } else { quarter })
+          and is_fresh(row, row.size, @minutes, at)
+      }
+
+      @quarters[index].push(add_up(@minutes, quarter, sensor_at(index)))
+    }
   }
 }
 
 // Puts these minutes in place of as many from `start` on.
 pub fn Winter.overwrite(edit self, start: Int, minutes: [Minute]) {
+  require 0 <= start <= @minutes.size - minutes.size
+  claim @minutes == (old @minutes)[..start] + minutes + (old @minutes)[start + minutes.size..]
+
   for at, minute in minutes { @minutes[start + at] = minute }
   last = min((start + minutes.size).ceil_div(quarter_hour), @minutes.size / quarter_hour)
+  prove every quarter in 0..@minutes.size / quarter_hour {
+    start / quarter_hour <= quarter < last
+      or identical(
+        @minutes[quarter * quarter_hour..(quarter + 1) * quarter_hour],
+        (old @minutes)[quarter * quarter_hour..(quarter + 1) * quarter_hour],
+      )
+  }
+
   for quarter in start / quarter_hour..last {
-    for index, sensor in all_sensors { @quarters[index][quarter] = @add_up(quarter, sensor) }
+    invariant @quarters.size == sensor_count
+    invariant every at, row in @quarters { is_fresh_but(row, quarter, last, @minutes, at) }
+
+    for index in 0..sensor_count {
+      invariant @quarters.size == sensor_count
+      invariant every at, row in @quarters {
+        is_fresh_but(row, if at < index { quarter + 1 } else { quarter }, last, @minutes, at)
+      }
+
+      @quarters[index][quarter] = add_up(@minutes, quarter, sensor_at(index))
+    }
   }
 }
 
-fn Winter.add_up(self, quarter: Int, sensor: Sensor) -> Totals {
-  Totals(@minutes[quarter * quarter_hour..(quarter + 1) * quarter_hour], sensor)
+fn add_up(minutes: [Minute], quarter: Int, sensor: Sensor) -> Totals {
+  Totals(minutes[quarter * quarter_hour..(quarter + 1) * quarter_hour], sensor)
 }
 
 // The winter is invented a piece at a time, so the end of a period may not have come yet.
 pub fn Winter.has(self, period: Period) -> Bool { period.end <= @minutes.size }
 
+// As much of the period as has come.
+pub spec fn Winter.during(self, period: Period) -> [Minute] {
+  @minutes[min(period.start, @minutes.size)..min(period.end, @minutes.size)]
+}
+
 // A sensor's totals over as much of the period as has come.
 pub fn Winter.totals(self, sensor: Sensor, period: Period) -> Totals {
+  claim result.sums() == sums_of(@during(period), sensor)
+
   end = min(period.end, @minutes.size)
   start = min(period.start, end)
   (first, last) = (start.ceil_div(quarter_hour), end / quarter_hour)
   if first >= last { return Totals(@minutes[start..end], sensor) }
 
   var totals = Totals(@minutes[start..first * quarter_hour], sensor)
-  for quarter in @quarters[sensor.index()][first..last] { totals.add(quarter) }
+  for done, quarter in @quarters[sensor.index()][first..last] {
+    invariant totals.sums() == sums_of(@minutes[start..(first + done) * quarter_hour], sensor)
+
+    spec reached = (first + done) * quarter_hour
+    proof sums_join(@minutes, start, reached, reached + quarter_hour, sensor)
+    totals.add(quarter)
+  }
+
+  proof sums_join(@minutes, start, last * quarter_hour, end, sensor)
   totals.add(Totals(@minutes[last * quarter_hour..end], sensor))
   totals
 }

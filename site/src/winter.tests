@@ -1,4 +1,5 @@
 import ./calendar { period_near }
+import ./district { all_sensors }
 import ./invent/inventor { Inventor }
 
 test "any period's totals are those of its minutes" {
