@@ -1,7 +1,8 @@
 // Turns a stretch of the winter into the columns and outlines that the lanes draw.
-import ./calendar { Period, day, hour, period_near }
+import ./calendar { Period, day, hour, period_near, winter_length }
 import ./district { Sensor }
-import ./totals { Parts }
+import ./sums { sums_of }
+import ./totals { Parts, is_mean_of }
 import ./winter { Winter }
 
 const most_columns = 480
@@ -12,8 +13,14 @@ const column_widths = [1, 2, 5, 15, 30, hour, 2 * hour, 3 * hour, day]
 // Columns are fixed to the clock and not to the screen, so they don't shimmer as the view moves.
 // The first and the last may stick out of it.
 pub data Columns { start: Int, width: Int, count: Int }
+  where 1 <= width <= day
+    and 0 <= count <= winter_length
+    and 0 <= start <= winter_length - count * width
+    and start % width == 0
 
 pub fn Columns.new(shown: Period) -> Columns {
+  claim result.start <= shown.start and shown.end <= result.start + result.count * result.width
+
   width = column_widths.first_where(minutes => minutes * most_columns >= shown.length())
     else panic("the widest columns cover the winter")
   first = shown.start / width
@@ -25,6 +32,13 @@ pub fn Columns.around(self, minute: Int) -> Period { period_near(minute - minute
 
 // A sensor's average in each column, which is all zeros where it was silent.
 pub fn Columns.means(self, winter: Winter, sensor: Sensor) -> List<Parts> {
+  claim result.size == @count
+  claim every column, mean in result {
+    (from, known) = (@start + column * @width, winter.minutes.size)
+    sums = sums_of(winter.minutes[min(from, known)..min(from + @width, known)], sensor)
+    if sums.reported == 0 { mean == Parts {} } else { is_mean_of(mean, sums) }
+  }
+
   List.filled_by(@count, column => {
     winter.totals(sensor, @around(@start + column * @width)).mean_parts() else Parts {}
   })

@@ -3,6 +3,7 @@ import ./calendar { Period }
 import ./district { Neighborhood, all_sensors }
 import ./minute { Minute }
 import ./ranking { Average, Standing, place_among, rank }
+import ./sums { pooled_sums }
 import ./totals { Totals }
 import ./winter { Winter }
 
@@ -49,6 +50,12 @@ fn average_plume(totals: Totals) -> F64 {
 }
 
 fn plain_averages(winter: Winter, period: Period) -> List<PlainAverage> {
+  claim result.size == Neighborhood.all.size
+  claim every row, plain in result {
+    pool = pooled_sums(winter.during(period), Neighborhood.all[row].sensors())
+    plain.reading.total == pool.reading and plain.reading.count == pool.reported
+  }
+
   averages = Neighborhood.all.map(neighborhood => {
     pool = winter.pooled(neighborhood.sensors(), period)
     Average { total: pool.reading, count: pool.reported }

@@ -40,6 +40,18 @@ pub spec fn sums_of(minutes: [Minute], sensor: Sensor) -> Sums {
   }
 }
 
+pub spec fn pooled_sums(minutes: [Minute], sensors: [Sensor]) -> Sums {
+  Sums {
+    haze: sensors.sum(sensor => sums_of(minutes, sensor).haze),
+    buildup: sensors.sum(sensor => sums_of(minutes, sensor).buildup),
+    plume: sensors.sum(sensor => sums_of(minutes, sensor).plume),
+    unsplit: sensors.sum(sensor => sums_of(minutes, sensor).unsplit),
+    reading: sensors.sum(sensor => sums_of(minutes, sensor).reading),
+    reported: sensors.sum(sensor => sums_of(minutes, sensor).reported),
+    declined: sensors.sum(sensor => sums_of(minutes, sensor).declined),
+  }
+}
+
 pub spec fn Sums.plus(self, other: Sums) -> Sums {
   Sums {
     haze: @haze + other.haze,

@@ -86,17 +86,7 @@ pub fn Totals.mean_parts(self) -> Parts? {
   }
 
   claim if @reported == 1 { result == some(@parts) }
-
-  // The top of each layer is at the whole number that's nearest to its true average.
-  claim if result is some(mean) {
-    is_nearest(mean.haze, @parts.haze, @reported)
-      and is_nearest(mean.haze + mean.buildup, @parts.haze + @parts.buildup, @reported)
-      and is_nearest(
-        mean.haze + mean.buildup + mean.plume,
-        @parts.haze + @parts.buildup + @parts.plume,
-        @reported,
-      )
-  }
+  claim if result is some(mean) { is_mean_of(mean, @sums()) }
 
   // Rounding never moves a whole microgram between layers, so an empty layer stays empty.
   claim if result is some(mean) {
@@ -122,6 +112,22 @@ fn rounded(total: Size, count: Size) -> Size {
   require count > 0
 
   (total + count / 2) / count
+}
+
+// Whether the top of each layer is at the whole number that's nearest to its true average.
+pub spec fn is_mean_of(mean: Parts, sums: Sums) -> Bool {
+  is_nearest(mean.haze, sums.haze, sums.reported)
+    and is_nearest(mean.haze + mean.buildup, sums.haze + sums.buildup, sums.reported)
+    and is_nearest(
+      mean.haze + mean.buildup + mean.plume,
+      sums.haze + sums.buildup + sums.plume,
+      sums.reported,
+    )
+    and is_nearest(
+      mean.haze + mean.buildup + mean.plume + mean.unsplit,
+      sums.reading,
+      sums.reported,
+    )
 }
 
 // Whether `mean` is the whole number that's nearest to total / count. A half goes up.

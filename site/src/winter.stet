@@ -2,7 +2,7 @@
 import ./calendar { Period }
 import ./district { Sensor, sensor_at, sensor_count }
 import ./minute { Minute }
-import ./sums { Sums, sums_join, sums_of }
+import ./sums { Sums, pooled_sums, sums_join, sums_of }
 import ./totals { Totals }
 
 pub const quarter_hour = 15
@@ -125,6 +125,8 @@ pub fn Winter.totals(self, sensor: Sensor, period: Period) -> Totals {
 
 // The totals of several sensors together.
 pub fn Winter.pooled(self, sensors: [Sensor], period: Period) -> Totals {
+  claim result.sums() == pooled_sums(@during(period), sensors)
+
   var pool = Totals.empty()
   for sensor in sensors { pool.add(@totals(sensor, period)) }
   pool
