@@ -43,7 +43,7 @@ view Page() {
       </section>
       <aside>
         <Verdict/>
-        if readings.stove is some(stove) { <StoveReport stove={stove}/> }
+        if readings.scene.stove is some(stove) { <StoveReport stove={stove}/> }
         <footer>
           <button class="ghost small" on.click={@is_explaining = true}>
             <Icon name={icons.info}/>

@@ -10,7 +10,7 @@ import ./timeline
 pub var budget: Budget = Link {}.budget
 
 pub live period = selection.period else timeline.in_view
-pub live report = report_on(readings.winter, @period)
+pub live report = report_on(readings.scene.winter, @period)
 pub live standings = @report?.standings else []
 pub live chosen = choose(@standings, @budget).map(standing => standing.neighborhood)
 

@@ -11,7 +11,7 @@ import ./experiment { StoveButton }
 import ./plot { Plot }
 
 pub view CloseUp(sensor: Sensor, means: List<Parts>) {
-  live totals = readings.winter.totals(sensor, findings.period)
+  live totals = readings.scene.winter.totals(sensor, findings.period)
   live has_unsplit = @totals.declined > 0 or means.any(parts => parts.unsplit > 0)
 
   <div class="close-up" id="close-up">

@@ -1,14 +1,15 @@
 // The button that lights a stove beside a sensor, and the account of what that did.
 import icons { Icon }
 import ../district { Sensor }
+import ../scene { Stove }
 import ../state/findings
-import ../state/readings { Stove }
+import ../state/readings
 
 pub view StoveButton(sensor: Sensor) {
-  live can_light =
-    findings.report is not none and readings.winter.totals(sensor, findings.period).reported > 0
+  live can_light = findings.report is not none
+    and readings.scene.winter.totals(sensor, findings.period).reported > 0
 
-  if readings.stove?.sensor == some(sensor) {
+  if readings.scene.stove?.sensor == some(sensor) {
     <button class="small" on.click={readings.put_out_stove()}>"Put the stove out"</button>
   } else {
     <button

@@ -14,12 +14,15 @@ test "a stove that burns all winter fools the plain average, and not the ranking
   tab = open_page()
   before = table_rows(tab)
   tab.click("Lane of Salkhit 1")
+  layers = tab.texts(css(".close-up p"))
   tab.click("Light a stove beside it")
   expect text_of(tab, ".stove p")
     == "Your stove beside Salkhit 1 burns through 1 Dec – 28 Feb. "
       + "By a plain average, Salkhit climbs from rank 6 to 1. By its own smoke, it stays at rank 6."
   expect table_rows(tab)[5].starts_with("6 Salkhit") and table_rows(tab)[5].ends_with("% 1")
+  expect tab.texts(css(".close-up p"))[3] != layers[3] and layers[3].starts_with("+ Stove plumes")
   tab.click("Put it out")
+  expect tab.texts(css(".close-up p")) == layers
   expect table_rows(tab) == before and tab.count(css(".stove")) == 0
 }
 

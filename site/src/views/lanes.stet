@@ -20,7 +20,7 @@ import ./surface { Surface }
 
 pub view Lanes() {
   live shown = timeline.drawn
-  live means = all_sensors.map(sensor => Columns(@shown).means(readings.winter, sensor))
+  live means = all_sensors.map(sensor => Columns(@shown).means(readings.scene.winter, sensor))
   live ceiling = lane_ceiling(@means, peeling.shown)
 
   <div class="ruler">

@@ -13,7 +13,8 @@ import ./surface { is_plain_press }
 pub view Overview() {
   var is_held = false
   live means = List.filled_by(winter_days, date => {
-    readings.winter.pooled(all_sensors, period_near(date * day, day)).mean_parts() else Parts {}
+    readings.scene.winter.pooled(all_sensors, period_near(date * day, day)).mean_parts()
+      else Parts {}
   })
 
   live left = percent_across(whole_winter, timeline.drawn.start)

@@ -8,7 +8,7 @@ import ../state/readings
 import ../totals { Totals }
 
 pub view Readout(sensor: Sensor, column: Period, across: F64) {
-  live totals = readings.winter.totals(sensor, column)
+  live totals = readings.scene.winter.totals(sensor, column)
 
   <div class="readout" class.flipped={across > 0.5} style.left="{100.0 * across}%">
     <p><b>{sensor.label()}</b> " {column.text()}"</p>
@@ -16,7 +16,7 @@ pub view Readout(sensor: Sensor, column: Period, across: F64) {
       <p>"This sensor wasn't reporting."</p>
     } else if column.length() == 1 and @totals.declined == 1 {
       <p class="sum"><span>"Reading " <b>"{@totals.reading}"</b></span></p>
-      <p>{why_declined(readings.winter.minutes[column.start], sensor)}</p>
+      <p>{why_declined(readings.scene.winter.minutes[column.start], sensor)}</p>
     } else {
       <Sum
         totals={@totals}

@@ -1,5 +1,6 @@
 // Buttons that go straight to the evenings that are worth a look.
 import ../calendar { Period, whole_winter }
+import ../scene { Stove }
 import ../sights { Sight, Visit, plan_visit }
 import ../state/findings
 import ../state/opened
@@ -12,7 +13,8 @@ pub view Tour() {
   var latest: Visit? = none
 
   // A caption only stays for as long as it's true of what's on the page.
-  live current = if @latest is some(visit) and is_current(visit, findings.period, readings.stove) {
+  live current = if @latest is some(visit)
+      and is_current(visit, findings.period, readings.scene.stove) {
     @latest
   } else {
     none
@@ -20,7 +22,7 @@ pub view Tour() {
 
   fn go_to(sight: Sight) {
     readings.put_out_stove()
-    visit = plan_visit(readings.winter, sight)
+    visit = plan_visit(readings.scene.winter, sight)
     if sight == :decoy and visit.sensor is some(sensor) {
       readings.light_stove(sensor, visit.period)
     }
@@ -38,7 +40,7 @@ pub view Tour() {
       <button
         class="small"
         aria-current={@current?.sight == some(sight)}
-        disabled={not readings.winter.has(whole_winter)}
+        disabled={not readings.scene.winter.has(whole_winter)}
         on.click={go_to(sight)}
       >
         {sight.label}
@@ -50,7 +52,7 @@ pub view Tour() {
   </nav>
 }
 
-fn is_current(visit: Visit, ranked: Period, stove: readings.Stove?) -> Bool {
+fn is_current(visit: Visit, ranked: Period, stove: Stove?) -> Bool {
   visit.period == ranked
     and stove?.sensor == if visit.sight == :decoy { visit.sensor } else { none }
 }
