@@ -48,6 +48,13 @@ pub fn is_ahead(rival: Average, own: Average, length: Int) -> Bool {
 // The smokiest is in place 1, and a tie shares its place.
 pub fn place_among(own: Average, rivals: [Average], length: Int) -> Int? {
   claim (result is none) == (own.count <= 0 or 2 * own.count < length)
+  claim if result is some(place) {
+    place - 1 == rivals.count(rival => {
+      rival.count > 0
+        and 2 * rival.count >= length
+        and rival.total * own.count > own.total * rival.count
+    })
+  }
 
   if not is_ranked(own, length) { return none }
   1 + rivals.count(rival => is_ahead(rival, own, length))
