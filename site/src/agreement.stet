@@ -80,6 +80,17 @@ pub proof fn lone_spike_never_raises_level(before: [Smoke?], after: [Smoke?], se
   require is_lone_spike(before, after, sensor)
   claim (shared_level(after) is none) == (shared_level(before) is none)
   claim (shared_level(after) else 0) <= (shared_level(before) else 0)
+
+  // A level has two backers at least, and they're close to each other, so the spike isn't one.
+  if shared_level(after) is some(level) and level > 0 {
+    prove not backs(after[sensor], level) by {
+      if backs(after[sensor], level) {
+        count_differs_at(after, sensor, _ => false, reading => backs(reading, level))
+      }
+    }
+
+    level_rests_on_its_backers(before, after, level)
+  }
 }
 
 // Readings that don't back the level aren't what holds it up, so it would be at least as high
