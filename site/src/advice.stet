@@ -50,25 +50,7 @@ proof fn funded_up_to(standings: [Standing], budget: Size, last: Size) {
     standings.filter(standing => is_funded(standing, standings, budget)),
   )
 
-  prove every own in standings { deserves(own, last) == is_funded(own, standings, budget) } by {
-    place = own.place else 0
-    if place <= last {
-      claimants_grow(standings, place, last)
-    } else {
-      claimants_grow(standings, last + 1, place)
-    }
-  }
-
-  filter_same(
-    standings,
-    standing => deserves(standing, last),
-    standing => is_funded(standing, standings, budget),
-  )
-}
-
-proof fn claimants_grow(standings: [Standing], fewer: Int, more: Int) {
-  require fewer <= more
-  claim claimants(standings, fewer) <= claimants(standings, more)
+  prove every own in standings { deserves(own, last) == is_funded(own, standings, budget) }
 }
 
 // Whether a neighborhood is in the first few places, and adds any smoke at all.

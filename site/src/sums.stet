@@ -69,6 +69,4 @@ pub proof fn sums_join(minutes: [Minute], start: Int, middle: Int, end: Int, sen
   require 0 <= start <= middle <= end <= minutes.size
   claim sums_of(minutes[start..end], sensor)
     == sums_of(minutes[start..middle], sensor).plus(sums_of(minutes[middle..end], sensor))
-
-  prove identical(minutes[start..end], minutes[start..middle] + minutes[middle..end])
 }

@@ -19,6 +19,7 @@ spec fn is_fresh(row: [Totals], count: Int, minutes: [Minute], index: Int) -> Bo
   every quarter in 0..count { row[quarter].sums() == quarter_sums(minutes, quarter, index) }
 }
 
+// The same for a whole row, apart from a stretch that has yet to be added up again.
 spec fn is_fresh_but(row: [Totals], from: Int, to: Int, minutes: [Minute], index: Int) -> Bool {
   row.size == minutes.size / quarter_hour and every quarter in 0..row.size {
     from <= quarter < to or row[quarter].sums() == quarter_sums(minutes, quarter, index)
@@ -41,13 +42,7 @@ pub fn Winter.append(edit self, take minutes: List<Minute>) {
   first = @minutes.size / quarter_hour
   @minutes.append(minutes)
   for quarter in first..@minutes.size / quarter_hour {
-    invariant @quarters.size == sensor_count
-    invariant every at, row in @quarters {
-      row.size == quarter and is_fresh(row, row.size, @minutes, at)
-    }
-
     for index in 0..sensor_count {
-      invariant @quarters.size == sensor_count
       invariant every at, row in @quarters {
         row.size == (if at < index { quarter + 1 } else { quarter })
           and is_fresh(row, row.size, @minutes, at)
@@ -65,6 +60,8 @@ pub fn Winter.overwrite(edit self, start: Int, minutes: [Minute]) {
 
   for at, minute in minutes { @minutes[start + at] = minute }
   last = min((start + minutes.size).ceil_div(quarter_hour), @minutes.size / quarter_hour)
+
+  // The quarter hours that aren't added up again have the minutes that they had.
   prove every quarter in 0..@minutes.size / quarter_hour {
     start / quarter_hour <= quarter < last
       or identical(
