@@ -29,41 +29,63 @@ It's written in Stet, whose pages are experimental, and it has only been tried i
    sensor backs a level if it reads that much, or up to 10 µg/m³ plus 15% more.
 2. The **haze** is the second lowest of the neighborhoods' levels.
 3. A reading is haze up to that height. Above it, it's **buildup**, unless it's too high to back the
-   level, or the haze if that's higher. Then the part above that is a **plume**.
+   level, or the haze if that's higher. Then the part above that is a **plume**. If the sensors agree
+   on nothing, their lowest reading stands in for the level here.
 4. A neighborhood **adds** its level less the haze, or nothing if it's below the haze. It's ranked by
    the average of that over the minutes that could be split, if those are at least half of the
    period. A tie shares its place.
 
 ## The rules
 
-These are proved, for any readings from 0 to 9999 and not only for the invented ones.
+### Proved
 
-- **The three layers add up to the whole-number reading** (`Minute.peel`). The whole-number averages
-  over a longer time add up too, with whatever wasn't split as a fourth part (`Totals.mean_parts`).
+These hold for any readings from 0 to 9999, and not only for the invented ones.
+
+- **The three layers add up to the whole-number reading,** and each ends where the steps above say
+  (`Minute.peel`, `shared_level`, `city_haze`).
+- **Where too few were reporting, a reading isn't split,** and otherwise it always is
+  (`Minute.peel`). It takes 3 of the neighborhood's 5 sensors, and that many in 4 of the 6
+  neighborhoods. A minute that isn't split is left out of the neighborhood's average.
 - **A spike seen by one sensor alone never raises its neighborhood's rank**
   (`lone_spikes_never_raise_rank`). That holds for any period, and any number of spikes at that
   neighborhood's sensors, one to a minute. A spike is alone if it's more than 10 µg/m³ plus 15% from
   every neighbor's reading. The stove that you can light only adds such spikes (`with_stove`).
-- **A reading that's drawn with a plume never raises its neighborhood's rank**
+- **A minute's reading that's drawn with a plume never raises its neighborhood's rank**
   (`plumes_never_raise_rank`), even if it isn't alone, and even several in one minute. Whatever those
-  sensors had read instead, the figure would have been no lower and the rank no lower.
-- **Where too few were reporting, a reading isn't split,** and otherwise it always is
-  (`Minute.peel`). It takes 3 of the neighborhood's 5 sensors, and that many in 4 of the 6
-  neighborhoods. A minute that isn't split is left out of the neighborhood's average.
-- Of two ranked neighborhoods, the one with the higher average comes first (`smokier_comes_first`).
+  sensors had read instead, the figure would have been no lower and the rank no lower. But this and
+  the last rule [don't cover the whole of a real plume](#where-the-proofs-about-spikes-stop).
+- **A neighborhood adds its level less the haze** (`Minute.buildup`). Whatever it's charged in a
+  minute, most of its reporting sensors have at least that much buildup, and no plume
+  (`charged_smoke_is_drawn_as_buildup`).
+- **The smokier comes first.** A neighborhood's place is one more than the number of ranked ones with
+  a higher average (`place_among`, `smokier_comes_first`).
 - **The money goes to the smokiest** (`choose`, `money_goes_to_the_smokiest`). A neighborhood is
   picked exactly when it's ranked, adds some smoke, and there's money for it and for every ranked one
-  that adds as much or more. They're listed with the smokiest first. A neighborhood's own lone spikes
-  and plumes never win it money that it wouldn't have had.
+  that adds as much or more. They're listed with the smokiest first. A neighborhood's own lone spikes,
+  and its readings with a plume, never win it money that it wouldn't have had.
+- **The totals behind the lanes and the card are those of the minutes,** layer by layer
+  (`Winter.totals`, `Winter.pooled`), and each column of a lane is the average of its own minutes
+  (`Columns.means`). That stays true while the winter is invented, and as stoves are lit and put out.
+- **The whole-number averages add up too,** with whatever wasn't split as a fourth part. Each is less
+  than 1 µg/m³ from its true average, so an empty layer stays empty (`Totals.mean_parts`).
+- **Putting a stove out gives back the minutes that were invented,** however many were lit before it.
+  The places that it reports never have its neighborhood climb by its own smoke (`Scene`).
 
-The rest is only tested:
+### Checked as the page runs
 
-- Where the boundaries between the layers fall, against cases that were worked out by hand.
+The proofs are about calls that return. They don't say that the page never stops at a guard, such as
+those that a sum fits its type, or that a period and its columns lie inside the winter.
+
+### Only tested
+
+- All that the page draws and does. The proofs end at the numbers, and don't cover the outlines, the
+  words of the advice and its cautions, or which sensor, period and budget a view asks about. Page
+  tests read back the lanes, the table, the card and the picture, and compare them with sums of
+  their own.
+- The places by a plain average, and the haze and the plumes in the picture.
+- That the stove adds any smoke, and in what puffs.
 - That the ranking finds the smoke that was really invented. For three winters, it has the true
   order, and each figure is less than 20 µg/m³ too low.
-- The totals by the quarter hour that the lanes are drawn from, the plain average, and all that the
-  page draws and does. Page tests read back the lanes, the table, the card and the picture, and
-  compare them with sums of their own.
 
 ## Where the proofs about spikes stop
 
@@ -78,6 +100,8 @@ nothing about this case. The invented plumes do make them. When that was measure
 evenings of winters 1 to 3, a neighborhood's own plumes raised its rank twice, and its figure by
 2.7 µg/m³ at most.
 
+- A column that's wider than a minute is an average, so one that shows a plume may have such
+  readings in it too.
 - Plumes that happen to match at most of a neighborhood's sensors count too, and are drawn as
   buildup.
 - The proofs compare a spike with another reading, and not with silence. A sensor with a plume is
@@ -95,9 +119,10 @@ evenings of winters 1 to 3, a neighborhood's own plumes raised its rank twice, a
 
 ## The code
 
-All of it is in site/src. The rules are in agreement, haze, minute and ranking, in that order, and
-lone_spikes, drawn_plumes and lower_levels have the proofs that span them.
-invent/ makes the readings, state/ has the vars, and views/ draws them.
+All of it is in site/src. The rules are in agreement, haze, minute, ranking and advice, in that order.
+lone_spikes, drawn_plumes, lower_levels and funding have the proofs that span them. totals, winter and
+scene keep the sums that are drawn, and sums says what those should be. invent/ makes the readings,
+state/ has the vars, and views/ draws them.
 
 The page uses Stet's look, data_table, gestures, range_slider, dialog, shortcuts and icons. It leaves
 out two parts that might have fitted. extra/zoomable magnifies a picture in both directions, but the
