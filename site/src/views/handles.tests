@@ -1,5 +1,6 @@
-import test_tabs { open_tab }
-import ../calendar { day, hour }
+import test_tabs { open_tab, wait }
+import ../calendar { Period, day, hour, period_near }
+import ../link { period_code, read_link }
 import ../reading_back { go, open_page, text_of }
 
 with test_tabs
@@ -34,4 +35,52 @@ test "moving the start of one hour in a view of days leaves its end alone" {
   expect text_of(tab, "#ranked-period b") == "15 Jan, 19:00 – 20:00"
   tab.press_in("Start of the period", "left")
   expect text_of(tab, "#ranked-period b") == "14 Jan, 00:00 – 15 Jan, 20:00"
+}
+
+// The views have columns of a minute, 5 minutes and a day. The periods lie inside them, across
+// either edge, round them and beside them, and one is shorter than a column.
+test "a handle moves its own end, the way that it's pushed" {
+  set_time_limit(2m)
+  view = period_near(10 * day + 7, each(6 * hour, day, 70 * day))
+  (inside, far) = (view.start + view.length() / 3, view.end + 2 * day + 1)
+  (start, end) = each(
+    (inside, inside + view.length() / 3),
+    (inside, inside + 1),
+    (3, inside),
+    (inside, far),
+    (3, far),
+    (3, day),
+    (far, far + day),
+  )
+  var before = Period { start, end }
+  tab = open_tab("/?view={period_code(view)}&rank={period_code(before)}")
+
+  // The handles don't need the winter, which is invented as frames are drawn.
+  tab.set_frame_rate(1)
+  for key in ["left", "right"] {
+    for handle in ["Start", "End"] {
+      tab.press_in("{handle} of the period", key)
+      wait(450ms)
+      after = selected_in(tab.address())
+      (was, now) = if handle == "Start" {
+        (before.start, after.start)
+      } else {
+        (before.end, after.end)
+      }
+
+      expect if handle == "Start" { after.end == before.end } else { after.start == before.start }
+      expect if key == "right" { now >= was } else { now <= was }
+
+      // It has to move if it's in view, and isn't pushed against the other.
+      expect now != was or not view.has(was) or before.length() < view.length() / 4
+      before = after
+    }
+  }
+}
+
+fn selected_in(address: Str) -> Period {
+  link = read_link(
+    name => address.split('&').list().filter_map(part => part.strip_prefix("{name}=")).first()
+  )
+  link.selected else panic("a period is selected")
 }
