@@ -30,6 +30,26 @@ pub fn Columns.new(shown: Period) -> Columns {
 // The minutes of the column that has this one in it.
 pub fn Columns.around(self, minute: Int) -> Period { period_near(minute - minute % @width, @width) }
 
+// A period with its start moved. If that would leave nothing, it keeps what's in its last column.
+pub fn Columns.move_start(self, period: Period, to: Int) -> Period {
+  require to >= 0
+  claim result.end == period.end
+  claim if to < period.end { result.start == to } else { result.start >= period.start }
+
+  start = if to < period.end { to } else { max(period.start, @around(period.end - 1).start) }
+  Period { start, end: period.end }
+}
+
+// The same for its end.
+pub fn Columns.move_end(self, period: Period, to: Int) -> Period {
+  require to <= winter_length
+  claim result.start == period.start
+  claim if to > period.start { result.end == to } else { result.end <= period.end }
+
+  end = if to > period.start { to } else { min(period.end, @around(period.start).end) }
+  Period { start: period.start, end }
+}
+
 // A sensor's average in each column, which is all zeros where it was silent.
 pub fn Columns.means(self, winter: Winter, sensor: Sensor) -> List<Parts> {
   claim result.size == @count

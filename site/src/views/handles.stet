@@ -1,6 +1,5 @@
 // Two handles above the lanes for the ends of the ranked period, which the keyboard can move too.
 import widgets/range_slider { Range }
-import ../calendar { period_near }
 import ../chart { Columns }
 import ../state/findings
 import ../state/selection
@@ -11,19 +10,25 @@ pub view Handles() {
   live columns = Columns(timeline.in_view)
   live end = @columns.start + @columns.count * @columns.width
 
-  task follow_the_period {
-    restart on findings.period, @columns
-
-    @range = Range {
-      low: findings.period.start.clamp(@columns.start, @end),
-      high: findings.period.end.clamp(@columns.start, @end),
-    }
+  // The handles can only stand between the columns in view, and the period's ends may be elsewhere.
+  live resting = Range {
+    low: @columns.around(findings.period.start).start.clamp(@columns.start, @end),
+    high: @columns.around(findings.period.end - 1).end.clamp(@columns.start, @end),
   }
 
-  // Handles that are pushed together still hold one column between them.
+  task follow_the_period {
+    restart on @resting
+
+    @range = @resting
+  }
+
+  // So an end only changes if its own handle has moved.
   fn select() {
-    start = min(@range.low, @end - @columns.width)
-    selection.set(period_near(start, max(@range.high - start, @columns.width)))
+    var period = findings.period
+    if @range.low != @resting.low { period = @columns.move_start(period, @range.low) }
+    if @range.high != @resting.high { period = @columns.move_end(period, @range.high) }
+    selection.set(period)
+    @range = @resting
   }
 
   <div class="handles" on.input={select()}>
