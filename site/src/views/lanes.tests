@@ -1,7 +1,7 @@
 import test_tabs { css }
 import ../calendar { day, period_near }
 import ../chart { Layer }
-import ../reading_back { expected_tops, invented, lane_top, open_page }
+import ../reading_back { expected_tops, invented, lane_top, number, open_page, text_of }
 
 with test_tabs
 
@@ -17,4 +17,16 @@ test "each lane draws its own sensor's layers, from December to February" {
     drawn = Layer.all.map(layer => lane_top(tab, sensor, layer, column.start))
     expect drawn == expected_tops(minutes, sensor, column)
   }
+}
+
+test "the lanes show the readings in a blackout, when none of them is split" {
+  set_time_limit(2m)
+  tab = open_page("/?view=61620-61740")
+  expect text_of(tab, "#headline") == "Nobody can be ranked."
+  ceiling = number((tab.attribute(css("#lane-0 svg"), "viewBox") else "").words().list()[3])
+  (ridge, hollow) = (all_sensors[0], all_sensors[12])
+  expect 0
+    < lane_top(tab, ridge, :unsplit, 61620)
+    < lane_top(tab, hollow, :unsplit, 61620)
+    <= ceiling
 }
