@@ -29,3 +29,25 @@ test "one freak column doesn't flatten the rest" {
   lane[7].buildup = 900
   expect lane_ceiling([lane], Layer.all) == 100
 }
+
+// These are small, so that a lane is often all of one kind.
+type Height = Int where 0 <= it <= 900
+type Column = silent | split(haze: Height, buildup: Height, plume: Height) | unsplit(Height)
+type Lane = List<Column> where 1 <= it.size <= 6
+
+test "only plumes can fill most of a lane, whatever is peeled off" (
+  drawn: List<Lane>,
+  peeled: List<Layer>,
+) {
+  lanes = drawn.map(lane => lane.map(column => match column {
+    :silent => Parts {}
+    :split(haze, buildup, plume) => Parts { haze, buildup, plume }
+    :unsplit(unsplit) => Parts { unsplit }
+  }))
+
+  shown = Layer.all.filter(layer => not peeled.has(layer))
+  (ceiling, steady) = (lane_ceiling(lanes, shown), shown.filter(layer => layer != :plume))
+  for lane in lanes {
+    expect 2 * lane.count(parts => stack_height(parts, steady) > ceiling) <= lane.size
+  }
+}
