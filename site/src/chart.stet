@@ -108,5 +108,13 @@ pub fn lane_ceiling(lanes: [List<Parts>], shown: [Layer]) -> Int {
   shared = shown.filter(layer => layer is :haze | :buildup)
   measured = if shared.is_empty() { shown } else { shared[..] }
   heights = lanes.flat_map(lane => lane.map(parts => stack_height(parts, measured))).sorted()
-  round_ceiling(heights[..heights.size - heights.size / 400].last() else 0)
+  tallest = heights[..heights.size - heights.size / 400].last() else 0
+
+  // Readings that weren't split still have their plumes in them, so only half of a lane has to fit.
+  steady = shown.filter(layer => layer != :plume)
+  round_ceiling(max(tallest, lanes.map(lane => median_height(lane, steady)).max() else 0))
+}
+
+fn median_height(lane: [Parts], layers: [Layer]) -> Int {
+  lane.map(parts => stack_height(parts, layers)).sorted()[..lane.size.ceil_div(2)].last() else 0
 }

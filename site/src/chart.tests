@@ -30,6 +30,11 @@ test "one freak column doesn't flatten the rest" {
   expect lane_ceiling([lane], Layer.all) == 100
 }
 
+test "nor do the plumes in readings that weren't split" {
+  lane = [140, 900, 130, 700, 120].map(unsplit => Parts { unsplit })
+  expect lane_ceiling([lane], Layer.all) == 150
+}
+
 // These are small, so that a lane is often all of one kind.
 type Height = Int where 0 <= it <= 900
 type Column = silent | split(haze: Height, buildup: Height, plume: Height) | unsplit(Height)
