@@ -1,3 +1,4 @@
+import ./agreement { Smoke }
 import ./calendar { period_near }
 import ./examples { even }
 
@@ -14,4 +15,27 @@ test "a plume at one sensor fools the plain average, and not the ranking" {
   expect report.haze.value() == some(100.0) and report.plumes[15] == 500.0
   expect report.wrongly_blamed(2) == [:zakh] and report.wrongly_blamed(3).is_empty()
   expect report_on(winter, period_near(1, 3)) is none
+}
+
+// The report on a minute with these levels, and a plume this high at one sensor of each row.
+fn report_with(levels: [Smoke?; 6], plumes: [Int]) -> Report {
+  var readings = even(levels).readings
+  for row, plume in plumes {
+    readings[row][0] = levels[row].map(level => Smoke(level + plume))
+  }
+
+  var winter = Winter()
+  winter.append([Minute(readings)])
+  report_on(winter, period_near(0, 1)) else panic("the winter has that period")
+}
+
+test "a plain average wouldn't have paid for a tie that the money doesn't cover" {
+  report = report_with([100, 100, 200, 120, 100, 100], [0, 0, 0, 400, 0, 0])
+  expect report.plain.map(plain => plain.place) == [3, 3, 1, 1, 3, 3]
+  expect report.wrongly_blamed(1).is_empty()
+}
+
+test "a plain average would have paid for a neighborhood that adds nothing" {
+  report = report_with([100, 100, 200, 100, 100, 100], [0, 0, 0, 400, 0, 0])
+  expect report.wrongly_blamed(2) == [:zakh]
 }
