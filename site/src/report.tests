@@ -39,3 +39,26 @@ test "a plain average would have paid for a neighborhood that adds nothing" {
   report = report_with([100, 100, 200, 100, 100, 100], [0, 0, 0, 400, 0, 0])
   expect report.wrongly_blamed(2) == [:zakh]
 }
+
+// With so few values, most cases have ties. Two rows are always clean, so the haze is 100.
+type Few = Int where 0 <= it <= 2
+type Money = Int where 1 <= it <= 3
+
+test "it names those that only a plain average pays for" (
+  adds: [Few; 4],
+  plumes: [Few; 4],
+  budget: Money,
+) {
+  (own, spikes) = (adds.map(add => Int(add)) + [0, 0], plumes.map(plume => Int(plume)) + [0, 0])
+  var levels: [Smoke?; 6] = [100; 6]
+  for row, add in own { levels[row] = Smoke(100 + 100 * add) }
+  report = report_with(levels, spikes.map(spike => 500 * spike))
+  plain = List.filled_by(6, row => 1 + own[row] + spikes[row])
+  expect report.wrongly_blamed(budget) == Neighborhood.all.filter(area => {
+    is_paid(plain, Int(area), budget) and not is_paid(own, Int(area), budget)
+  })
+}
+
+fn is_paid(scores: [Int], row: Int, budget: Int) -> Bool {
+  scores[row] > 0 and scores.count(score => score >= scores[row]) <= budget
+}
