@@ -25,6 +25,10 @@ pub fn choose(standings: [Standing], budget: Size) -> List<Standing> {
   []
 }
 
+pub fn paid_for(standings: [Standing], budget: Size) -> List<Neighborhood> {
+  choose(standings, budget).map(standing => standing.neighborhood)
+}
+
 // Whether it adds smoke, and the money covers it along with all that are ahead of it or tied.
 pub spec fn is_funded(own: Standing, standings: [Standing], budget: Int) -> Bool {
   own.buildup.total > 0

@@ -1,4 +1,5 @@
 // All that the page says about one period.
+import ./advice { paid_for }
 import ./calendar { Period }
 import ./district { Neighborhood, all_sensors }
 import ./minute { Minute }
@@ -65,12 +66,16 @@ fn plain_averages(winter: Winter, period: Period) -> List<PlainAverage> {
   averages.map(reading => PlainAverage { reading, place: place_among(reading, averages, 0) })
 }
 
-// Those that a plain average would have paid for, though others add more smoke than they do.
-pub fn Report.wrongly_blamed(self, budget: Int) -> List<Neighborhood> {
-  Neighborhood.all.filter(neighborhood => {
-    @plain[Int(neighborhood)].place is some(plain)
-      and plain <= budget
-      and @standings[Int(neighborhood)].place is some(own)
-      and own > budget
+// Those that a plain average would have paid for, and the ranking doesn't. One that can't be ranked
+// is left out, since the plain average may be right about it.
+pub fn Report.wrongly_blamed(self, budget: Size) -> List<Neighborhood> {
+  by_plain_average = Neighborhood.all.map(neighborhood => {
+    plain = @plain[Int(neighborhood)]
+    Standing { neighborhood, buildup: plain.reading, place: plain.place }
+  })
+
+  (blamed, paid) = (paid_for(by_plain_average, budget), paid_for(@standings, budget))
+  Neighborhood.all.filter(area => {
+    blamed.has(area) and not paid.has(area) and @standings[Int(area)].place is not none
   })
 }

@@ -62,3 +62,12 @@ test "it names those that only a plain average pays for" (
 fn is_paid(scores: [Int], row: Int, budget: Int) -> Bool {
   scores[row] > 0 and scores.count(score => score >= scores[row]) <= budget
 }
+
+test "a neighborhood that can't be ranked isn't said to be wrongly blamed" {
+  var readings = even([100, 100, 200, 100, 100, 100]).readings
+  readings[3] = [500, 500, none, none, none]
+  var winter = Winter()
+  winter.append([Minute(readings)])
+  report = report_on(winter, period_near(0, 1)) else panic("the winter has that period")
+  expect report.plain[3].place == some(1) and report.wrongly_blamed(1).is_empty()
+}

@@ -1,5 +1,5 @@
 // What the page has found for the period that's being ranked.
-import ../advice { choose }
+import ../advice { paid_for }
 import ../link { Budget, Link }
 import ../report { report_on }
 import ./readings
@@ -12,6 +12,6 @@ pub var budget: Budget = Link {}.budget
 pub live period = selection.period else timeline.in_view
 pub live report = report_on(readings.scene.winter, @period)
 pub live standings = @report?.standings else []
-pub live chosen = choose(@standings, @budget).map(standing => standing.neighborhood)
+pub live chosen = paid_for(@standings, @budget)
 
 pub fn set_budget(count: Budget) { @budget = count }
