@@ -34,3 +34,22 @@ test "each sight sets the page up afresh, and its caption goes when it's no long
 test "there's nothing to visit until the winter has been invented" {
   expect open_tab("/").is_disabled("The worst evening")
 }
+
+test "the stove's caption doesn't come back for a stove on another evening" {
+  set_time_limit(2m)
+  tab = open_page()
+  hint = text_of(tab, "#caption")
+  for button in [
+    "Try to fool it",
+    "Later",
+    "Put the stove out",
+    "Light a stove beside it",
+    "Earlier",
+  ] {
+    go(tab, button)
+  }
+
+  expect text_of(tab, "#in-view") == "9 Dec, 18:00 – 24:00"
+    and tab.has_text(css(".stove"), "10 Dec")
+  expect text_of(tab, "#caption") == hint
+}
