@@ -1,5 +1,9 @@
 import test_tabs { css, open_tab }
+import ../calendar { day, hour, period_near }
+import ../district { all_sensors }
+import ../ranking { Average }
 import ../reading_back { go, open_page, text_of }
+import ../report { Report }
 
 with test_tabs
 
@@ -52,4 +56,24 @@ test "the stove's caption doesn't come back for a stove on another evening" {
   expect text_of(tab, "#in-view") == "9 Dec, 18:00 – 24:00"
     and tab.has_text(css(".stove"), "10 Dec")
   expect text_of(tab, "#caption") == hint
+}
+
+test "a caption only stays while the period and the stove are as its visit left them" {
+  (visited, other) = (period_near(0, hour), period_near(day, hour))
+  (sight, ranked) = (each(Sight.all), each(visited, other))
+  visit = Visit { sight, period: visited, sensor: all_sensors[0], caption: "" }
+  report = Report {
+    period: each(visited, other),
+    standings: [],
+    plain: [],
+    haze: Average {},
+    plumes: [],
+  }
+
+  lit = Stove { sensor: all_sensors[each(0, 1)], before: report, after: report }
+  stove = each(none, some(lit))
+
+  is_its_own_stove = stove is not none and lit.sensor == all_sensors[0] and report.period == visited
+  expect is_current(visit, ranked, stove)
+    == (ranked == visited and if sight == :decoy { is_its_own_stove } else { stove is none })
 }
