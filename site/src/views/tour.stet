@@ -53,6 +53,7 @@ pub view Tour() {
 }
 
 fn is_current(visit: Visit, ranked: Period, stove: Stove?) -> Bool {
-  visit.period == ranked
-    and stove?.sensor == if visit.sight == :decoy { visit.sensor } else { none }
+  if visit.period != ranked { return false }
+  if visit.sight != :decoy { return stove is none }
+  stove?.sensor == visit.sensor and stove?.before.period == some(visit.period)
 }
