@@ -24,10 +24,11 @@ pub type Scene {
       and lit.before.standings == rank(@unstoked)
       and lit.after.standings == rank(@winter.minutes[period.start..period.end])
   }
-  // They never say that it raised its neighborhood's rank.
+  // They never say that it raised its neighborhood's rank, or gave it one.
   claim if @stove is some(lit) {
     own = Int(lit.sensor.neighborhood)
-    (lit.after.standings[own].place else 0) >= (lit.before.standings[own].place else 0)
+    (was, now) = (lit.before.standings[own].place, lit.after.standings[own].place)
+    (now is none) == (was is none) and (now else 0) >= (was else 0)
   }
 
 // The minutes as they were invented, with no stove.
@@ -54,6 +55,9 @@ pub fn Scene.light_stove(edit self, sensor: Sensor, period: Period) {
   claim @invented() == (old self).invented()
   claim (@stove is none) == (period.end > @winter.minutes.size)
   claim if @stove is some(lit) { lit.sensor == sensor and lit.before.period == period }
+  claim if @stove is not none {
+    @winter.minutes[period.start..period.end] == with_stove(@unstoked, sensor)
+  }
 
   @put_out_stove()
   before = report_on(@winter, period) else return
