@@ -12,12 +12,38 @@ places and the readings are all made up.
 
 It's written in Stet, whose pages are experimental, and it has only been tried in Chromium.
 
+## Questions for the owner
+
+The counts were measured once, with money for two. Each link goes after the page's address.
+
+1. **Is it enough that only a plume's lone minutes can't raise a rank?** The spec says that a spike
+   at one sensor never does, but [the edges of a real plume
+   can](#where-the-proofs-about-spikes-stop). In winter 1, a neighborhood's own plumes won it money
+   in 18 of 8,640 quarter hours, in one of 2,160 hours (`?rank=47460-47520`), and on no evening or
+   day. The page could give no advice on a period that short.
+2. **May plumes cost a neighborhood its money?** They can lower its figure, and in winter 1 they
+   lost it the money on 2 of the 90 days. So can your stove: try Khonkhor 1 at `?view=48600-48960`.
+   Making up for that could let a spike raise a rank.
+3. **May the haze drop to 0 when two neighborhoods' sensors agree on nothing?** The whole city's
+   smoke is then drawn as buildup, and charged to the other four. That happens in about 60 minutes
+   of a winter. At `?rank=72481-72482`, every sensor reads 193 or more, and clean Bulag adds 218.
+   Skipping such a minute, or guessing its haze, could also let a spike raise a rank. The page could
+   mark those minutes.
+4. **Is half of a period enough to be ranked on?** A neighborhood that's silent in its smokiest
+   hours is ranked by the rest, and only the Split column hints at that. At
+   `?winter=4&view=11520-12960`, Khonkhor really adds 54 but shows 19.8, so Guur is paid, which
+   really adds 30. The page could ask for more of the period, or warn.
+5. **Should a very small figure be paid without a warning?** A gap of under 3 µg/m³ is called a
+   close call, but not if the next neighborhood adds nothing at all
+   (`?rank=117375-117390&budget=3`).
+
 ## Using it
 
 - **Zoom** from the winter to one evening with the buttons, a pinch, or Ctrl and the wheel. The strip
   above the lanes carries the view along the winter.
 - **Drag across the lanes,** or move the two handles, to rank that period. Otherwise the page ranks
-  what's in view. The address keeps the period, so a link shows the same finding.
+  what's in view. A handle moves only its own end, so you can zoom in on each end to set it to the
+  minute. The address keeps the period, so a link shows the same finding.
 - **Press a layer** in the legend to peel it off. Point at a lane to see a reading added up, or click
   it to see its layers apart.
 - **Light a stove** beside an opened lane's sensor, and compare what that does to a plain average
@@ -26,7 +52,8 @@ It's written in Stet, whose pages are experimental, and it has only been tried i
 ## How a reading is split
 
 1. A neighborhood's **level** is the highest reading that most of its reporting sensors back. A
-   sensor backs a level if it reads that much, or up to 10 µg/m³ plus 15% more.
+   sensor backs a level if it reads that much, or up to 10 µg/m³ plus 15% more. If they agree on
+   nothing, the level is 0.
 2. The **haze** is the second lowest of the neighborhoods' levels.
 3. A reading is haze up to that height. Above it, it's **buildup**, unless it's too high to back the
    level, or the haze if that's higher. Then the part above that is a **plume**. If the sensors agree
@@ -82,10 +109,12 @@ those that a sum fits its type, or that a period and its columns lie inside the 
   words of the advice and its cautions, or which sensor, period and budget a view asks about. Page
   tests read back the lanes, the table, the card and the picture, and compare them with sums of
   their own.
-- The places by a plain average, and the haze and the plumes in the picture.
+- The places by a plain average and who it would have paid, and the haze and the plumes in the
+  picture.
 - That the stove adds any smoke, and in what puffs.
-- That the ranking finds the smoke that was really invented. For three winters, it has the true
-  order, and each figure is less than 20 µg/m³ too low.
+- That the ranking finds the smoke that was really invented. Over the whole of each of three
+  winters, it has the true order, and each figure is less than 20 µg/m³ too low. A shorter period
+  can be further off.
 
 ## Where the proofs about spikes stop
 
@@ -114,7 +143,8 @@ evenings of winters 1 to 3, a neighborhood's own plumes raised its rank twice, a
 
 - If a neighborhood's sensors agree on nothing, it's charged nothing for that minute, since leaving
   the minute out would let a spike raise its average. The lanes still draw the smoke that all its
-  sensors saw as buildup. This is also why the haze lets off the lowest neighborhood.
+  sensors saw as buildup. This is also why the haze lets off the lowest neighborhood, though it
+  can't let off two.
 - What even the second cleanest neighborhood adds is taken for haze, so the figures run low.
 
 ## The code

@@ -47,3 +47,11 @@ test "a plume can lower the haze, and so raise the other neighborhoods' figures"
   readings[1][4] = 900
   expect Minute(readings).buildup(:zakh) == some(105)
 }
+
+test "if plumes leave two neighborhoods agreeing on nothing, the haze is taken for buildup" {
+  var readings = even([200, 200, 200, 200, 200, 200]).readings
+  readings[0] = [200, 200, 400, 600, 800]
+  expect Minute(readings).haze == some(200) and Minute(readings).buildup(:zakh) == some(0)
+  readings[1] = readings[0]
+  expect Minute(readings).haze == some(0) and Minute(readings).buildup(:zakh) == some(200)
+}

@@ -27,3 +27,10 @@ test "a spike at the lowest sensor doesn't overtake a close rival" {
   readings[3][0] = 9999
   expect places([Minute(readings)])[3] == some(2)
 }
+
+// README.md puts this to the owner.
+test "a neighborhood that's silent in its smokiest minutes is ranked by the rest" {
+  quiet = even([100, 100, 120, 110, 100, 100])
+  expect places([quiet, even([100, 100, 400, 200, 100, 100])])[2] == some(1)
+  expect places([quiet, even([100, 100, none, 200, 100, 100])])[2] == some(2)
+}

@@ -27,7 +27,7 @@ pub view About(on.close) {
     <p>
       "A lone spike agrees with no neighbor, so it can never raise its neighborhood's rank, and "
       "nor can any reading that's drawn with a plume. It can lower the figure, since that sensor "
-      "no longer backs the others."
+      "no longer backs the others, and that can cost a neighborhood its money."
     </p>
     <p>
       "But as a real plume rises and fades, it passes through readings that do agree with the "
@@ -53,7 +53,8 @@ view Layers() {
   <p class="layer haze">
     <b>"Citywide haze. "</b>
     "This is the level that every neighborhood reaches. The very lowest is let off, so that no one "
-    "neighborhood can decide it."
+    "neighborhood can decide it. In the rare minute when plumes leave two of them agreeing on "
+    "nothing, the haze drops to 0, and its smoke is taken for buildup."
   </p>
   <p class="layer plume">
     <b>"Stove plumes. "</b>
