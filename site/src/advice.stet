@@ -2,8 +2,6 @@
 import ./district { Neighborhood }
 import ./ranking { Standing }
 
-const close_margin = 3.0  // In µg/m³.
-
 // The neighborhoods to insulate, with the smokiest first. A tie is paid for in full or not at all.
 pub fn choose(standings: [Standing], budget: Size) -> List<Standing> {
   claim result.size <= budget
@@ -69,46 +67,15 @@ pub fn headline(standings: [Standing], budget: Size) -> Text {
   if tied(standings, budget).is_empty() { "No neighborhood stands out." } else { "It's a tie." }
 }
 
-// What a planner should know before acting on the headline.
-pub fn cautions(standings: [Standing], budget: Size) -> List<Text> {
-  var found = List<Text>()
-  rivals = tied(standings, budget)
-  if not rivals.is_empty() {
-    found.push("{names(rivals)} are tied, and the money won't cover them all.")
-  }
-
-  if close_call(standings, budget) is some(pair) {
-    found.push("It's a close call between {names(pair)}.")
-  }
-
-  unranked = standings.filter(standing => standing.place is none)
-  if unranked.size == standings.size {
-    found.push("Too few sensors were reporting for most of this period.")
-  } else if not unranked.is_empty() {
-    found.push(
-      "{names(unranked)} can't be ranked: too few sensors were reporting for most of this period."
-    )
-  }
-
-  found
-}
-
-// The last that's chosen and the first that isn't, if a sensor's error could have swapped them.
-fn close_call(standings: [Standing], budget: Size) -> List<Standing>? {
-  chosen = choose(standings, budget)
-  last = try chosen.last()
-  others = standings.filter(standing => standing.buildup.total > 0 and not chosen.has(standing))
-  next = try others.max_by(standing => standing.ranked_buildup() else 0.0)
-  if (try last.ranked_buildup()) - (try next.ranked_buildup()) >= close_margin { return none }
-  [last, next]
-}
-
-fn tied(standings: [Standing], budget: Size) -> List<Standing> {
+// Those that are in a place that's paid for, but share it with more than the money covers.
+pub fn tied(standings: [Standing], budget: Size) -> List<Standing> {
   chosen = choose(standings, budget)
   standings.filter(standing => deserves(standing, budget) and not chosen.has(standing))
 }
 
-fn names(standings: [Standing]) -> Text { listed(standings.map(standing => standing.neighborhood)) }
+pub fn names(standings: [Standing]) -> Text {
+  listed(standings.map(standing => standing.neighborhood))
+}
 
 // A list such as "Denj, Guur and Zakh".
 pub fn listed(neighborhoods: [Neighborhood]) -> Text {

@@ -1,10 +1,10 @@
 import ./agreement { Smoke }
-import ./examples { even }
-import ./ranking { rank }
+import ./cautions { cautions }
+import ./examples { even, report_of }
 
 fn advice(levels: [Smoke?; 6], budget: Size) -> Text {
-  standings = rank([even(levels)])
-  ([headline(standings, budget)] + cautions(standings, budget)).join(" ")
+  report = report_of([even(levels)])
+  ([headline(report.standings, budget)] + cautions(report, budget)).join(" ")
 }
 
 expect advice([100, 200, 400, 100, 300, 150], 1) == "Insulate Khonkhor."

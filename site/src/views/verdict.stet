@@ -1,6 +1,7 @@
 // The answer for the period: where the money should go, and the ranking behind that.
-import ../advice { cautions, headline, listed }
+import ../advice { headline, listed }
 import ../calendar { length_text }
+import ../cautions { cautions }
 import ../link { largest_budget }
 import ../report { Report }
 import ../state/findings
@@ -64,7 +65,7 @@ view Budget() {
 view Remarks(report: Report) {
   live blamed = report.wrongly_blamed(findings.budget)
 
-  for caution in cautions(report.standings, findings.budget) {
+  for caution in cautions(report, findings.budget) {
     <p class="remark unsplit">{caution}</p>
   }
   if not @blamed.is_empty() {

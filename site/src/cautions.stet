@@ -1,0 +1,41 @@
+// Says when the advice on a period rests on too little.
+import ./advice { choose, names, tied }
+import ./ranking { Standing }
+import ./report { Report }
+
+const close_margin = 3.0  // In µg/m³.
+
+// What a planner should know before acting on the headline.
+pub fn cautions(report: Report, budget: Size) -> List<Text> {
+  standings = report.standings
+  var found = List<Text>()
+  rivals = tied(standings, budget)
+  if not rivals.is_empty() {
+    found.push("{names(rivals)} are tied, and the money won't cover them all.")
+  }
+
+  if close_call(standings, budget) is some(pair) {
+    found.push("It's a close call between {names(pair)}.")
+  }
+
+  unranked = standings.filter(standing => standing.place is none)
+  if unranked.size == standings.size {
+    found.push("Too few sensors were reporting for most of this period.")
+  } else if not unranked.is_empty() {
+    found.push(
+      "{names(unranked)} can't be ranked: too few sensors were reporting for most of this period."
+    )
+  }
+
+  found
+}
+
+// The last that's chosen and the first that isn't, if a sensor's error could have swapped them.
+fn close_call(standings: [Standing], budget: Size) -> List<Standing>? {
+  chosen = choose(standings, budget)
+  last = try chosen.last()
+  others = standings.filter(standing => standing.buildup.total > 0 and not chosen.has(standing))
+  next = try others.max_by(standing => standing.ranked_buildup() else 0.0)
+  if (try last.ranked_buildup()) - (try next.ranked_buildup()) >= close_margin { return none }
+  [last, next]
+}
