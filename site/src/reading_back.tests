@@ -106,3 +106,5 @@ pub fn style_number(tab: BrowserTab, selector: Str) -> F64 {
     (tab.attribute(css(selector), "style") else "").cut(':') else panic("that element has no style")
   value.replace("%", "").replace(";", "").trim().to_float() else panic("that isn't a number")
 }
+
+pub fn cautions_on(tab: BrowserTab) -> List<Text> { tab.texts(css(".remark.unsplit")) }

@@ -1,6 +1,8 @@
 import test_tabs { css, open_tab, wait }
 import ../calendar { day, hour, period_near, whole_winter }
-import ../reading_back { expected_rows, go, invented, open_page, style_number, table_rows, text_of }
+import ../reading_back {
+  cautions_on, expected_rows, go, invented, open_page, style_number, table_rows, text_of,
+}
 
 with test_tabs
 
@@ -39,4 +41,29 @@ test "no advice is given from half of a winter" {
   expect text_of(tab, "#headline") == "Inventing the winter…"
   wait(1s)
   expect text_of(tab, "#headline") == "Insulate Khonkhor and Guur."
+}
+
+test "a neighborhood that was dark all evening is ranked with a caution" {
+  set_time_limit(2m)
+  tab = open_page("/?winter=4&view=11520-12960")
+  expect text_of(tab, "#headline") == "Insulate Denj and Guur."
+  expect cautions_on(tab)
+    == ["Khonkhor is ranked on 68% of the period. Its smokiest hours may be missing."]
+}
+
+test "nine tenths of a period need no caution, and a minute less does" {
+  set_time_limit(2m)
+  tab = open_page("/?winter=4&rank=12412-12512")
+  expect table_rows(tab).any(row => row.contains("Khonkhor") and row.contains(" 90% "))
+  expect cautions_on(tab).is_empty()
+  expect cautions_on(open_page("/?winter=4&rank=12413-12513"))
+    == ["Khonkhor is ranked on 89% of the period. Its smokiest hours may be missing."]
+}
+
+test "an evening with a blackout in it has one caution for all six" {
+  set_time_limit(2m)
+  expect cautions_on(open_page("/?view=61560-61920")) == [
+    "Salkhit, Denj, Khonkhor, Zakh, Guur and Bulag are ranked on 66% of the period. "
+      + "Their smokiest hours may be missing.",
+  ]
 }
