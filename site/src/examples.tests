@@ -1,6 +1,7 @@
 // Hand-made minutes, for the tests of several modules.
 import ./agreement { Smoke }
 import ./calendar { period_near }
+import ./district { Neighborhood }
 import ./minute { Minute }
 import ./report { Report, report_on }
 import ./winter { Winter }
@@ -22,4 +23,39 @@ pub fn report_of(minutes: [Minute]) -> Report {
   var winter = Winter()
   winter.append(minutes)
   report_on(winter, period_near(0, minutes.size)) else panic("the winter has that period")
+}
+
+// What a neighborhood's sensors read in a generated period. With so few values, they often tie.
+pub table Air | row: [Smoke?; 5] {
+  calm        | [100, 100, 100, 100, 100]
+  dark        | [300, none, none, 300, none]
+  scattered   | [100, 100, 400, 700, 1000]
+  smoky       | [none, 104, 104, 104, none]
+  spotless    | [0, 0, 0, 0, 900]
+}
+
+pub type Short = Int where 1 <= it <= 3
+pub type Spells = List<([Air; 6], Short)> where it.size <= 4
+pub type Lull = Int where 0 <= it <= 30
+
+// A few short spells and then a calm one, so that a spell is often near a tenth of the whole.
+pub data Episode { spells: Spells, lull: Lull } where spells.size + lull > 0
+
+pub fn Episode.airs(self) -> List<[Air; 6]> {
+  @spells.flat_map(((airs, length)) => List.filled(length, airs)) + List.filled(@lull, [Air.calm; 6])
+}
+
+pub fn Episode.minutes(self) -> List<Minute> {
+  @airs().map(airs => Minute([airs[0].row, airs[1].row, airs[2].row, airs[3].row, airs[4].row, airs[5].row]))
+}
+
+// These are worked out from how the episode was made, and not by the page's rules.
+pub fn has_haze(airs: [Air; 6]) -> Bool { airs.count(air => air != :dark) >= 4 }
+
+pub fn Episode.split_minutes(self, area: Neighborhood) -> Int {
+  @airs().count(airs => has_haze(airs) and airs[Int(area)] != :dark)
+}
+
+pub fn Episode.is_ranked(self, area: Neighborhood) -> Bool {
+  2 * @split_minutes(area) >= @airs().size
 }
