@@ -29,11 +29,7 @@ The counts were measured once, with money for two. Each link goes after the page
    of a winter. At `?rank=72481-72482`, every sensor reads 193 or more, and clean Bulag adds 218.
    Skipping such a minute, or guessing its haze, could also let a spike raise a rank. The page could
    mark those minutes.
-4. **Is half of a period enough to be ranked on?** A neighborhood that's silent in its smokiest
-   hours is ranked by the rest, and only the Split column hints at that. At
-   `?winter=4&view=11520-12960`, Khonkhor really adds 54 but shows 19.8, so Guur is paid, which
-   really adds 30. The page could ask for more of the period, or warn.
-5. **Should a very small figure be paid without a warning?** A gap of under 3 µg/m³ is called a
+4. **Should a very small figure be paid without a warning?** A gap of under 3 µg/m³ is called a
    close call, but not if the next neighborhood adds nothing at all
    (`?rank=117375-117390&budget=3`).
 
@@ -61,6 +57,15 @@ The counts were measured once, with money for two. Each link goes after the page
 4. A neighborhood **adds** its level less the haze, or nothing if it's below the haze. It's ranked by
    the average of that over the minutes that could be split, if those are at least half of the
    period. A tie shares its place.
+
+## When the page cautions
+
+There's one remark for each kind of caution, and none changes a figure or who is paid.
+
+- **A tie** isn't covered by the money, or a neighborhood **can't be ranked.**
+- **A ranked neighborhood had less than nine tenths of the period split.** Each is named with its
+  Split figure, since its smokiest hours may be missing. At `?winter=4&view=11520-12960`, Khonkhor
+  really adds 54 but shows 19.8, so Guur is paid, which really adds 30.
 
 ## The rules
 

@@ -27,7 +27,41 @@ pub fn cautions(report: Report, budget: Size) -> List<Text> {
     )
   }
 
+  thin = thinly_ranked(report)
+  if not thin.is_empty() {
+    whose = if thin.size == 1 { "Its" } else { "Their" }
+    found.push("{shares(report, thin)}. {whose} smokiest hours may be missing.")
+  }
+
   found
+}
+
+fn is_over_a_tenth(report: Report, minutes: Int) -> Bool { 10 * minutes > report.period.length() }
+
+// Those that are ranked on less than nine tenths of the period.
+fn thinly_ranked(report: Report) -> List<Standing> {
+  report.standings.filter(standing => {
+    standing.place is not none
+      and is_over_a_tenth(report, report.period.length() - standing.buildup.count)
+  })
+}
+
+// Such as "Denj and Guur are ranked on 66% of the period, and Zakh on 80%".
+fn shares(report: Report, standings: [Standing]) -> Text {
+  var clauses = List<Text>()
+  for percent in Set.of(standings.map(standing => report.percent_split(standing)).sorted()) {
+    group = standings.filter(standing => report.percent_split(standing) == percent)
+    verb = if group.size == 1 { "is" } else { "are" }
+    clauses.push(
+      if clauses.is_empty() {
+        "{names(group)} {verb} ranked on {percent}% of the period"
+      } else {
+        "{names(group)} on {percent}%"
+      }
+    )
+  }
+
+  clauses.join(", and ")
 }
 
 // The last that's chosen and the first that isn't, if a sensor's error could have swapped them.

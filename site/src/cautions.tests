@@ -1,5 +1,5 @@
 import ./district { Neighborhood }
-import ./examples { Episode, report_of }
+import ./examples { Episode, even, report_of }
 
 // The caution that has these words, or nothing. There's never more than one of a kind.
 fn caution_with(words: Str, report: Report, budget: Size = 2) -> Text {
@@ -24,4 +24,11 @@ test "just those that are ranked on under nine tenths are named, with their shar
   }
 
   expect caution.is_empty() or Neighborhood.all.any(area => caution.contains(area.label))
+}
+
+test "different shares go in one caution, with the smallest first" {
+  minutes = [even([100, none, none, 100, 100, 100]), even([100, 100, none, 100, none, 100])]
+    + List.filled(3, even([100; 6]))
+  expect caution_with("smokiest hours", report_of(minutes))
+    == "Khonkhor is ranked on 60% of the period, and Denj and Guur on 80%. Their smokiest hours may be missing."
 }

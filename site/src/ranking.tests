@@ -28,7 +28,7 @@ test "a spike at the lowest sensor doesn't overtake a close rival" {
   expect places([Minute(readings)])[3] == some(2)
 }
 
-// README.md puts this to the owner.
+// This is why such a ranking comes with a caution.
 test "a neighborhood that's silent in its smokiest minutes is ranked by the rest" {
   quiet = even([100, 100, 120, 110, 100, 100])
   expect places([quiet, even([100, 100, 400, 200, 100, 100])])[2] == some(1)

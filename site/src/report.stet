@@ -66,6 +66,11 @@ fn plain_averages(winter: Winter, period: Period) -> List<PlainAverage> {
   averages.map(reading => PlainAverage { reading, place: place_among(reading, averages, 0) })
 }
 
+// The Split figure. It's rounded down, so that 100% means every minute.
+pub fn Report.percent_split(self, standing: Standing) -> Int {
+  100 * standing.buildup.count / @period.length()
+}
+
 // Those that a plain average would have paid for, and the ranking doesn't. One that can't be ranked
 // is left out, since the plain average may be right about it.
 pub fn Report.wrongly_blamed(self, budget: Size) -> List<Neighborhood> {

@@ -24,8 +24,7 @@ fn rows_of(report: Report) -> List<Row> {
     neighborhood: standing.neighborhood,
     adds: standing.ranked_buildup(),
     plain_place: report.plain[Int(standing.neighborhood)].place,
-    // This is rounded down, so that 100% means every minute.
-    percent_split: 100 * standing.buildup.count / report.period.length(),
+    percent_split: report.percent_split(standing),
   })
 }
 
