@@ -1,4 +1,4 @@
-import test_tabs { BrowserTab, css }
+import test_tabs { BrowserTab, css, open_tab, wait }
 import ../calendar { day, hour, period_near }
 import ../reading_back { expected_tops, go, invented, open_page }
 
@@ -26,4 +26,40 @@ test "the haze, the domes and the wisps are drawn to one scale, with no dome whe
     else panic("a wisp is stretched to its height")
   wisp = stretch.replace(")", "").to_float() else panic("that isn't a number")
   expect (wisp / drawn_haze * haze / 360.0 - F64(tops[2] - tops[1])).abs() < 1.0
+}
+
+fn is_marked(tab: BrowserTab, name: Str) -> Bool { tab.count(css("#unknown-{name}.unsplit")) == 1 }
+
+fn marked(tab: BrowserTab) -> List<Neighborhood> {
+  Neighborhood.all.filter(area => is_marked(tab, area.name))
+}
+
+fn spoken(tab: BrowserTab) -> Text { tab.name_of(css(".valley")) }
+
+test "in the blackout, the haze and all six are marked as unknown" {
+  set_time_limit(2m)
+  tab = open_page("/?view=61620-61740")
+  expect is_marked(tab, "haze") and marked(tab) == Neighborhood.all
+  expect tab.count(css(".stars")) == 0
+  expect spoken(tab)
+    == "The district under its smoke. The haze is unknown. "
+      + "The buildup is unknown in Salkhit, Denj, Khonkhor, Zakh, Guur and Bulag."
+}
+
+test "a neighborhood that's dark is marked, and one that adds nothing isn't" {
+  set_time_limit(2m)
+  tab = open_page("/?view=69480-69720")
+  expect marked(tab) == [:bulag] and tab.count(css(".valley .unsplit")) == 1
+  expect measure(tab, ".valley ellipse:nth-of-type(1)", "ry") < 0.05
+  expect spoken(tab) == "The district under its smoke. The buildup is unknown in Bulag."
+}
+
+test "everything is unknown until the winter has been invented, and then nothing is" {
+  set_time_limit(2m)
+  tab = open_tab("/")
+  wait(100ms)
+  expect is_marked(tab, "haze") and marked(tab) == Neighborhood.all
+  wait(1s)
+  expect tab.count(css(".valley .unsplit")) == 0 and tab.count(css(".stars")) == 1
+  expect spoken(tab) == "The district under its smoke."
 }
