@@ -1,3 +1,4 @@
+import random
 import test_tabs { BrowserTab, css, open_tab, wait }
 import ../calendar { day, hour, period_near }
 import ../reading_back { expected_tops, go, invented, open_page }
@@ -62,4 +63,39 @@ test "everything is unknown until the winter has been invented, and then nothing
   wait(1s)
   expect tab.count(css(".valley .unsplit")) == 0 and tab.count(css(".stars")) == 1
   expect spoken(tab) == "The district under its smoke."
+}
+
+// Each view has an outage that begins or ends in it.
+test "in any period, just what isn't known is marked and spoken of" {
+  set_time_limit(2m)
+  (seed, from) = each((1, 61440), (1, 117120), (4, 12240))
+  (tab, minutes) = (open_page("/?winter={seed}&view={from}-{from + 480}"), invented(seed))
+  var rng = random.new(seed)
+  for _ in 0..12 {
+    start = from + rng.below(360)
+    end = start + 1 + rng.below(120)
+    tab.type("End of the period", "{from + 480}")
+    tab.type("Start of the period", "{start}")
+    tab.type("End of the period", "{end}")
+    (during, words) = (minutes[start..end], spoken(tab).split_text(". ").list())
+
+    has_no_haze = during.all(minute => minute.haze is none)
+    expect is_marked(tab, "haze") == has_no_haze and is_said(words, "haze", "haze") == has_no_haze
+    for area in Neighborhood.all {
+      is_ranked = 2 * during.count(minute => minute.buildup(area) is not none) >= during.size
+      expect is_marked(tab, area.name) != is_ranked
+        and is_said(words, "buildup", area.label) != is_ranked
+
+      // An unranked neighborhood's mark covers its sensors.
+      for sensor in area.sensors() {
+        is_unknown = is_ranked and during.all(minute => minute.peel(sensor) is not :split(_))
+        expect is_marked(tab, "wisp-{sensor.index()}") == is_unknown
+        expect is_said(words, "plumes", sensor.label()) == is_unknown
+      }
+    }
+  }
+}
+
+fn is_said(sentences: [Str], layer: Str, name: Str) -> Bool {
+  sentences.any(sentence => [layer, name, "unknown"].all(word => sentence.contains(word)))
 }
