@@ -67,6 +67,11 @@ There's one remark for each kind of caution, and none changes a figure or who is
   Split figure, since its smokiest hours may be missing. At `?winter=4&view=11520-12960`, Khonkhor
   really adds 54 but shows 19.8, so Guur is paid, which really adds 30.
 
+The picture marks what it doesn't know in the "Not split" color, and its text for screen readers says
+the same. That's each unranked neighborhood, the haze if no minute has one (`?view=61620-61740`), and
+the plumes of any other sensor that had no reading split. Until the period has been invented, the
+haze and all six are unknown.
+
 ## The rules
 
 ### Proved

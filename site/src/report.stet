@@ -18,7 +18,7 @@ pub data Report {
   standings: List<Standing>,
   plain: List<PlainAverage>,
   haze: Average,
-  plumes: List<F64>,  // Each sensor's average, over the minutes that were split.
+  plumes: List<Average>,  // Each sensor's, over the minutes that were split.
 }
 
 // It's none until the whole period has been invented.
@@ -46,8 +46,8 @@ fn average_haze(minutes: [Minute]) -> Average {
   }
 }
 
-fn average_plume(totals: Totals) -> F64 {
-  Average { total: totals.parts.plume, count: totals.reported - totals.declined }.value() else 0.0
+fn average_plume(totals: Totals) -> Average {
+  Average { total: totals.parts.plume, count: totals.reported - totals.declined }
 }
 
 fn plain_averages(winter: Winter, period: Period) -> List<PlainAverage> {
@@ -66,6 +66,10 @@ fn plain_averages(winter: Winter, period: Period) -> List<PlainAverage> {
   averages.map(reading => PlainAverage { reading, place: place_among(reading, averages, 0) })
 }
 
+pub fn Report.is_ranked(self, area: Neighborhood) -> Bool {
+  @standings[Int(area)].place is not none
+}
+
 // The Split figure. It's rounded down, so that 100% means every minute.
 pub fn Report.percent_split(self, standing: Standing) -> Int {
   100 * standing.buildup.count / @period.length()
@@ -80,7 +84,5 @@ pub fn Report.wrongly_blamed(self, budget: Size) -> List<Neighborhood> {
   })
 
   (blamed, paid) = (paid_for(by_plain_average, budget), paid_for(@standings, budget))
-  Neighborhood.all.filter(area => {
-    blamed.has(area) and not paid.has(area) and @standings[Int(area)].place is not none
-  })
+  Neighborhood.all.filter(area => { blamed.has(area) and not paid.has(area) and @is_ranked(area) })
 }

@@ -12,7 +12,7 @@ test "a plume at one sensor fools the plain average, and not the ranking" {
   report = report_on(winter, period_near(1, 2)) else panic("the winter has that period")
   expect report.standings.map(standing => standing.place) == [4, 4, 1, 3, 2, 4]
   expect report.plain[3] == PlainAverage { reading: Average { total: 2200, count: 10 }, place: 1 }
-  expect report.haze.value() == some(100.0) and report.plumes[15] == 500.0
+  expect report.haze.value() == some(100.0) and report.plumes[15].value() == some(500.0)
   expect report.wrongly_blamed(2) == [:zakh] and report.wrongly_blamed(3).is_empty()
   expect report_on(winter, period_near(1, 3)) is none
 }

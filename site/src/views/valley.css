@@ -61,3 +61,29 @@ text {
   font-size: 10px;
   text-anchor: middle;
 }
+
+#hatching path {
+  stroke: var(--unsplit);
+  stroke-width: 2.5;
+  opacity: 0.6;
+}
+
+.unsplit :is(path, circle) {
+  fill: color-mix(in srgb, var(--layer) 55%, var(--night));
+  stroke: var(--layer);
+}
+
+.unsplit path {
+  stroke-dasharray: 4 3;
+  stroke-width: 2;
+}
+
+.unsplit text {
+  fill: var(--foreground);
+  font-size: 15px;
+  font-weight: 600;
+}
+
+.unsplit text.small {
+  font-size: 8px;
+}
