@@ -43,12 +43,18 @@ test "no advice is given from half of a winter" {
   expect text_of(tab, "#headline") == "Insulate Khonkhor and Guur."
 }
 
+fn without(name: Str) -> Text {
+  "The haze was found without {name} for over a tenth of the period, so the figures may be too low."
+}
+
 test "a neighborhood that was dark all evening is ranked with a caution" {
   set_time_limit(2m)
   tab = open_page("/?winter=4&view=11520-12960")
   expect text_of(tab, "#headline") == "Insulate Denj and Guur."
-  expect cautions_on(tab)
-    == ["Khonkhor is ranked on 68% of the period. Its smokiest hours may be missing."]
+  expect cautions_on(tab) == [
+    "Khonkhor is ranked on 68% of the period. Its smokiest hours may be missing.",
+    without("Khonkhor"),
+  ]
 }
 
 test "nine tenths of a period need no caution, and a minute less does" {
@@ -56,8 +62,10 @@ test "nine tenths of a period need no caution, and a minute less does" {
   tab = open_page("/?winter=4&rank=12412-12512")
   expect table_rows(tab).any(row => row.contains("Khonkhor") and row.contains(" 90% "))
   expect cautions_on(tab).is_empty()
-  expect cautions_on(open_page("/?winter=4&rank=12413-12513"))
-    == ["Khonkhor is ranked on 89% of the period. Its smokiest hours may be missing."]
+  expect cautions_on(open_page("/?winter=4&rank=12413-12513")) == [
+    "Khonkhor is ranked on 89% of the period. Its smokiest hours may be missing.",
+    without("Khonkhor"),
+  ]
 }
 
 test "an evening with a blackout in it has one caution for all six" {
@@ -66,4 +74,26 @@ test "an evening with a blackout in it has one caution for all six" {
     "Salkhit, Denj, Khonkhor, Zakh, Guur and Bulag are ranked on 66% of the period. "
       + "Their smokiest hours may be missing.",
   ]
+}
+
+test "the blackout has no haze to doubt" {
+  set_time_limit(2m)
+  expect cautions_on(open_page("/?view=61620-61740"))
+    == ["Too few sensors were reporting for most of this period."]
+}
+
+test "a haze that was found without a clean neighborhood is doubted" {
+  set_time_limit(2m)
+  expect cautions_on(open_page("/?view=69480-69720")) == [
+    "Bulag can't be ranked: too few sensors were reporting for most of this period.",
+    without("Bulag"),
+  ]
+}
+
+test "a haze that fell to 0 is doubted in one minute of nine, and not in one of ten" {
+  set_time_limit(2m)
+  expect cautions_on(open_page("/?rank=72481-72490")) == [
+    "The haze fell to 0 in 1 of 9 minutes, when sensors disagreed, so the figures may be too high.",
+  ]
+  expect cautions_on(open_page("/?rank=72481-72491")).is_empty()
 }
