@@ -1,5 +1,5 @@
 import ./district { Neighborhood }
-import ./examples { Episode, even, report_of }
+import ./examples { Episode, even, has_haze, report_of }
 
 // The caution that has these words, or nothing. There's never more than one of a kind.
 fn caution_with(words: Str, report: Report, budget: Size = 2) -> Text {
@@ -31,4 +31,38 @@ test "different shares go in one caution, with the smallest first" {
     + List.filled(3, even([100; 6]))
   expect caution_with("smokiest hours", report_of(minutes))
     == "Khonkhor is ranked on 60% of the period, and Denj and Guur on 80%. Their smokiest hours may be missing."
+}
+
+fn is_worth_a_caution(episode: Episode, minutes: Int) -> Bool {
+  Neighborhood.all.any(area => episode.is_ranked(area)) and minutes > episode.airs().size / 10
+}
+
+test "a haze that disagreement brought to 0 is counted, and one that's really 0 isn't" (
+  episode: Episode,
+) {
+  fallen = episode.airs().count(airs => {
+    has_haze(airs)
+      and airs.count(air => air == :scattered) >= 2
+      and airs.count(air => air == :spotless) < 2
+  })
+
+  caution = caution_with("too high", report_of(episode.minutes()))
+  if is_worth_a_caution(episode, fallen) {
+    expect caution.contains(" {fallen} of {episode.airs().size} minute")
+  } else {
+    expect caution.is_empty()
+  }
+}
+
+test "just those that the haze was often found without are named" (episode: Episode) {
+  caution = caution_with("too low", report_of(episode.minutes()))
+  missed = Neighborhood.all.filter(area => {
+    is_worth_a_caution(
+      episode,
+      episode.airs().count(airs => has_haze(airs) and airs[Int(area)] == :dark),
+    )
+  })
+
+  expect Neighborhood.all.filter(area => caution.contains(area.label)) == missed
+  expect caution.is_empty() == missed.is_empty()
 }
