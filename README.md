@@ -24,12 +24,7 @@ The counts were measured once, with money for two. Each link goes after the page
 2. **May plumes cost a neighborhood its money?** They can lower its figure, and in winter 1 they
    lost it the money on 2 of the 90 days. So can your stove: try Khonkhor 1 at `?view=48600-48960`.
    Making up for that could let a spike raise a rank.
-3. **May the haze drop to 0 when two neighborhoods' sensors agree on nothing?** The whole city's
-   smoke is then drawn as buildup, and charged to the other four. That happens in about 60 minutes
-   of a winter. At `?rank=72481-72482`, every sensor reads 193 or more, and clean Bulag adds 218.
-   Skipping such a minute, or guessing its haze, could also let a spike raise a rank. The page could
-   mark those minutes.
-4. **Should a very small figure be paid without a warning?** A gap of under 3 µg/m³ is called a
+3. **Should a very small figure be paid without a warning?** A gap of under 3 µg/m³ is called a
    close call, but not if the next neighborhood adds nothing at all
    (`?rank=117375-117390&budget=3`).
 
@@ -66,6 +61,16 @@ There's one remark for each kind of caution, and none changes a figure or who is
 - **A ranked neighborhood had less than nine tenths of the period split.** Each is named with its
   Split figure, since its smokiest hours may be missing. At `?winter=4&view=11520-12960`, Khonkhor
   really adds 54 but shows 19.8, so Guur is paid, which really adds 30.
+- **The haze fell to 0** because two or more neighborhoods' sensors agreed on nothing. The whole
+  city's smoke is then charged to the others, so the figures may be too high. That happens in about
+  60 minutes of a winter. At `?rank=72481-72482`, every sensor reads 193 or more, and clean Bulag
+  adds 218. A minute isn't counted if two other neighborhoods really have a level of 0.
+- **The haze was found without a neighborhood** that had too few sensors, so the figures may be too
+  low. The minutes are counted for each neighborhood separately. At `?view=69480-69720`, with Bulag
+  dark, Khonkhor shows 4.4 and really adds 80.
+
+Each caution about the haze appears only if someone is ranked, and its minutes are more than a tenth
+of the period.
 
 The picture marks what it doesn't know in the "Not split" color, and its text for screen readers says
 the same. That's each unranked neighborhood, the haze if no minute has one (`?view=61620-61740`), and

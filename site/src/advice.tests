@@ -29,7 +29,8 @@ test "money that can't cover a tie doesn't skip to a cleaner neighborhood" {
 
 test "the advice says who was left out" {
   expect advice([100, 200, none, 100, 300, 150], 1)
-    == "Insulate Guur. Khonkhor can't be ranked: too few sensors were reporting for most of this period."
+    == "Insulate Guur. Khonkhor can't be ranked: too few sensors were reporting for most of this period. "
+      + "The haze was found without Khonkhor for over a tenth of the period, so the figures may be too low."
   expect advice([100, 200, none, none, none, 150], 1)
     == "Nobody can be ranked. Too few sensors were reporting for most of this period."
 }

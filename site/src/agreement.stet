@@ -58,6 +58,13 @@ pub fn shared_level(readings: [Smoke?]) -> Smoke? {
   highest
 }
 
+// Enough sensors are reporting, and no reading is agreed. A level of 0 doesn't tell this from air
+// that's really clean.
+pub fn agrees_on_nothing(readings: [Smoke?]) -> Bool {
+  count_reporting(readings) >= sensor_quorum
+    and not readings.any(reading => reading is some(smoke) and is_agreed(readings, smoke))
+}
+
 // Whether `after` differs from `before` only by a spike at this sensor: it reports in both, and its
 // new reading is far from that of every neighbor. A neighbor may have a larger spike of its own.
 pub spec fn is_lone_spike(before: [Smoke?], after: [Smoke?], sensor: Int) -> Bool {

@@ -33,6 +33,21 @@ pub fn cautions(report: Report, budget: Size) -> List<Text> {
     found.push("{shares(report, thin)}. {whose} smokiest hours may be missing.")
   }
 
+  if has_doubtful_fall(report) {
+    share = "{report.fallen_minutes.with_commas()} of {report.period.length().with_noun("minute", "minutes")}"
+    found.push(
+      "The haze fell to 0 in {share}, when sensors disagreed, so the figures may be too high."
+    )
+  }
+
+  missed = missed_by_haze(report)
+  if not missed.is_empty() {
+    each_of = if missed.size == 1 { "" } else { "each of " }
+    found.push(
+      "The haze was found without {each_of}{names(missed)} for over a tenth of the period, so the figures may be too low."
+    )
+  }
+
   found
 }
 
@@ -44,6 +59,21 @@ fn thinly_ranked(report: Report) -> List<Standing> {
     standing.place is not none
       and is_over_a_tenth(report, report.period.length() - standing.buildup.count)
   })
+}
+
+// The haze is only doubted if there's a figure for it to spoil.
+fn spoils_figures(report: Report, minutes: Int) -> Bool {
+  report.standings.any(standing => standing.place is not none) and is_over_a_tenth(report, minutes)
+}
+
+fn has_doubtful_fall(report: Report) -> Bool { spoils_figures(report, report.fallen_minutes) }
+
+// Those that the haze was often found without. A minute that has a haze is split in every
+// neighborhood that has enough sensors, so the rest of those minutes are the ones to count.
+fn missed_by_haze(report: Report) -> List<Standing> {
+  report.standings.filter(
+    standing => spoils_figures(report, report.haze.count - standing.buildup.count)
+  )
 }
 
 // Such as "Denj and Guur are ranked on 66% of the period, and Zakh on 80%".

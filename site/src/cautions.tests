@@ -1,5 +1,5 @@
 import ./district { Neighborhood }
-import ./examples { Episode, even, has_haze, report_of }
+import ./examples { Air, Episode, Spells, even, has_haze, report_of }
 
 // The caution that has these words, or nothing. There's never more than one of a kind.
 fn caution_with(words: Str, report: Report, budget: Size = 2) -> Text {
@@ -65,4 +65,32 @@ test "just those that the haze was often found without are named" (episode: Epis
 
   expect Neighborhood.all.filter(area => caution.contains(area.label)) == missed
   expect caution.is_empty() == missed.is_empty()
+}
+
+test "minutes without a neighborhood are counted for each one, and not together" {
+  spells: Spells = [
+    ([:dark, :calm, :calm, :calm, :calm, :calm], 1),
+    ([:calm, :dark, :calm, :calm, :calm, :calm], 1),
+  ]
+  expect cautions(report_of(Episode { spells, lull: 8 }.minutes()), 2).is_empty()
+  expect caution_with("too low", report_of(Episode { spells, lull: 7 }.minutes()))
+    == "The haze was found without each of Salkhit and Denj for over a tenth of the period, so the figures may be too low."
+}
+
+// Whether one minute of this air, in nine, is said to have brought the haze to 0.
+fn is_doubted(airs: [Air; 6]) -> Bool {
+  report = report_of(Episode { spells: [(airs, 1)], lull: 8 }.minutes())
+  caution_with("too high", report).starts_with("The haze fell to 0 in 1 of 9 minutes")
+}
+
+test "it takes two that agree on nothing, and a haze that wouldn't have been 0 anyway" {
+  expect is_doubted([:scattered, :scattered, :spotless, :calm, :calm, :calm])
+  expect not is_doubted([:scattered, :spotless, :calm, :calm, :calm, :calm])
+  expect not is_doubted([:scattered, :scattered, :spotless, :spotless, :calm, :calm])
+}
+
+test "the haze isn't doubted if nobody is ranked" {
+  spells: Spells = [([:scattered, :scattered, :dark, :calm, :calm, :calm], 1), ([Air.dark; 6], 2)]
+  expect cautions(report_of(Episode { spells, lull: 0 }.minutes()), 2)
+    == ["Too few sensors were reporting for most of this period."]
 }

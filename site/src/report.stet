@@ -18,6 +18,7 @@ pub data Report {
   standings: List<Standing>,
   plain: List<PlainAverage>,
   haze: Average,
+  fallen_minutes: Int,  // How many had a haze that disagreement brought to 0.
   plumes: List<Average>,  // Each sensor's, over the minutes that were split.
 }
 
@@ -35,6 +36,7 @@ pub fn report_on(winter: Winter, period: Period) -> Report? {
     standings: rank(minutes),
     plain: plain_averages(winter, period),
     haze: average_haze(minutes),
+    fallen_minutes: minutes.count(minute => minute.has_fallen_haze()),
     plumes: all_sensors.map(sensor => average_plume(winter.totals(sensor, period))),
   }
 }

@@ -67,6 +67,7 @@ test "a caption only stays while the period and the stove are as its visit left 
     standings: [],
     plain: [],
     haze: Average {},
+    fallen_minutes: 0,
     plumes: [],
   }
 
