@@ -94,3 +94,9 @@ test "the haze isn't doubted if nobody is ranked" {
   expect cautions(report_of(Episode { spells, lull: 0 }.minutes()), 2)
     == ["Too few sensors were reporting for most of this period."]
 }
+
+// In floating point, 4.1 - 1.1 is a little under 3.
+test "a gap of exactly 3 isn't a close call" {
+  minutes = [even([100, 100, 141, 111, 100, 100])] + List.filled(9, even([100; 6]))
+  expect cautions(report_of(minutes), 1).is_empty()
+}

@@ -97,3 +97,14 @@ test "a haze that fell to 0 is doubted in one minute of nine, and not in one of 
   ]
   expect cautions_on(open_page("/?rank=72481-72491")).is_empty()
 }
+
+test "a small figure that's paid ahead of nothing at all is a close call" {
+  set_time_limit(2m)
+  tab = open_page("/?rank=117375-117390&budget=3")
+  expect text_of(tab, "#headline") == "Insulate Zakh, Guur and Khonkhor."
+  expect cautions_on(tab) == [
+    "It's a close call between Khonkhor and Denj.",
+    "Salkhit can't be ranked: too few sensors were reporting for most of this period.",
+    without("Salkhit"),
+  ]
+}
