@@ -1,5 +1,6 @@
+import ./agreement { Smoke }
 import ./district { Neighborhood }
-import ./examples { Air, Episode, Spells, even, has_haze, report_of }
+import ./examples { Air, Episode, Short, Spells, even, has_haze, report_of }
 
 // The caution that has these words, or nothing. There's never more than one of a kind.
 fn caution_with(words: Str, report: Report, budget: Size = 2) -> Text {
@@ -99,4 +100,36 @@ test "the haze isn't doubted if nobody is ranked" {
 test "a gap of exactly 3 isn't a close call" {
   minutes = [even([100, 100, 141, 111, 100, 100])] + List.filled(9, even([100; 6]))
   expect cautions(report_of(minutes), 1).is_empty()
+}
+
+type Little = Int where 0 <= it <= 12
+type Money = Int where 1 <= it <= 3
+
+// Each of the first four adds its total in one minute, or is dark throughout. The haze is 100.
+test "a close call is any gap of under 3 between the last one paid and the next in the table" (
+  drawn: [Little?; 4],
+  length: Short,
+  budget: Money,
+) {
+  totals: List<Int?> = drawn.map(total => total.map(known => Int(known))) + [some(0), some(0)]
+  report = report_of(List.filled_by(length, at => {
+    var levels: [Smoke?; 6] = [none; 6]
+    for row, total in totals {
+      levels[row] = total.map(adds => Smoke(if at == 0 { 100 + adds } else { 100 }))
+    }
+
+    even(levels)
+  }))
+
+  ranked = Neighborhood.all
+    .filter_map(area => totals[Int(area)].map(total => (area.label, total)))
+    .sorted_by(row => -row.1)
+  paid = ranked.count(row => row.1 > 0 and ranked.count(rival => rival.1 >= row.1) <= budget)
+  is_close = ranked.size >= 4 and paid > 0 and ranked[paid - 1].1 - ranked[paid].1 < 3 * length
+  expect caution_with("close call", report, budget: budget)
+    == if is_close {
+      "It's a close call between {ranked[paid - 1].0} and {ranked[paid].0}."
+    } else {
+      ""
+    }
 }
