@@ -24,9 +24,6 @@ The counts were measured once, with money for two. Each link goes after the page
 2. **May plumes cost a neighborhood its money?** They can lower its figure, and in winter 1 they
    lost it the money on 2 of the 90 days. So can your stove: try Khonkhor 1 at `?view=48600-48960`.
    Making up for that could let a spike raise a rank.
-3. **Should a very small figure be paid without a warning?** A gap of under 3 µg/m³ is called a
-   close call, but not if the next neighborhood adds nothing at all
-   (`?rank=117375-117390&budget=3`).
 
 ## Using it
 
@@ -58,6 +55,9 @@ The counts were measured once, with money for two. Each link goes after the page
 There's one remark for each kind of caution, and none changes a figure or who is paid.
 
 - **A tie** isn't covered by the money, or a neighborhood **can't be ranked.**
+- **It's a close call** if the last one paid leads the next ranked one by under 3 µg/m³, even if that
+  one adds nothing (`?rank=117375-117390&budget=3`). If several share the next place, the first in
+  the table is named.
 - **A ranked neighborhood had less than nine tenths of the period split.** Each is named with its
   Split figure, since its smokiest hours may be missing. At `?winter=4&view=11520-12960`, Khonkhor
   really adds 54 but shows 19.8, so Guur is paid, which really adds 30.

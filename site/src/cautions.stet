@@ -3,7 +3,7 @@ import ./advice { choose, names, tied }
 import ./ranking { Standing }
 import ./report { Report }
 
-const close_margin = 3.0  // In µg/m³.
+const close_margin = 3  // In µg/m³.
 
 // What a planner should know before acting on the headline.
 pub fn cautions(report: Report, budget: Size) -> List<Text> {
@@ -94,12 +94,12 @@ fn shares(report: Report, standings: [Standing]) -> Text {
   clauses.join(", and ")
 }
 
-// The last that's chosen and the first that isn't, if a sensor's error could have swapped them.
+// The last that's chosen and the next in the table, if a sensor's error could have swapped them.
 fn close_call(standings: [Standing], budget: Size) -> List<Standing>? {
   chosen = choose(standings, budget)
   last = try chosen.last()
-  others = standings.filter(standing => standing.buildup.total > 0 and not chosen.has(standing))
-  next = try others.max_by(standing => standing.ranked_buildup() else 0.0)
-  if (try last.ranked_buildup()) - (try next.ranked_buildup()) >= close_margin { return none }
+  others = standings.filter(standing => standing.place is not none and not chosen.has(standing))
+  next = try others.min_by(standing => standing.place else 0)
+  if not last.buildup.leads_by_under(close_margin, next.buildup) { return none }
   [last, next]
 }

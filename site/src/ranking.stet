@@ -9,6 +9,10 @@ pub fn Average.is_above(self, other: Average) -> Bool {
   i128(@total) * other.count > i128(other.total) * @count
 }
 
+pub fn Average.leads_by_under(self, margin: Int, other: Average) -> Bool {
+  i128(@total) * other.count < (other.total + i128(margin) * other.count) * @count
+}
+
 pub fn Average.value(self) -> F64? {
   if @count == 0 { none } else { F64(@total) / F64(@count) }
 }
