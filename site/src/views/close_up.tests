@@ -1,4 +1,4 @@
-import test_tabs { css }
+import test_tabs { BrowserTab, css }
 import ../calendar { day, period_near, whole_winter }
 import ../district { all_sensors }
 import ../reading_back {
@@ -54,4 +54,17 @@ test "a click or a tap opens one lane at a time, and selects nothing" {
   tab.click("Lane of Salkhit 3")
   tab.click("Close the lane")
   expect tab.count(css(".close-up")) == 0 and text_of(tab, "#ranked-period").starts_with("In view")
+}
+
+fn reasons(tab: BrowserTab) -> List<Text> { tab.texts(css(".close-up li")) }
+
+test "a lane that the keyboard opens says why its readings weren't split" {
+  set_time_limit(2m)
+  tab = open_page("/?view=61620-61740")
+  tab.press_in("Lane of Denj 1", "enter")
+  expect reasons(tab) == ["120 readings weren't split for want of neighborhoods."]
+  tab.press_in("Lane of Khonkhor 3", "enter")
+  expect reasons(tab) == ["120 readings weren't split for want of sensors in Khonkhor."]
+  tab.type("End of the period", "61621")
+  expect reasons(tab) == ["1 reading wasn't split for want of sensors in Khonkhor."]
 }
