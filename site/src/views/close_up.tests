@@ -1,6 +1,7 @@
 import test_tabs { BrowserTab, css }
 import ../calendar { day, period_near, whole_winter }
 import ../district { all_sensors }
+import ../minute { Minute }
 import ../reading_back {
   drawn_height, expected_tops, invented, number, open_page, point_at_column, text_of,
 }
@@ -67,4 +68,37 @@ test "a lane that the keyboard opens says why its readings weren't split" {
   expect reasons(tab) == ["120 readings weren't split for want of sensors in Khonkhor."]
   tab.type("End of the period", "61621")
   expect reasons(tab) == ["1 reading wasn't split for want of sensors in Khonkhor."]
+}
+
+// The words for a sensor, counted from which sensors were reporting.
+fn expected_reasons(minutes: [Minute], sensor: Sensor) -> List<Text> {
+  var counts = [0, 0]
+  for minute in minutes {
+    if minute.reading(sensor) is none { continue }
+    is_short = minute.readings.map(row => row.count(reading => reading is none) > 2)
+    if is_short[Int(sensor.neighborhood)] {
+      counts[0] += 1
+    } else if is_short.count(short => short) > 2 {
+      counts[1] += 1
+    }
+  }
+
+  [(counts[0], "sensors in {sensor.neighborhood.label}"), (counts[1], "neighborhoods")]
+    .filter(reason => reason.0 > 0)
+    .map(
+      ((
+        count,
+        want,
+      )) => "{count.with_noun("reading wasn't", "readings weren't")} split for want of {want}."
+    )
+}
+
+test "every lane counts each reason in the ranked period, whatever is in view" {
+  set_time_limit(2m)
+  (start, end) = each((0, 90 * day), (61631, 69607))
+  (tab, minutes) = (open_page("/?view=0-360&rank={start}-{end}"), invented())
+  for sensor in all_sensors {
+    tab.press_in("Lane of {sensor.label()}", "enter")
+    expect reasons(tab) == expected_reasons(minutes[start..end], sensor)
+  }
 }
