@@ -33,7 +33,9 @@ The counts were measured once, with money for two. Each link goes after the page
   what's in view. A handle moves only its own end, so you can zoom in on each end to set it to the
   minute. The address keeps the period, so a link shows the same finding.
 - **Press a layer** in the legend to peel it off. Point at a lane to see a reading added up, or click
-  it to see its layers apart.
+  it to see its layers apart. An opened lane also counts the readings in the ranked period that
+  weren't split for want of sensors in its neighborhood, and for want of neighborhoods. Where both
+  were short, it counts the first.
 - **Light a stove** beside an opened lane's sensor, and compare what that does to a plain average
   and to the ranking. "Try to fool it" does so for you. A stove isn't kept in the address.
 

@@ -7,7 +7,7 @@
 pub type Smoke = Int where 0 <= it <= 9999
 
 // The fewest sensors that have to be reporting before a neighborhood has a level.
-pub const sensor_quorum = 3
+const sensor_quorum = 3
 
 // The highest reading that still agrees with this level.
 pub fn reach(level: Smoke) -> Int {

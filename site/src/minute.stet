@@ -58,7 +58,10 @@ pub fn Minute.has_fallen_haze(self) -> Bool {
 
 pub data Layers { haze: Smoke, buildup: Smoke, plume: Smoke }
 
-pub type Peeled = silent | unsplit(reading: Smoke) | split(layers: Layers)
+// What there were too few of: sensors in the reading's own neighborhood, or else neighborhoods.
+pub type Shortage = sensors | neighborhoods
+
+pub type Peeled = silent | unsplit(reading: Smoke, shortage: Shortage) | split(layers: Layers)
 
 pub fn Minute.peel(self, sensor: Sensor) -> Peeled {
   spec original = @readings[Int(sensor.neighborhood)][sensor.slot]
@@ -67,9 +70,14 @@ pub fn Minute.peel(self, sensor: Sensor) -> Peeled {
   // The layers add up to the reading, which is split exactly when enough others were reporting.
   claim match result {
     :silent => original is none
-    :unsplit(whole) => original == some(whole) and not can_split
+    :unsplit(whole, _) => original == some(whole) and not can_split
     :split(layers) =>
       can_split and (original else -1) == layers.haze + layers.buildup + layers.plume
+  }
+
+  // Where both were short, the reason is the neighborhood's own sensors.
+  claim if result is :unsplit(_, shortage) {
+    (shortage == :neighborhoods) == is_quorate(@readings[Int(sensor.neighborhood)])
   }
 
   // The reading is haze up to the haze's height. If it's far above the background, all that's above
@@ -82,8 +90,8 @@ pub fn Minute.peel(self, sensor: Sensor) -> Peeled {
   }
 
   reading = @reading(sensor) else return :silent
-  level = @levels[Int(sensor.neighborhood)] else return :unsplit(reading)
-  haze = @haze else return :unsplit(reading)
+  level = @levels[Int(sensor.neighborhood)] else return :unsplit(reading, :sensors)
+  haze = @haze else return :unsplit(reading, :neighborhoods)
   shared = if level == 0 { lowest(@readings[Int(sensor.neighborhood)]) } else { level }
   :split(split(reading, shared, haze))
 }

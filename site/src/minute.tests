@@ -13,13 +13,13 @@ test "a reading is peeled into haze, buildup and plume" {
 
 test "a reading with one neighbor is left whole" {
   minute = Minute([clean, [250, 700, none, none, none], clean, clean, clean, clean])
-  expect minute.peel(denj(1)) == :unsplit(700) and minute.peel(denj(2)) == :silent
+  expect minute.peel(denj(1)) == :unsplit(700, :sensors) and minute.peel(denj(2)) == :silent
   expect minute.buildup(:denj) is none and minute.buildup(:zakh) == some(0)
 }
 
 test "nothing is split while half of the district is dark" {
   minute = Minute([clean, [250, 700, 260, 240, 80], clean, dark, dark, dark])
-  expect minute.peel(denj(1)) == :unsplit(700) and minute.buildup(:denj) is none
+  expect minute.peel(denj(1)) == :unsplit(700, :neighborhoods) and minute.buildup(:denj) is none
 }
 
 test "among three plumes, the other two sensors aren't given plumes too" {

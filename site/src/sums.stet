@@ -10,6 +10,7 @@ pub spec data Sums {
   reading: Int,
   reported: Int,
   declined: Int,
+  short_of_sensors: Int,
 }
 
 pub spec fn sums_of(minutes: [Minute], sensor: Sensor) -> Sums {
@@ -29,14 +30,15 @@ pub spec fn sums_of(minutes: [Minute], sensor: Sensor) -> Sums {
     } else {
       0
     }),
-    unsplit: minutes.sum(minute => if minute.peel(sensor) is :unsplit(whole) {
+    unsplit: minutes.sum(minute => if minute.peel(sensor) is :unsplit(whole, _) {
       Int(whole)
     } else {
       0
     }),
     reading: minutes.sum(minute => Int(minute.reading(sensor) else 0)),
     reported: minutes.count(minute => minute.reading(sensor) is not none),
-    declined: minutes.count(minute => minute.peel(sensor) is :unsplit(_)),
+    declined: minutes.count(minute => minute.peel(sensor) is :unsplit(_, _)),
+    short_of_sensors: minutes.count(minute => minute.peel(sensor) is :unsplit(_, :sensors)),
   }
 }
 
@@ -49,6 +51,7 @@ pub spec fn pooled_sums(minutes: [Minute], sensors: [Sensor]) -> Sums {
     reading: sensors.sum(sensor => sums_of(minutes, sensor).reading),
     reported: sensors.sum(sensor => sums_of(minutes, sensor).reported),
     declined: sensors.sum(sensor => sums_of(minutes, sensor).declined),
+    short_of_sensors: sensors.sum(sensor => sums_of(minutes, sensor).short_of_sensors),
   }
 }
 
@@ -61,6 +64,7 @@ pub spec fn Sums.plus(self, other: Sums) -> Sums {
     reading: @reading + other.reading,
     reported: @reported + other.reported,
     declined: @declined + other.declined,
+    short_of_sensors: @short_of_sensors + other.short_of_sensors,
   }
 }
 

@@ -1,6 +1,6 @@
 // Adds up one sensor's layers over some minutes, and averages them in whole numbers.
 import ./district { Sensor }
-import ./minute { Minute, Peeled }
+import ./minute { Minute, Peeled, Shortage }
 import ./sums { Sums, sums_of }
 
 // Smoke by its source. `unsplit` is from the readings that the page declined to split.
@@ -11,6 +11,7 @@ pub type Totals {
   pub readonly reading: Size = 0,
   pub readonly reported: Size = 0,  // The number of minutes that have a reading.
   pub readonly declined: Size = 0,  // How many of those weren't split.
+  short_of_sensors: Size = 0,  // And how many of those were for want of sensors.
 }
   claim @reading == @parts.haze + @parts.buildup + @parts.plume + @parts.unsplit
 
@@ -23,6 +24,7 @@ pub spec fn Totals.sums(self) -> Sums {
     reading: @reading,
     reported: @reported,
     declined: @declined,
+    short_of_sensors: @short_of_sensors,
   }
 }
 
@@ -41,10 +43,11 @@ pub fn Totals.new(minutes: [Minute], sensor: Sensor) -> Totals {
 fn Totals.count(edit self, peeled: Peeled) {
   match peeled {
     :silent => return
-    :unsplit(reading) => {
+    :unsplit(reading, shortage) => {
       @parts.unsplit += reading
       @reading += reading
       @declined += 1
+      if shortage == :sensors { @short_of_sensors += 1 }
     }
     :split(layers) => {
       @parts.haze += layers.haze
@@ -67,6 +70,15 @@ pub fn Totals.add(edit self, other: Totals) {
   @reading += other.reading
   @reported += other.reported
   @declined += other.declined
+  @short_of_sensors += other.short_of_sensors
+}
+
+// How many readings weren't split for this reason.
+pub fn Totals.declined_for(self, shortage: Shortage) -> Int {
+  match shortage {
+    :sensors => @short_of_sensors
+    :neighborhoods => @declined - @short_of_sensors
+  }
 }
 
 // The average reading, or none if the sensor never reported.

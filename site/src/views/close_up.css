@@ -1,9 +1,12 @@
 .close-up {
-  display: flex;
-  flex-direction: column;
-  height: 21rem;
   padding-bottom: 0.5rem;
   background: var(--panel);
+}
+
+.rows {
+  display: flex;
+  flex-direction: column;
+  height: 20.5rem;
 }
 
 /* This stays bright and can be pressed when the lanes are dimmed round a selection. */
@@ -26,16 +29,24 @@ h4 {
 }
 
 small,
-p {
+p,
+ul {
   color: var(--muted-foreground);
   font-size: 0.78rem;
   font-weight: 400;
 }
 
-p {
+p,
+ul {
   position: relative;
   z-index: 2;
   margin: 0.3rem 0.6rem 0;
+}
+
+ul {
+  padding-left: 0.5rem;
+  border-left: 3px solid var(--layer);
+  list-style: none;
 }
 
 b {

@@ -2,11 +2,12 @@
 import icons { Icon }
 import ../chart { Layer, round_ceiling, stack_height }
 import ../district { Sensor }
+import ../minute { Shortage }
 import ../state/findings
 import ../state/opened
 import ../state/readings
 import ../state/timeline
-import ../totals { Parts }
+import ../totals { Parts, Totals }
 import ./experiment { StoveButton }
 import ./plot { Plot }
 
@@ -15,24 +16,41 @@ pub view CloseUp(sensor: Sensor, means: List<Parts>) {
   live has_unsplit = @totals.declined > 0 or means.any(parts => parts.unsplit > 0)
 
   <div class="close-up" id="close-up">
-    // A press on these buttons mustn't begin a drag on the lanes.
-    <header on.pointerdown={event.stop_propagation()}>
-      <h4>{sensor.label()} <small>" averages for {findings.period.text()}"</small></h4>
-      <StoveButton sensor={sensor}/>
-      <button class="ghost icon small" aria-label="Close the lane" on.click={opened.set(none)}>
-        <Icon name={icons.x}/>
-      </button>
-    </header>
-    <Row label="Reading" mean={@totals.mean_reading()} means={means} layers={Layer.all}/>
-    for layer in Layer.all if layer != :unsplit or @has_unsplit {
-      <Row
-        label="{if layer == :haze { "=" } else { "+" }} {layer.label}"
-        mean={@totals.mean_parts().map(parts => layer.of(parts))}
-        means={means}
-        layers={[layer]}
-      />
-    }
+    <div class="rows">
+      // A press on these buttons mustn't begin a drag on the lanes.
+      <header on.pointerdown={event.stop_propagation()}>
+        <h4>{sensor.label()} <small>" averages for {findings.period.text()}"</small></h4>
+        <StoveButton sensor={sensor}/>
+        <button class="ghost icon small" aria-label="Close the lane" on.click={opened.set(none)}>
+          <Icon name={icons.x}/>
+        </button>
+      </header>
+      <Row label="Reading" mean={@totals.mean_reading()} means={means} layers={Layer.all}/>
+      for layer in Layer.all if layer != :unsplit or @has_unsplit {
+        <Row
+          label="{if layer == :haze { "=" } else { "+" }} {layer.label}"
+          mean={@totals.mean_parts().map(parts => layer.of(parts))}
+          means={means}
+          layers={[layer]}
+        />
+      }
+    </div>
+    if @totals.declined > 0 { <Reasons sensor={sensor} totals={@totals}/> }
   </div>
+}
+
+view Reasons(sensor: Sensor, totals: Totals) {
+  <ul class="unsplit">
+    for shortage in Shortage.all if totals.declined_for(shortage) > 0 {
+      <li>
+        "{totals.declined_for(shortage).with_noun("reading wasn't", "readings weren't")} split for want of "
+        match shortage {
+          :sensors => "sensors in {sensor.neighborhood.label}."
+          :neighborhoods => "neighborhoods."
+        }
+      </li>
+    }
+  </ul>
 }
 
 // The rows share the height in proportion to their ceilings, so all are drawn to the same scale.

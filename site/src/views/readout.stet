@@ -1,5 +1,5 @@
 // The card that spells out the reading under the mouse.
-import ../agreement { count_reporting, sensor_quorum }
+import ../agreement { count_reporting }
 import ../calendar { Period }
 import ../chart { Layer }
 import ../district { Sensor }
@@ -36,8 +36,8 @@ view Sum(totals: Totals, label: Str) {
 }
 
 fn why_declined(minute: Minute, sensor: Sensor) -> Text {
-  nearby = count_reporting(minute.readings[Int(sensor.neighborhood)])
-  if nearby < sensor_quorum {
+  if minute.peel(sensor) is :unsplit(_, :sensors) {
+    nearby = count_reporting(minute.readings[Int(sensor.neighborhood)])
     return "Not split: only {nearby} of the 5 sensors here reported, and it takes 3."
   }
 
