@@ -58,11 +58,18 @@ pub fn shared_level(readings: [Smoke?]) -> Smoke? {
   highest
 }
 
-// Enough sensors are reporting, and no reading is agreed. A level of 0 doesn't tell this from air
-// that's really clean.
+// These are the two ways to have a level of 0: no reading is agreed, or the air is really clean.
 pub fn agrees_on_nothing(readings: [Smoke?]) -> Bool {
-  count_reporting(readings) >= sensor_quorum
-    and not readings.any(reading => reading is some(smoke) and is_agreed(readings, smoke))
+  claim result
+    == (readings.count(reading => reading is not none) >= 3 and every reading in readings {
+      if reading is some(smoke) { not is_agreed(readings, smoke) }
+    })
+
+  shared_level(readings) == some(0) and not is_spotless(readings)
+}
+
+pub fn is_spotless(readings: [Smoke?]) -> Bool {
+  shared_level(readings) == some(0) and readings.has(some(0)) and is_agreed(readings, 0)
 }
 
 // Whether `after` differs from `before` only by a spike at this sensor: it reports in both, and its

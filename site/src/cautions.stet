@@ -1,9 +1,10 @@
 // Says when the advice on a period rests on too little.
-import ./advice { choose, names, tied }
+import ./advice { names, tied }
+import ./close_calls { close_call }
+import ./district { Neighborhood }
+import ./minute { Minute }
 import ./ranking { Standing }
 import ./report { Report }
-
-const close_margin = 3  // In µg/m³.
 
 // What a planner should know before acting on the headline.
 pub fn cautions(report: Report, budget: Size) -> List<Text> {
@@ -94,12 +95,43 @@ fn shares(report: Report, standings: [Standing]) -> Text {
   clauses.join(", and ")
 }
 
-// The last that's chosen and the next in the table, if a sensor's error could have swapped them.
-fn close_call(standings: [Standing], budget: Size) -> List<Standing>? {
-  chosen = choose(standings, budget)
-  last = try chosen.last()
-  others = standings.filter(standing => standing.place is not none and not chosen.has(standing))
-  next = try others.min_by(standing => standing.place else 0)
-  if not last.buildup.leads_by_under(close_margin, next.buildup) { return none }
-  [last, next]
+// The rules for three of the cautions, in terms of the readings and not of the report's counts.
+pub proof fn cautions_follow_the_readings(report: Report, minutes: [Minute], area: Neighborhood) {
+  require report.is_about(minutes)
+
+  spec split = split_minutes(minutes, area)
+  spec is_anyone_ranked =
+    Neighborhood.all.any(one => 2 * split_minutes(minutes, one) >= minutes.size)
+  spec found_without = minutes.count(minute => {
+    minute.haze is not none and minute.readings[Int(area)].count(reading => reading is not none) < 3
+  })
+
+  claim is_among(area, thinly_ranked(report))
+    == (2 * split >= minutes.size and 10 * split < 9 * minutes.size)
+  claim has_doubtful_fall(report)
+    == (is_anyone_ranked and 10 * minutes.count(minute => minute.has_fallen_haze()) > minutes.size)
+  claim is_among(area, missed_by_haze(report))
+    == (is_anyone_ranked and 10 * found_without > minutes.size)
+
+  prove every row, standing in report.standings {
+    standing.neighborhood == Neighborhood.all[row]
+      and standing.buildup.count == split_minutes(minutes, Neighborhood.all[row])
+      and 0 <= standing.buildup.count <= minutes.size
+      and (standing.place is not none) == (2 * standing.buildup.count >= minutes.size)
+  }
+
+  prove 0 <= report.haze.count <= minutes.size
+  prove report.standings.any(standing => standing.place is not none) == is_anyone_ranked
+  prove report.haze.count - split == found_without
+  own = report.standings[Int(area)]
+  prove is_among(area, thinly_ranked(report)) == thinly_ranked(report).has(own)
+  prove is_among(area, missed_by_haze(report)) == missed_by_haze(report).has(own)
+}
+
+spec fn split_minutes(minutes: [Minute], area: Neighborhood) -> Int {
+  minutes.count(minute => minute.buildup(area) is not none)
+}
+
+spec fn is_among(area: Neighborhood, standings: [Standing]) -> Bool {
+  standings.any(standing => standing.neighborhood == area)
 }

@@ -42,11 +42,19 @@ pub type Lull = Int where 0 <= it <= 30
 pub data Episode { spells: Spells, lull: Lull } where spells.size + lull > 0
 
 pub fn Episode.airs(self) -> List<[Air; 6]> {
-  @spells.flat_map(((airs, length)) => List.filled(length, airs)) + List.filled(@lull, [Air.calm; 6])
+  @spells.flat_map(((airs, length)) => List.filled(length, airs))
+    + List.filled(@lull, [Air.calm; 6])
 }
 
 pub fn Episode.minutes(self) -> List<Minute> {
-  @airs().map(airs => Minute([airs[0].row, airs[1].row, airs[2].row, airs[3].row, airs[4].row, airs[5].row]))
+  @airs().map(airs => Minute([
+    airs[0].row,
+    airs[1].row,
+    airs[2].row,
+    airs[3].row,
+    airs[4].row,
+    airs[5].row,
+  ]))
 }
 
 // These are worked out from how the episode was made, and not by the page's rules.

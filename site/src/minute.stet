@@ -1,5 +1,5 @@
 // One minute's readings across the district, and how each is peeled into its layers.
-import ./agreement { Smoke, agrees_on_nothing, is_far_above, reach, shared_level }
+import ./agreement { Smoke, agrees_on_nothing, is_far_above, is_spotless, reach, shared_level }
 import ./district { Neighborhood, Sensor, neighborhood_count, sensors_per_neighborhood }
 import ./haze { city_haze }
 
@@ -51,9 +51,12 @@ pub fn Minute.buildup(self, neighborhood: Neighborhood) -> Smoke? {
 // Whether the haze is 0 because two or more neighborhoods agree on nothing. If two others really
 // have a level of 0, it would have been 0 anyway.
 pub fn Minute.has_fallen_haze(self) -> Bool {
-  if @haze != some(0) { return false }
-  scattered = @readings.count(row => agrees_on_nothing(row))
-  scattered >= 2 and @levels.count(level => level == some(0)) - scattered < 2
+  // Any other haze of 0 has a neighborhood whose sensors really agree on 0.
+  claim if @haze == some(0) and not result { @readings.any(row => is_spotless(row)) }
+
+  @haze == some(0)
+    and @readings.count(row => agrees_on_nothing(row)) >= 2
+    and @readings.count(row => is_spotless(row)) < 2
 }
 
 pub data Layers { haze: Smoke, buildup: Smoke, plume: Smoke }

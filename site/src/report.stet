@@ -18,15 +18,23 @@ pub data Report {
   standings: List<Standing>,
   plain: List<PlainAverage>,
   haze: Average,
-  fallen_minutes: Int,  // How many had a haze that disagreement brought to 0.
+  fallen_minutes: Int,    // How many had a haze that disagreement brought to 0.
   plumes: List<Average>,  // Each sensor's, over the minutes that were split.
+}
+
+// Whether the report's ranking and its counts are those of these minutes.
+pub spec fn Report.is_about(self, minutes: [Minute]) -> Bool {
+  @period.length() == minutes.size
+    and @standings == rank(minutes)
+    and @haze.count == minutes.count(minute => minute.haze is not none)
+    and @fallen_minutes == minutes.count(minute => minute.has_fallen_haze())
 }
 
 // It's none until the whole period has been invented.
 pub fn report_on(winter: Winter, period: Period) -> Report? {
   claim (result is none) == (period.end > winter.minutes.size)
   claim if result is some(report) {
-    report.period == period and report.standings == rank(winter.minutes[period.start..period.end])
+    report.period == period and report.is_about(winter.minutes[period.start..period.end])
   }
 
   if not winter.has(period) { return none }

@@ -11,7 +11,7 @@ pub type Totals {
   pub readonly reading: Size = 0,
   pub readonly reported: Size = 0,  // The number of minutes that have a reading.
   pub readonly declined: Size = 0,  // How many of those weren't split.
-  short_of_sensors: Size = 0,  // And how many of those were for want of sensors.
+  short_of_sensors: Size = 0,       // And how many of those were for want of sensors.
 }
   claim @reading == @parts.haze + @parts.buildup + @parts.plume + @parts.unsplit
 

@@ -1,0 +1,77 @@
+// Finds whether the money only just went where it did.
+import ./advice { choose }
+import ./minute { Minute }
+import ./ranking { Average, Standing, average_buildups, rank, smokier_comes_first }
+
+const close_margin = 3  // In µg/m³.
+
+// The last that's chosen and the runner-up, if a sensor's error could have swapped them.
+pub fn close_call(standings: [Standing], budget: Size) -> List<Standing>? {
+  spec paid = choose(standings, budget)
+  claim if paid.last() is some(one)
+      and runner_up(standings, paid) is some(other)
+      and is_close(one.buildup, other.buildup) {
+    result is some(pair) and pair == [one, other]
+  } else {
+    result is none
+  }
+
+  chosen = choose(standings, budget)
+  (last, next) = (try chosen.last(), try runner_up(standings, chosen))
+  if not last.buildup.leads_by_under(close_margin, next.buildup) { return none }
+  [last, next]
+}
+
+// The first in the table that's ranked and isn't chosen.
+fn runner_up(standings: [Standing], chosen: [Standing]) -> Standing? {
+  claim if result is some(next) {
+    standings.has(next) and next.place is not none and not chosen.has(next)
+  }
+
+  claim every other in standings {
+    if other.place is some(place) and not chosen.has(other) {
+      result is some(next) and (next.place else 0) <= place
+    }
+  }
+
+  others = standings.filter(standing => standing.place is not none and not chosen.has(standing))
+  others.min_by(standing => standing.place else 0)
+}
+
+// Unless a close call is mentioned, all that are paid lead all that were passed over by 3 or more.
+pub proof fn no_close_call_is_hidden(
+  minutes: [Minute],
+  budget: Size,
+  paid: Standing,
+  other: Standing,
+) {
+  spec standings = rank(minutes)
+
+  require choose(standings, budget).has(paid), not choose(standings, budget).has(other)
+  require standings.has(other), other.place is not none
+
+  claim if is_close(paid.buildup, other.buildup) { close_call(standings, budget) is not none }
+
+  (chosen, averages) = (choose(standings, budget), average_buildups(minutes))
+  prove chosen.last() is not none and runner_up(standings, chosen) is not none
+  if chosen.last() is some(last) and runner_up(standings, chosen) is some(next) {
+    prove standings.has(paid) and standings.has(last)
+    prove (paid.place else 0) <= (last.place else 0)
+    smokier_comes_first(averages, last.buildup, paid.buildup, minutes.size)
+    smokier_comes_first(averages, other.buildup, next.buildup, minutes.size)
+    inner_gap_is_no_wider(paid.buildup, last.buildup, next.buildup, other.buildup)
+  }
+}
+
+proof fn inner_gap_is_no_wider(top: Average, high: Average, low: Average, bottom: Average) {
+  require top.count > 0, high.count > 0, low.count > 0, bottom.count > 0
+  require top.total * high.count >= high.total * top.count
+  require low.total * bottom.count >= bottom.total * low.count
+  claim if is_close(top, bottom) { is_close(high, low) }
+
+  if is_close(top, bottom) { prove is_close(high, bottom) }
+}
+
+spec fn is_close(ahead: Average, behind: Average) -> Bool {
+  ahead.total * behind.count - behind.total * ahead.count < 3 * ahead.count * behind.count
+}
