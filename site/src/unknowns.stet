@@ -1,6 +1,7 @@
 // Finds what the picture can't draw, so that it's marked and not taken for clean air.
 import ./advice { listed }
 import ./district { Neighborhood, Sensor, all_sensors }
+import ./minute { Minute }
 import ./report { Report }
 
 // `plumes` leaves out the sensors of the neighborhoods in `buildups`, whose marks cover them.
@@ -8,6 +9,11 @@ pub data Unknowns { is_haze_unknown: Bool, buildups: List<Neighborhood>, plumes:
 
 // Until there's a report, nothing is known.
 pub fn unknowns_in(report: Report?) -> Unknowns {
+  claim every area: Neighborhood {
+    result.buildups.has(area)
+      == if report is some(known) { known.standings[Int(area)].place is none } else { true }
+  }
+
   known = report
     else return Unknowns { is_haze_unknown: true, buildups: Neighborhood.all, plumes: [] }
   Unknowns {
@@ -31,4 +37,19 @@ pub fn Unknowns.sentences(self) -> List<Text> {
   }
 
   sentences
+}
+
+// What's marked, in terms of the readings and not of the report's counts.
+pub proof fn marks_follow_the_readings(report: Report, minutes: [Minute], area: Neighborhood) {
+  require report.is_about(minutes)
+
+  claim if unknowns_in(report) returns unknowns {
+    unknowns.is_haze_unknown == minutes.all(minute => minute.haze is none)
+      and unknowns.buildups.has(area)
+        == (2 * minutes.count(minute => minute.buildup(area) is not none) < minutes.size)
+  }
+
+  standing = report.standings[Int(area)]
+  prove standing.buildup.count == minutes.count(minute => minute.buildup(area) is not none)
+  prove (standing.place is none) == (2 * standing.buildup.count < minutes.size)
 }

@@ -1,7 +1,7 @@
 // Holds the winter's minutes, with totals by the quarter hour so that any zoom is quick to draw.
 import ./calendar { Period }
 import ./district { Sensor, sensor_at, sensor_count }
-import ./minute { Minute }
+import ./minute { Minute, Shortage }
 import ./sums { Sums, pooled_sums, sums_join, sums_of }
 import ./totals { Totals }
 
@@ -127,4 +127,17 @@ pub fn Winter.pooled(self, sensors: [Sensor], period: Period) -> Totals {
   var pool = Totals.empty()
   for sensor in sensors { pool.add(@totals(sensor, period)) }
   pool
+}
+
+// Each reason's count is that of the sensor's readings that weren't split for that reason.
+pub proof fn reasons_are_counted(
+  winter: Winter,
+  sensor: Sensor,
+  period: Period,
+  shortage: Shortage,
+) {
+  claim if winter.totals(sensor, period) returns totals {
+    totals.declined_for(shortage) == winter.during(period)
+      .count(minute => minute.peel(sensor) is :unsplit(_, why) and why == shortage)
+  }
 }
