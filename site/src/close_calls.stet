@@ -52,11 +52,10 @@ pub proof fn no_close_call_is_hidden(
 
   claim if is_close(paid.buildup, other.buildup) { close_call(standings, budget) is not none }
 
+  // The last one paid and the runner-up lie between these two, so their gap is no wider.
   (chosen, averages) = (choose(standings, budget), average_buildups(minutes))
-  prove chosen.last() is not none and runner_up(standings, chosen) is not none
   if chosen.last() is some(last) and runner_up(standings, chosen) is some(next) {
     prove standings.has(paid) and standings.has(last)
-    prove (paid.place else 0) <= (last.place else 0)
     smokier_comes_first(averages, last.buildup, paid.buildup, minutes.size)
     smokier_comes_first(averages, other.buildup, next.buildup, minutes.size)
     inner_gap_is_no_wider(paid.buildup, last.buildup, next.buildup, other.buildup)
@@ -68,8 +67,6 @@ proof fn inner_gap_is_no_wider(top: Average, high: Average, low: Average, bottom
   require top.total * high.count >= high.total * top.count
   require low.total * bottom.count >= bottom.total * low.count
   claim if is_close(top, bottom) { is_close(high, low) }
-
-  if is_close(top, bottom) { prove is_close(high, bottom) }
 }
 
 spec fn is_close(ahead: Average, behind: Average) -> Bool {

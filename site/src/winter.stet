@@ -76,6 +76,8 @@ pub fn Winter.overwrite(edit self, start: Int, minutes: [Minute]) {
 
     for index in 0..sensor_count {
       invariant @quarters.size == sensor_count
+
+      // The sensors that are done are fresh for one more quarter hour than the rest.
       invariant every at, row in @quarters {
         is_fresh_but(row, if at < index { quarter + 1 } else { quarter }, last, @minutes, at)
       }
