@@ -12,18 +12,7 @@ places and the readings are all made up.
 
 It's written in Stet, whose pages are experimental, and it has only been tried in Chromium.
 
-## Questions for the owner
-
-The counts were measured once, with money for two. Each link goes after the page's address.
-
-1. **Is it enough that only a plume's lone minutes can't raise a rank?** The spec says that a spike
-   at one sensor never does, but [the edges of a real plume
-   can](#where-the-proofs-about-spikes-stop). In winter 1, a neighborhood's own plumes won it money
-   in 18 of 8,640 quarter hours, in one of 2,160 hours (`?rank=47460-47520`), and on no evening or
-   day. The page could give no advice on a period that short.
-2. **May plumes cost a neighborhood its money?** They can lower its figure, and in winter 1 they
-   lost it the money on 2 of the 90 days. So can your stove: try Khonkhor 1 at `?view=48600-48960`.
-   Making up for that could let a spike raise a rank.
+The links below go after the page's address. The counts were measured once, with money for two.
 
 ## Using it
 
@@ -54,7 +43,8 @@ The counts were measured once, with money for two. Each link goes after the page
 
 ## When the page cautions
 
-There's one remark for each kind of caution, and none changes a figure or who is paid.
+There's one remark for each kind of caution, and none changes a figure or who is paid. A period gets
+advice however short it is.
 
 - **A tie** isn't covered by the money, or a neighborhood **can't be ranked.**
 - **It's a close call** if the last one paid leads the next ranked one by under 3 µg/m³, even if that
@@ -107,6 +97,17 @@ These hold for any readings from 0 to 9999, and not only for the invented ones.
   picked exactly when it's ranked, adds some smoke, and there's money for it and for every ranked one
   that adds as much or more. They're listed with the smokiest first. A neighborhood's own lone spikes,
   and its readings with a plume, never win it money that it wouldn't have had.
+- **No close call is hidden** (`close_call`, `no_close_call_is_hidden`). One is found exactly when
+  the last one paid leads the next ranked one by under 3. If none is, every one that's paid leads
+  every other ranked one by 3 or more.
+- **The cautions about missing minutes and the haze are raised exactly as said above,** for just
+  those neighborhoods (`cautions_follow_the_readings`). A haze of 0 is counted as fallen unless some
+  neighborhood's sensors really agree on 0 (`Minute.has_fallen_haze`). That no other minute is counted
+  is only tested.
+- **The picture is told to mark** just the unranked neighborhoods, and the haze just when no minute
+  has one (`marks_follow_the_readings`).
+- **Each reason's count is that of the readings that weren't split for it** (`Minute.peel`,
+  `reasons_are_counted`).
 - **The totals behind the lanes and the card are those of the minutes,** layer by layer
   (`Winter.totals`, `Winter.pooled`), and each column of a lane is the average of its own minutes
   (`Columns.means`). That stays true while the winter is invented, and as stoves are lit and put out.
@@ -126,8 +127,11 @@ those that a sum fits its type, or that a period and its columns lie inside the 
   words of the advice and its cautions, or which sensor, period and budget a view asks about. Page
   tests read back the lanes, the table, the card and the picture, and compare them with sums of
   their own.
-- The places by a plain average and who it would have paid, and the haze and the plumes in the
-  picture.
+- That a caution which is raised gets its remark, with the right names and numbers, and which of
+  several that share a place a close call names. Generated periods check these against models.
+- The cautions about a tie, and about who can't be ranked.
+- The places by a plain average and who it would have paid, the heights in the picture, and which
+  sensors' plumes it marks as unknown.
 - That the stove adds any smoke, and in what puffs.
 - That the ranking finds the smoke that was really invented. Over the whole of each of three
   winters, it has the true order, and each figure is less than 20 µg/m³ too low. A shorter period
@@ -144,7 +148,8 @@ a shared rise is just five of those.
 The stove that you can light never makes such a reading, so failing to fool the ranking with it says
 nothing about this case. The invented plumes do make them. When that was measured once, over the 270
 evenings of winters 1 to 3, a neighborhood's own plumes raised its rank twice, and its figure by
-2.7 µg/m³ at most.
+2.7 µg/m³ at most. In winter 1, they won it money in 18 of 8,640 quarter hours, in one of 2,160 hours
+(`?rank=47460-47520`), and on no evening or day.
 
 - A column that's wider than a minute is an average, so one that shows a plume may have such
   readings in it too.
@@ -154,7 +159,8 @@ evenings of winters 1 to 3, a neighborhood's own plumes raised its rank twice, a
   still reporting, so it can be the third that lets a minute be split and counted.
 - They're about a neighborhood's own spikes. A spike can *lower* its neighborhood's level, because
   that sensor no longer backs the others. That may let another neighborhood past it, or lower the
-  haze and so raise the others' figures.
+  haze and so raise the others' figures. In winter 1, plumes cost a neighborhood its money on 2 of
+  the 90 days. So can your stove: try Khonkhor 1 at `?view=48600-48960`.
 
 ## What else the method can't do
 
@@ -167,9 +173,10 @@ evenings of winters 1 to 3, a neighborhood's own plumes raised its rank twice, a
 ## The code
 
 All of it is in site/src. The rules are in agreement, haze, minute, ranking and advice, in that order.
-lone_spikes, drawn_plumes, lower_levels and funding have the proofs that span them. totals, winter and
-scene keep the sums that are drawn, and sums says what those should be. invent/ makes the readings,
-state/ has the vars, and views/ draws them.
+lone_spikes, drawn_plumes, lower_levels and funding have the proofs that span them. cautions,
+close_calls and unknowns find what a finding can't be trusted for. totals, winter and scene keep
+the sums that are drawn, and sums says what those should be. invent/ makes the readings, state/ has
+the vars, and views/ draws them.
 
 The page uses Stet's look, data_table, gestures, range_slider, dialog, shortcuts and icons. It leaves
 out two parts that might have fitted. extra/zoomable magnifies a picture in both directions, but the
