@@ -41,6 +41,27 @@ The links below go after the page's address. The counts were measured once, with
    the average of that over the minutes that could be split, if those are at least half of the
    period. A tie shares its place.
 
+## The hours
+
+- **Choose a start and an end** in whole hours, which may pass midnight, or press All day, Mornings,
+  Midday, Evenings or Nights. The address keeps them as `hours=22-6`, and leaves out all day. The
+  start is 0 to 23, the end is 1 to 24, and they differ. Anything else in an address means all day.
+  They stay through zooming, selecting and another winter. "Worth a look" goes back to all day.
+- **A minute counts** if it's in the ranked period and in the hours, with the end left out. The
+  table, the advice, the remarks, the picture, and an opened lane's averages and reasons use those
+  minutes alone. Wherever this file speaks of a share of the period, it's a share of those.
+- **If no minute counts,** nobody is ranked, everything is unknown, and the one remark says why
+  (`?view=61560-61920&hours=6-10`).
+- **The lanes** draw every minute, and dim the other hours where a step is an hour or less. An opened
+  lane's three layers are unknown if none of its counted readings was split.
+- **A typical day** has what each neighborhood adds in each of the 24 hours of the ranked period,
+  and marks the chosen ones. Each figure is the table's for that hour alone. It's unknown where that
+  would be unranked, and blank where the period doesn't touch the hour.
+- **Day by day** ranks each run of the hours alone, with the same budget. It takes only those that
+  are wholly in the period, and names each for the date on which it starts. "57 of 88" means paid on
+  57 of its 88 ranked days. Pressing a day selects it. With fewer than two days, it's left out.
+- **The stove** burns through its whole period, and its report compares places in the chosen hours.
+
 ## When the page cautions
 
 There's one remark for each kind of caution, and none changes a figure or who is paid. A period gets
@@ -60,6 +81,9 @@ advice however short it is.
 - **The haze was found without a neighborhood** that had too few sensors, so the figures may be too
   low. The minutes are counted for each neighborhood separately. At `?view=69480-69720`, with Bulag
   dark, Khonkhor shows 4.4 and really adds 80.
+- **A neighborhood that's paid wouldn't be on most days.** That's one that's ranked on seven days or
+  more, and would be paid on fewer than half of those. Each is named with both counts
+  (`?rank=4320-14400`).
 
 Each caution about the haze appears only if someone is ranked, and its minutes are more than a tenth
 of the period.
