@@ -2,12 +2,17 @@
 import ./advice { names, tied }
 import ./close_calls { close_call }
 import ./district { Neighborhood }
+import ./hours { all_day }
 import ./minute { Minute }
 import ./ranking { Standing }
 import ./report { Report }
 
 // What a planner should know before acting on the headline.
 pub fn cautions(report: Report, budget: Size) -> List<Text> {
+  if report.counted_minutes == 0 {
+    return ["This period has none of the hours {report.hours.text()}, so there's nothing to rank."]
+  }
+
   standings = report.standings
   var found = List<Text>()
   rivals = tied(standings, budget)
@@ -21,10 +26,10 @@ pub fn cautions(report: Report, budget: Size) -> List<Text> {
 
   unranked = standings.filter(standing => standing.place is none)
   if unranked.size == standings.size {
-    found.push("Too few sensors were reporting for most of this period.")
+    found.push("Too few sensors were reporting for most of {whole(report, "this period")}.")
   } else if not unranked.is_empty() {
     found.push(
-      "{names(unranked)} can't be ranked: too few sensors were reporting for most of this period."
+      "{names(unranked)} can't be ranked: too few sensors were reporting for most of {whole(report, "this period")}."
     )
   }
 
@@ -35,7 +40,7 @@ pub fn cautions(report: Report, budget: Size) -> List<Text> {
   }
 
   if has_doubtful_fall(report) {
-    share = "{report.fallen_minutes.with_commas()} of {report.period.length().with_noun("minute", "minutes")}"
+    share = "{report.fallen_minutes.with_commas()} of {report.counted_minutes.with_noun("minute", "minutes")}"
     found.push(
       "The haze fell to 0 in {share}, when sensors disagreed, so the figures may be too high."
     )
@@ -45,20 +50,25 @@ pub fn cautions(report: Report, budget: Size) -> List<Text> {
   if not missed.is_empty() {
     each_of = if missed.size == 1 { "" } else { "each of " }
     found.push(
-      "The haze was found without {each_of}{names(missed)} for over a tenth of the period, so the figures may be too low."
+      "The haze was found without {each_of}{names(missed)} for over a tenth of {whole(report, "the period")}, so the figures may be too low."
     )
   }
 
   found
 }
 
-fn is_over_a_tenth(report: Report, minutes: Int) -> Bool { 10 * minutes > report.period.length() }
+// What a share is a share of, which is only the period if all of that counts.
+fn whole(report: Report, period: Str) -> Text {
+  if report.hours == all_day { period } else { "the counted minutes" }
+}
+
+fn is_over_a_tenth(report: Report, minutes: Int) -> Bool { 10 * minutes > report.counted_minutes }
 
 // Those that are ranked on less than nine tenths of the period.
 fn thinly_ranked(report: Report) -> List<Standing> {
   report.standings.filter(standing => {
     standing.place is not none
-      and is_over_a_tenth(report, report.period.length() - standing.buildup.count)
+      and is_over_a_tenth(report, report.counted_minutes - standing.buildup.count)
   })
 }
 
@@ -80,12 +90,12 @@ fn missed_by_haze(report: Report) -> List<Standing> {
 // Such as "Denj and Guur are ranked on 66% of the period, and Zakh on 80%".
 fn shares(report: Report, standings: [Standing]) -> Text {
   var clauses = List<Text>()
-  for percent in Set.of(standings.map(standing => report.percent_split(standing)).sorted()) {
-    group = standings.filter(standing => report.percent_split(standing) == percent)
+  for percent in Set.of(standings.filter_map(standing => report.percent_split(standing)).sorted()) {
+    group = standings.filter(standing => report.percent_split(standing) == some(percent))
     verb = if group.size == 1 { "is" } else { "are" }
     clauses.push(
       if clauses.is_empty() {
-        "{names(group)} {verb} ranked on {percent}% of the period"
+        "{names(group)} {verb} ranked on {percent}% of {whole(report, "the period")}"
       } else {
         "{names(group)} on {percent}%"
       }
@@ -100,8 +110,8 @@ pub proof fn cautions_follow_the_readings(report: Report, minutes: [Minute], are
   require report.is_about(minutes)
 
   spec split = split_minutes(minutes, area)
-  spec is_anyone_ranked =
-    Neighborhood.all.any(one => 2 * split_minutes(minutes, one) >= minutes.size)
+  spec is_anyone_ranked = minutes.size > 0
+    and Neighborhood.all.any(one => 2 * split_minutes(minutes, one) >= minutes.size)
   spec found_without = minutes.count(minute => {
     minute.haze is not none and minute.readings[Int(area)].count(reading => reading is not none) < 3
   })
@@ -117,7 +127,8 @@ pub proof fn cautions_follow_the_readings(report: Report, minutes: [Minute], are
     standing.neighborhood == Neighborhood.all[row]
       and standing.buildup.count == split_minutes(minutes, Neighborhood.all[row])
       and 0 <= standing.buildup.count <= minutes.size
-      and (standing.place is not none) == (2 * standing.buildup.count >= minutes.size)
+      and (standing.place is not none)
+        == (minutes.size > 0 and 2 * standing.buildup.count >= minutes.size)
   }
 
   prove 0 <= report.haze.count <= minutes.size

@@ -1,7 +1,9 @@
 // Hand-made minutes, for the tests of several modules.
+import random
 import ./agreement { Smoke }
-import ./calendar { period_near }
+import ./calendar { Period, period_near }
 import ./district { Neighborhood }
+import ./hours { all_day }
 import ./minute { Minute }
 import ./report { Report, report_on }
 import ./winter { Winter }
@@ -22,7 +24,7 @@ pub fn even(levels: [Smoke?; 6]) -> Minute {
 pub fn report_of(minutes: [Minute]) -> Report {
   var winter = Winter()
   winter.append(minutes)
-  report_on(winter, period_near(0, minutes.size)) else panic("the winter has that period")
+  report_on(winter, period_near(0, minutes.size), all_day) else panic("the winter has that period")
 }
 
 // What a neighborhood's sensors read in a generated period. With so few values, they often tie.
@@ -66,4 +68,28 @@ pub fn Episode.split_minutes(self, area: Neighborhood) -> Int {
 
 pub fn Episode.is_ranked(self, area: Neighborhood) -> Bool {
   2 * @split_minutes(area) >= @airs().size
+}
+
+// A period in the first three days.
+pub data FewDays { start: Int, length: Int } where 0 <= start <= 1440 and 1 <= length <= 2880
+
+pub fn FewDays.period(self) -> Period { period_near(@start, @length) }
+
+// Minutes whose air changes at random, in spells of up to `longest` minutes.
+pub fn changeable(seed: Int, length: Int, longest: Int = 90) -> List<Minute> {
+  var rng = random.new(seed), minutes = List<Minute>()
+  while minutes.size < length {
+    var readings = even([100; 6]).readings
+    for edit row in readings {
+      if rng.chance(0.5) {
+        row = Air.all[rng.below(Air.all.size)].row
+      } else {
+        row = [Smoke(100 + rng.below(50)); 5]
+      }
+    }
+
+    minutes.append(List.filled(1 + rng.below(longest), Minute(readings)))
+  }
+
+  minutes[..length]
 }

@@ -1,5 +1,6 @@
 // The hours of the day that are being ranked, and the stretches of a period that fall in them.
 import ./calendar { Period, day, hour }
+import ./minute { Minute }
 
 // From `start` o'clock up to, but not including, `end`. They pass midnight if the end is the lower.
 pub data Hours { start: Int, end: Int } where 0 <= start <= 23 and 1 <= end <= 24 and start != end
@@ -33,6 +34,18 @@ pub fn Hours.runs(self, period: Period) -> List<Period> {
   }
 
   runs
+}
+
+// Of a period's minutes, those that count.
+pub fn Hours.pick(self, minutes: [Minute], period: Period) -> List<Minute> {
+  require minutes.size == period.length()
+
+  var picked = List<Minute>()
+  for run in @runs(period) {
+    picked.extend(minutes[run.start - period.start..run.end - period.start])
+  }
+
+  picked
 }
 
 // The first minute after this one at which a run begins or ends.

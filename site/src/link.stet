@@ -1,5 +1,6 @@
 // What the page's address holds, so that a reload or a shared link shows the same finding.
 import ./calendar { Period, whole_winter, winter_length }
+import ./hours { Hours, all_day, hours_between }
 
 pub const most_seeds = 9999
 pub const largest_budget = 3
@@ -12,6 +13,7 @@ pub data Link {
   view: Period = whole_winter,
   selected: Period? = none,
   budget: Budget = 2,
+  hours: Hours = all_day,
 }
 
 // A link may have been mistyped or cut short, so a part that makes no sense keeps its default.
@@ -22,15 +24,27 @@ pub fn read_link(query: fn(Str) -> Text?) -> Link {
     view: read_period(query("view") else "") else usual.view,
     selected: read_period(query("rank") else ""),
     budget: Budget.of(query("budget")?.to_int() else 0) else usual.budget,
+    hours: read_hours(query("hours") else "") else usual.hours,
   }
 }
 
-fn read_period(text: Str) -> Period? {
+fn read_ends(text: Str) -> (Int, Int)? {
   (first, some(second)) = text.cut('-') else return none
-  (start, end) = (try first.to_int(), try second.to_int())
+  (try first.to_int(), try second.to_int())
+}
+
+fn read_hours(text: Str) -> Hours? {
+  (start, end) = try read_ends(text)
+  hours_between(start, end)
+}
+
+fn read_period(text: Str) -> Period? {
+  (start, end) = try read_ends(text)
   if 0 <= start < end <= winter_length { Period { start, end } } else { none }
 }
 
 pub fn period_code(period: Period?) -> Text {
   period.map(known => "{known.start}-{known.end}") else ""
 }
+
+pub fn hours_code(hours: Hours) -> Text { "{hours.start}-{hours.end}" }

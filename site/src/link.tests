@@ -4,5 +4,17 @@ test "a period is read back as it was written" (period: Period?) {
 
 test "a part that makes no sense keeps its default" {
   text = each("", "0", "-5", "10000", "9-9", "9-3", "0-129601", "a-b", "1-", "99999999999999999999")
-  expect read_link(_ => some(text)) == Link {}
+
+  // No period runs backward, but hours may pass midnight.
+  hours = if text == "9-3" { Hours { start: 9, end: 3 } } else { all_day }
+  expect read_link(_ => some(text)) == Link { hours }
+}
+
+test "hours are read back as they were written" (hours: Hours) {
+  expect read_hours(hours_code(hours)) == some(hours)
+}
+
+test "hours that make no sense mean all day" {
+  text = each("0-24", "6-6", "24-6", "6-25", "6", "22-0", "-1-6", "6--1", "6-10-12", "6.5-10")
+  expect read_link(_ => some(text)).hours == all_day
 }

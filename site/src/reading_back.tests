@@ -33,6 +33,16 @@ pub fn invented(seed: Int = 1) -> List<Minute> {
   minutes
 }
 
+// The minutes of a period that a clock shows between two hours, found without the page's rules.
+pub fn by_the_clock(minutes: [Minute], period: Period, from: Int, to: Int) -> List<Minute> {
+  var found = List<Minute>()
+  for at in period.start..period.end {
+    if (at / 60 + 24 - from) % 24 <= (to + 23 - from) % 24 { found.push(minutes[at]) }
+  }
+
+  found
+}
+
 // How high the path that a selector matches is at this minute.
 pub fn drawn_height(tab: BrowserTab, selector: Str, minute: Int) -> Int {
   path = tab.attribute(css(selector), "d") else panic("a path has an outline")
@@ -71,7 +81,10 @@ pub fn table_rows(tab: BrowserTab) -> List<Text> { tab.texts(css(".ranking tbody
 
 // The rows that the ranking should have, worked out without any of the page's sums.
 pub fn expected_rows(minutes: [Minute], period: Period) -> List<Text> {
-  during = minutes[period.start..period.end]
+  rows_for(minutes[period.start..period.end])
+}
+
+pub fn rows_for(during: [Minute]) -> List<Text> {
   buildups = Neighborhood.all.map(area => during.filter_map(minute => minute.buildup(area)))
   adds = buildups.map(known => if 2 * known.size < during.size { -1.0 } else { mean(known) })
   plains = Neighborhood.all.map(area => {

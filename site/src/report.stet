@@ -1,7 +1,8 @@
-// All that the page says about one period.
+// All that the page says about the chosen hours of one period.
 import ./advice { paid_for }
 import ./calendar { Period }
 import ./district { Neighborhood, all_sensors }
+import ./hours { Hours }
 import ./minute { Minute }
 import ./ranking { Average, Standing, place_among, rank }
 import ./sums { pooled_sums }
@@ -15,6 +16,8 @@ pub data PlainAverage { reading: Average, place: Int? }
 // The lists are in the district's own order.
 pub data Report {
   period: Period,
+  hours: Hours,
+  counted_minutes: Int,  // How many are in both. All the rest is about those alone.
   standings: List<Standing>,
   plain: List<PlainAverage>,
   haze: Average,
@@ -24,28 +27,43 @@ pub data Report {
 
 // Whether the report's ranking and its counts are those of these minutes.
 pub spec fn Report.is_about(self, minutes: [Minute]) -> Bool {
-  @period.length() == minutes.size
+  @counted_minutes == minutes.size
     and @standings == rank(minutes)
     and @haze.count == minutes.count(minute => minute.haze is not none)
     and @fallen_minutes == minutes.count(minute => minute.has_fallen_haze())
 }
 
 // It's none until the whole period has been invented.
-pub fn report_on(winter: Winter, period: Period) -> Report? {
+pub fn report_on(winter: Winter, period: Period, hours: Hours) -> Report? {
   claim (result is none) == (period.end > winter.minutes.size)
   claim if result is some(report) {
-    report.period == period and report.is_about(winter.minutes[period.start..period.end])
+    report.period == period
+      and report.hours == hours
+      and report.is_about(hours.pick(winter.minutes[period.start..period.end], period))
+  }
+
+  claim if result is some(report) {
+    every row, plain in report.plain {
+      pool = pooled_sums(
+        hours.pick(winter.minutes[period.start..period.end], period),
+        Neighborhood.all[row].sensors(),
+      )
+      plain.reading.total == pool.reading and plain.reading.count == pool.reported
+    }
   }
 
   if not winter.has(period) { return none }
-  minutes = winter.minutes[period.start..period.end]
+  minutes = hours.pick(winter.minutes[period.start..period.end], period)
+  totals = all_sensors.map(sensor => winter.counted_totals(sensor, period, hours))
   Report {
     period,
+    hours,
+    counted_minutes: minutes.size,
     standings: rank(minutes),
-    plain: plain_averages(winter, period),
+    plain: plain_averages(totals),
     haze: average_haze(minutes),
     fallen_minutes: minutes.count(minute => minute.has_fallen_haze()),
-    plumes: all_sensors.map(sensor => average_plume(winter.totals(sensor, period))),
+    plumes: totals.map(average_plume),
   }
 }
 
@@ -60,15 +78,18 @@ fn average_plume(totals: Totals) -> Average {
   Average { total: totals.parts.plume, count: totals.reported - totals.declined }
 }
 
-fn plain_averages(winter: Winter, period: Period) -> List<PlainAverage> {
+// There are totals for each of `all_sensors`.
+fn plain_averages(totals: [Totals]) -> List<PlainAverage> {
   claim result.size == Neighborhood.all.size
   claim every row, plain in result {
-    pool = pooled_sums(winter.during(period), Neighborhood.all[row].sensors())
-    plain.reading.total == pool.reading and plain.reading.count == pool.reported
+    sensors = Neighborhood.all[row].sensors()
+    plain.reading.total == sensors.sum(sensor => Int(totals[sensor.index()].reading))
+      and plain.reading.count == sensors.sum(sensor => Int(totals[sensor.index()].reported))
   }
 
   averages = Neighborhood.all.map(neighborhood => {
-    pool = winter.pooled(neighborhood.sensors(), period)
+    var pool = Totals.empty()
+    for sensor in neighborhood.sensors() { pool.add(totals[sensor.index()]) }
     Average { total: pool.reading, count: pool.reported }
   })
 
@@ -80,9 +101,9 @@ pub fn Report.is_ranked(self, area: Neighborhood) -> Bool {
   @standings[Int(area)].place is not none
 }
 
-// The Split figure. It's rounded down, so that 100% means every minute.
-pub fn Report.percent_split(self, standing: Standing) -> Int {
-  100 * standing.buildup.count / @period.length()
+// The Split figure. It's rounded down, so that 100% means every minute that counts.
+pub fn Report.percent_split(self, standing: Standing) -> Int? {
+  if @counted_minutes == 0 { none } else { 100 * standing.buildup.count / @counted_minutes }
 }
 
 // Those that a plain average would have paid for, and the ranking doesn't. One that can't be ranked

@@ -1,6 +1,8 @@
 import ./agreement { Smoke }
 import ./calendar { period_near }
-import ./examples { even }
+import ./examples { FewDays, changeable, even, report_of }
+import ./hours { all_day }
+import ./reading_back { by_the_clock }
 
 test "a plume at one sensor fools the plain average, and not the ranking" {
   calm = even([100, 100, 200, 120, 150, 100])
@@ -9,12 +11,12 @@ test "a plume at one sensor fools the plain average, and not the ranking" {
   var winter = Winter()
   winter.append([even([900, 100, 100, 100, 100, 100]), calm, Minute(readings)])
 
-  report = report_on(winter, period_near(1, 2)) else panic("the winter has that period")
+  report = report_on(winter, period_near(1, 2), all_day) else panic("the winter has that period")
   expect report.standings.map(standing => standing.place) == [4, 4, 1, 3, 2, 4]
   expect report.plain[3] == PlainAverage { reading: Average { total: 2200, count: 10 }, place: 1 }
   expect report.haze.value() == some(100.0) and report.plumes[15].value() == some(500.0)
   expect report.wrongly_blamed(2) == [:zakh] and report.wrongly_blamed(3).is_empty()
-  expect report_on(winter, period_near(1, 3)) is none
+  expect report_on(winter, period_near(1, 3), all_day) is none
 }
 
 // The report on a minute with these levels, and a plume this high at one sensor of each row.
@@ -26,7 +28,7 @@ fn report_with(levels: [Smoke?; 6], plumes: [Int]) -> Report {
 
   var winter = Winter()
   winter.append([Minute(readings)])
-  report_on(winter, period_near(0, 1)) else panic("the winter has that period")
+  report_on(winter, period_near(0, 1), all_day) else panic("the winter has that period")
 }
 
 test "a plain average wouldn't have paid for a tie that the money doesn't cover" {
@@ -68,6 +70,26 @@ test "a neighborhood that can't be ranked isn't said to be wrongly blamed" {
   readings[3] = [500, 500, none, none, none]
   var winter = Winter()
   winter.append([Minute(readings)])
-  report = report_on(winter, period_near(0, 1)) else panic("the winter has that period")
+  report = report_on(winter, period_near(0, 1), all_day) else panic("the winter has that period")
   expect report.plain[3].place == some(1) and report.wrongly_blamed(1).is_empty()
+}
+
+test "a report on some hours is that of a winter with no other minutes" (
+  seed: u8,
+  days: FewDays,
+  hours: Hours,
+) {
+  set_time_limit(2m)
+  period = days.period()
+  var winter = Winter()
+  winter.append(changeable(seed, period.end))
+  report = report_on(winter, period, hours) else panic("the winter has that period")
+  counted = by_the_clock(winter.minutes, period, hours.start, hours.end)
+  if counted.is_empty() {
+    expect report.counted_minutes == 0 and report.haze.value() is none
+    expect report.standings.all(standing => standing.place is none)
+    expect report.plain.all(plain => plain.place is none)
+  } else {
+    expect report == Report { ..report_of(counted), period, hours }
+  }
 }

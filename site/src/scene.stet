@@ -1,6 +1,7 @@
 // The winter that's on show, with the stove that may be burning in it.
 import ./calendar { Period }
 import ./district { Sensor }
+import ./hours { all_day }
 import ./lone_spikes { lone_spikes_never_raise_rank }
 import ./minute { Minute }
 import ./ranking { rank }
@@ -60,10 +61,10 @@ pub fn Scene.light_stove(edit self, sensor: Sensor, period: Period) {
   }
 
   @put_out_stove()
-  before = report_on(@winter, period) else return
+  before = report_on(@winter, period, all_day) else return
   @unstoked = @winter.minutes[period.start..period.end]
   @winter.overwrite(period.start, with_stove(@unstoked, sensor))
-  after = report_on(@winter, period) else panic("the winter still has that period")
+  after = report_on(@winter, period, all_day) else panic("the winter still has that period")
   proof lone_spikes_never_raise_rank(
     @unstoked,
     @winter.minutes[period.start..period.end],

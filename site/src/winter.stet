@@ -1,6 +1,7 @@
 // Holds the winter's minutes, with totals by the quarter hour so that any zoom is quick to draw.
 import ./calendar { Period }
 import ./district { Sensor, sensor_at, sensor_count }
+import ./hours { Hours }
 import ./minute { Minute, Shortage }
 import ./sums { Sums, pooled_sums, sums_join, sums_of }
 import ./totals { Totals }
@@ -119,6 +120,13 @@ pub fn Winter.totals(self, sensor: Sensor, period: Period) -> Totals {
 
   proof sums_join(@minutes, start, last * quarter_hour, end, sensor)
   totals.add(Totals(@minutes[last * quarter_hour..end], sensor))
+  totals
+}
+
+// The same for just the minutes that are in these hours.
+pub fn Winter.counted_totals(self, sensor: Sensor, period: Period, hours: Hours) -> Totals {
+  var totals = Totals.empty()
+  for run in hours.runs(period) { totals.add(@totals(sensor, run)) }
   totals
 }
 

@@ -1,6 +1,7 @@
 // Keeps the page's address in step with what it shows.
 import router
-import ../link { Link, period_code, read_link }
+import ../hours { all_day }
+import ../link { Link, hours_code, period_code, read_link }
 import ../viewport { Viewport }
 import ./findings
 import ./readings
@@ -12,6 +13,7 @@ live shown = Link {
   view: timeline.in_view,
   selected: selection.period,
   budget: findings.budget,
+  hours: findings.hours,
 }
 
 fn in_address() -> Link { read_link(name => router.query(name)) }
@@ -22,6 +24,7 @@ pub fn open_link() {
   timeline.jump_to(Viewport(link.view))
   selection.set(link.selected)
   findings.set_budget(link.budget)
+  findings.set_hours(link.hours)
 }
 
 task write_link {
@@ -31,5 +34,6 @@ task write_link {
   await sleep(400ms)
   if @shown == in_address() { return }
   (view, rank) = (period_code(@shown.view), period_code(@shown.selected))
-  router.replace("?winter={@shown.seed}&view={view}&rank={rank}&budget={@shown.budget}")
+  hours = if @shown.hours == all_day { "" } else { "&hours={hours_code(@shown.hours)}" }
+  router.replace("?winter={@shown.seed}&view={view}&rank={rank}&budget={@shown.budget}{hours}")
 }

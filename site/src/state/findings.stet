@@ -1,5 +1,6 @@
-// What the page has found for the period that's being ranked.
+// What the page has found for the period and the hours that are being ranked.
 import ../advice { paid_for }
+import ../hours { Hours }
 import ../link { Budget, Link }
 import ../report { report_on }
 import ./readings
@@ -9,9 +10,13 @@ import ./timeline
 // How many neighborhoods there's money for.
 pub var budget: Budget = Link {}.budget
 
+pub var hours: Hours = Link {}.hours
+
 pub live period = selection.period else timeline.in_view
-pub live report = report_on(readings.scene.winter, @period)
+pub live report = report_on(readings.scene.winter, @period, @hours)
 pub live standings = @report?.standings else []
 pub live chosen = paid_for(@standings, @budget)
 
 pub fn set_budget(count: Budget) { @budget = count }
+
+pub fn set_hours(wanted: Hours) { @hours = wanted }

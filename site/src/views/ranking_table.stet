@@ -11,7 +11,7 @@ data Row {
   neighborhood: Neighborhood,
   adds: F64?,
   plain_place: Int?,
-  percent_split: Int,
+  percent_split: Int?,
 }
 
 Row is fields.Fields
@@ -46,7 +46,7 @@ pub view RankingTable() {
         "place" => <Place place={row.place} is_chosen={findings.chosen.has(row.neighborhood)}/>
         "name" => "{row.name}"
         "adds" => <Amount adds={row.adds} most={@most}/>
-        "percent_split" => <span class="muted">"{row.percent_split}%"</span>
+        "percent_split" => <span class="muted">{row.percent_split.map(share => "{share}%") else "–"}</span>
         else => <span class="muted">{place_text(row.plain_place)}</span>
       }
     }

@@ -1,6 +1,7 @@
 import test_tabs { css, open_tab }
 import ../calendar { day, hour, period_near }
 import ../district { all_sensors }
+import ../hours { all_day }
 import ../ranking { Average }
 import ../reading_back { go, open_page, text_of }
 import ../report { Report }
@@ -64,6 +65,8 @@ test "a caption only stays while the period and the stove are as its visit left 
   visit = Visit { sight, period: visited, sensor: all_sensors[0], caption: "" }
   report = Report {
     period: each(visited, other),
+    hours: all_day,
+    counted_minutes: hour,
     standings: [],
     plain: [],
     haze: Average {},

@@ -10,11 +10,11 @@
   font-size: inherit;
 }
 
-#ranked-period {
+.period p {
   width: 100%;
 }
 
-#ranked-period b {
+.period b {
   color: var(--foreground);
 }
 

@@ -2,6 +2,7 @@
 import ../advice { headline, listed }
 import ../calendar { length_text }
 import ../cautions { cautions }
+import ../hours { all_day }
 import ../link { largest_budget }
 import ../report { Report }
 import ../state/findings
@@ -28,11 +29,23 @@ pub view Verdict() {
 }
 
 view RankedPeriod() {
+  live counted = findings.hours.runs(findings.period).sum(run => run.length())
+
   <div class="period">
     <p id="ranked-period">
       if selection.period is none { "In view: " } else { "Selected: " }
       <b>{findings.period.text()}</b>
       " · {length_text(findings.period.length())}"
+    </p>
+    <p id="counted">
+      "Hours: "
+      <b>
+        if findings.hours == all_day { "all day" } else { "{findings.hours.text()}" }
+      </b>
+      match @counted {
+        0 => " · no minute counts"
+        else => " · {@counted.with_noun("minute counts", "minutes count")}"
+      }
     </p>
     if selection.period is some(period) {
       <button class="link" on.click={timeline.show(period)}>"Zoom to it"</button>

@@ -1,7 +1,9 @@
 import test_tabs { css, open_tab, wait }
 import ../calendar { day, hour, period_near, whole_winter }
+import ../district { Neighborhood }
 import ../reading_back {
-  cautions_on, expected_rows, go, invented, open_page, style_number, table_rows, text_of,
+  by_the_clock, cautions_on, expected_rows, go, invented, open_page, rows_for, style_number,
+  table_rows, text_of,
 }
 
 with test_tabs
@@ -107,4 +109,46 @@ test "a small figure that's paid ahead of nothing at all is a close call" {
     "Salkhit can't be ranked: too few sensors were reporting for most of this period.",
     without("Salkhit"),
   ]
+}
+
+test "the nights count from the winter's first minute" {
+  set_time_limit(2m)
+  tab = open_page("/?hours=22-6")
+  expect text_of(tab, "#counted") == "Hours: 22–06 · 43,200 minutes count"
+  rows = table_rows(tab)
+  expect rows[0].starts_with("1 Khonkhor 47.2 ") and rows[1].starts_with("2 Guur 34.5 ")
+  expect rows == rows_for(by_the_clock(invented(), whole_winter, 22, 6))
+}
+
+test "the half and the nine tenths are shares of the minutes that count" {
+  set_time_limit(2m)
+  whole_day = open_page("/?view=60480-61920")
+  expect text_of(whole_day, "#headline") == "Insulate Khonkhor and Denj."
+  expect table_rows(whole_day).all(row => row.contains(" 91% "))
+    and cautions_on(whole_day).is_empty()
+
+  evening = open_page("/?view=60480-61920&hours=18-24")
+  expect text_of(evening, "#headline") == "Insulate Khonkhor and Guur."
+  expect evening.texts(css(".amount b"))[..2] == ["196.7", "116.3"]
+  expect cautions_on(evening) == [
+    "Salkhit, Denj, Khonkhor, Zakh, Guur and Bulag are ranked on 66% of the counted minutes. "
+      + "Their smokiest hours may be missing.",
+  ]
+
+  blackout = open_page("/?view=60480-61920&hours=19-21")
+  expect text_of(blackout, "#headline") == "Nobody can be ranked."
+  expect cautions_on(blackout)
+    == ["Too few sensors were reporting for most of the counted minutes."]
+  expect blackout.count(css("#unknown-haze")) == 1 and blackout.count(css(".valley .unsplit")) == 7
+}
+
+test "if no minute counts, everything is unknown and the sensors aren't blamed" {
+  set_time_limit(2m)
+  tab = open_page("/?view=61560-61920&hours=6-10")
+  expect text_of(tab, "#counted") == "Hours: 06–10 · no minute counts"
+  expect text_of(tab, "#headline") == "Nobody can be ranked."
+  expect table_rows(tab) == Neighborhood.all.map(area => "– {area.label} unknown – –")
+  expect text_of(tab, ".remark")
+    == "This period has none of the hours 06–10, so there's nothing to rank."
+  expect tab.count(css("#unknown-haze")) == 1 and tab.count(css(".valley .unsplit")) == 7
 }
