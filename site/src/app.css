@@ -25,14 +25,16 @@ hgroup p {
 main {
   display: grid;
   grid-template-columns: minmax(0, 1fr) 25rem;
+  grid-template-rows: auto 1fr;
   align-items: start;
-  gap: 1.5rem;
+  gap: 0.5rem 1.5rem;
   margin-top: 0.5rem;
 }
 
 aside {
   position: sticky;
   top: 0.75rem;
+  grid-area: 1 / 2 / span 2;
   display: grid;
   grid-template-columns: minmax(0, 1fr);
   gap: 0.75rem;
@@ -66,6 +68,7 @@ footer {
   }
 
   aside {
+    grid-area: auto;
     width: min(100%, 34rem);
     margin-inline: auto;
   }

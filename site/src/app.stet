@@ -6,6 +6,7 @@ import ./state/address
 import ./state/readings
 import ./views/about { About }
 import ./views/experiment { StoveReport }
+import ./views/hour_picker { HourPicker }
 import ./views/lanes { Lanes }
 import ./views/legend { Legend }
 import ./views/overview { Overview }
@@ -35,6 +36,7 @@ view Page() {
       <Legend/>
     </header>
     <main>
+      <HourPicker/>
       <section aria-label="Readings">
         <Tour key={readings.seed}/>
         <Toolbar/>

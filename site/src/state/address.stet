@@ -34,6 +34,10 @@ task write_link {
   await sleep(400ms)
   if @shown == in_address() { return }
   (view, rank) = (period_code(@shown.view), period_code(@shown.selected))
-  hours = if @shown.hours == all_day { "" } else { "&hours={hours_code(@shown.hours)}" }
-  router.replace("?winter={@shown.seed}&view={view}&rank={rank}&budget={@shown.budget}{hours}")
+  if @shown.hours == all_day {
+    router.replace("?winter={@shown.seed}&view={view}&rank={rank}&budget={@shown.budget}")
+  } else {
+    hours = hours_code(@shown.hours)
+    router.replace("?winter={@shown.seed}&view={view}&rank={rank}&budget={@shown.budget}&hours={hours}")
+  }
 }

@@ -1,5 +1,6 @@
 // Buttons that go straight to the evenings that are worth a look.
 import ../calendar { Period, whole_winter }
+import ../hours { all_day }
 import ../scene { Stove }
 import ../sights { Sight, Visit, plan_visit }
 import ../state/findings
@@ -14,6 +15,7 @@ pub view Tour() {
 
   // A caption only stays for as long as it's true of what's on the page.
   live current = if @latest is some(visit)
+      and findings.hours == all_day
       and is_current(visit, findings.period, readings.scene.stove) {
     @latest
   } else {
@@ -27,6 +29,7 @@ pub view Tour() {
       readings.light_stove(sensor, visit.period)
     }
 
+    findings.set_hours(all_day)
     selection.set(none)
     peeling.restore()
     opened.set(visit.sensor)
