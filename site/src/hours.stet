@@ -14,6 +14,12 @@ pub fn hours_between(start: Int, end: Int) -> Hours {
 
 pub fn Hours.text(self) -> Text { "{@start.zero_pad(2)}–{@end.zero_pad(2)}" }
 
+// The rest of the day, if there is any.
+pub fn Hours.others(self) -> Hours? {
+  if self == all_day { return none }
+  Hours { start: @end % 24, end: if @start == 0 { 24 } else { @start } }
+}
+
 // Whether a minute of the winter is in these hours.
 pub fn Hours.has(self, minute: Int) -> Bool {
   time = minute % day

@@ -36,3 +36,7 @@ test "the runs have just the minutes that a clock's hand passes from the start t
 fn minutes_of(period: Period) -> List<Int> {
   List.filled_by(period.length(), at => period.start + at)
 }
+
+test "each minute is in the hours or in the others, and never in both" (hours: Hours, minute: u16) {
+  expect hours.has(minute) != (hours.others()?.has(minute) else false)
+}

@@ -2,6 +2,7 @@
 import icons { Icon }
 import ../chart { Layer, round_ceiling, stack_height }
 import ../district { Sensor }
+import ../hours { all_day }
 import ../minute { Shortage }
 import ../state/findings
 import ../state/opened
@@ -12,14 +13,15 @@ import ./experiment { StoveButton }
 import ./plot { Plot }
 
 pub view CloseUp(sensor: Sensor, means: List<Parts>) {
-  live totals = readings.scene.winter.totals(sensor, findings.period)
+  live totals = readings.scene.winter.counted_totals(sensor, findings.period, findings.hours)
   live has_unsplit = @totals.declined > 0 or means.any(parts => parts.unsplit > 0)
+  live hours = if findings.hours == all_day { "" } else { ", in the hours {findings.hours.text()}" }
 
   <div class="close-up" id="close-up">
     <div class="rows">
       // A press on these buttons mustn't begin a drag on the lanes.
       <header on.pointerdown={event.stop_propagation()}>
-        <h4>{sensor.label()} <small>" averages for {findings.period.text()}"</small></h4>
+        <h4>{sensor.label()} <small>" averages for {findings.period.text()}{@hours}"</small></h4>
         <StoveButton sensor={sensor}/>
         <button class="ghost icon small" aria-label="Close the lane" on.click={opened.set(none)}>
           <Icon name={icons.x}/>
@@ -29,7 +31,7 @@ pub view CloseUp(sensor: Sensor, means: List<Parts>) {
       for layer in Layer.all if layer != :unsplit or @has_unsplit {
         <Row
           label="{if layer == :haze { "=" } else { "+" }} {layer.label}"
-          mean={@totals.mean_parts().map(parts => layer.of(parts))}
+          mean={mean_of(layer, @totals)}
           means={means}
           layers={[layer]}
         />
@@ -37,6 +39,12 @@ pub view CloseUp(sensor: Sensor, means: List<Parts>) {
     </div>
     if @totals.declined > 0 { <Reasons sensor={sensor} totals={@totals}/> }
   </div>
+}
+
+// If no reading was split, the three layers are unknown, and not 0.
+fn mean_of(layer: Layer, totals: Totals) -> Int? {
+  if layer != :unsplit and totals.declined == totals.reported { return none }
+  totals.mean_parts().map(parts => layer.of(parts))
 }
 
 view Reasons(sensor: Sensor, totals: Totals) {
@@ -57,7 +65,7 @@ view Reasons(sensor: Sensor, totals: Totals) {
 view Row(label: Str, mean: Int?, means: List<Parts>, layers: List<Layer>) {
   live ceiling = round_ceiling(means.map(parts => stack_height(parts, layers)).max() else 0)
 
-  <p>"{label} " <b>{mean.map(smoke => "{smoke}") else "–"}</b></p>
+  <p>"{label} " <b>{mean.map(smoke => "{smoke}") else "unknown"}</b></p>
   <div class="chart" style.flex-grow="{@ceiling}">
     <Plot means={means} layers={layers} shown={timeline.drawn} ceiling={@ceiling}/>
   </div>

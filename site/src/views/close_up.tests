@@ -3,7 +3,7 @@ import ../calendar { day, period_near, whole_winter }
 import ../district { all_sensors }
 import ../minute { Minute }
 import ../reading_back {
-  drawn_height, expected_tops, invented, number, open_page, point_at_column, text_of,
+  by_the_clock, drawn_height, expected_tops, invented, number, open_page, point_at_column, text_of,
 }
 
 with test_tabs
@@ -101,4 +101,33 @@ test "every lane counts each reason in the ranked period, whatever is in view" {
     tab.press_in("Lane of {sensor.label()}", "enter")
     expect reasons(tab) == expected_reasons(minutes[start..end], sensor)
   }
+}
+
+test "an opened lane's averages and reasons are those of the counted minutes" {
+  set_time_limit(2m)
+  (tab, nights) = (open_page("/?hours=22-6"), by_the_clock(invented(), whole_winter, 22, 6))
+  tab.click("Lane of Zakh 2")
+  expect text_of(tab, ".close-up h4") == "Zakh 2 averages for 1 Dec – 28 Feb, in the hours 22–06"
+  tops = expected_tops(nights, all_sensors[16], period_near(0, nights.size))
+  expect tab.texts(css(".close-up b")).map(number)
+    == [tops[3], tops[0], tops[1] - tops[0], tops[2] - tops[1], tops[3] - tops[2]]
+  expect reasons(tab) == expected_reasons(nights, all_sensors[16])
+}
+
+test "the three layers are unknown if no counted reading was split, and all is if none counts" {
+  set_time_limit(2m)
+  tab = open_page(each("/?view=60480-61920&hours=19-21", "/?view=61620-61740"))
+  tab.click("Lane of Denj 1")
+  expect tab.texts(css(".close-up p")) == [
+    "Reading 162",
+    "= Citywide haze unknown",
+    "+ Neighborhood buildup unknown",
+    "+ Stove plumes unknown",
+    "+ Not split 162",
+  ]
+  expect reasons(tab) == ["120 readings weren't split for want of neighborhoods."]
+
+  tab.type("Start of the period", "61630")
+  tab.click("Mornings 06–10")
+  expect tab.texts(css(".close-up b")) == ["unknown"; 5] and reasons(tab).is_empty()
 }

@@ -1,9 +1,10 @@
 // Turns gestures on the lanes into changes of the selection and the view.
 import extra/gestures
 import ../axis { percent_across }
-import ../calendar { Period }
+import ../calendar { Period, hour }
 import ../chart { Columns }
 import ../district { Sensor }
+import ../state/findings
 import ../state/opened
 import ../state/pointing
 import ../state/selection
@@ -56,6 +57,7 @@ pub view Surface(children: view()) {
     on.wheel={turn_wheel(event)}
   >
     children()
+    <OtherHours shown={timeline.drawn}/>
     if pointing.across is some(across) { <div class="cursor" style.left="{100.0 * across}%"></div> }
     if selection.period is some(period) { <Shade selected={period} shown={timeline.drawn}/> }
   </div>
@@ -87,4 +89,14 @@ view Shade(selected: Period, shown: Period) {
 
   <div class="shade before" style.width="{@left}%"></div>
   <div class="shade after" style.width="{100.0 - @right}%"></div>
+}
+
+// Dims the hours that aren't being ranked, unless a step is so long that it would mix the two.
+view OtherHours(shown: Period) {
+  if Columns(shown).width <= hour and findings.hours.others() is some(others) {
+    for run in others.runs(shown) key run.start {
+      (left, right) = (percent_across(shown, run.start), percent_across(shown, run.end))
+      <div class="shade other-hours" style.left="{left}%" style.width="{right - left}%"></div>
+    }
+  }
 }

@@ -107,3 +107,29 @@ test "Escape gives up a drag, and a drag with Shift pans" {
   expect text_of(tab, "#ranked-period b") == "12 Dec"
     and text_of(tab, "#in-view") == "13 Dec – 22 Dec"
 }
+
+// The hours since the view began at which a dimmed stretch starts and ends.
+fn dimmed(tab: BrowserTab, selector: Str, hours_in_view: F64) -> List<F64> {
+  (whole, part) = (tab.bounding_box(css(lanes)), tab.bounding_box(css(selector)))
+  [part.x, part.x + part.width].map(
+    x => (10.0 * hours_in_view * (x - whole.x) / whole.width).round() / 10.0
+  )
+}
+
+test "the lanes draw every minute, and dim the other hours" {
+  set_time_limit(2m)
+  tab = open_page("/?view=61200-62640")
+  outline = tab.attribute(css("#lane-7 path.plume"), "d")
+  expect tab.count(css(".other-hours")) == 0
+  tab.click("Nights 22–06")
+  expect tab.attribute(css("#lane-7 path.plume"), "d") == outline
+  expect dimmed(tab, ".group + .other-hours", 24.0) == [0.0, 10.0]
+  expect dimmed(tab, ".other-hours + .other-hours", 24.0) == [18.0, 24.0]
+}
+
+test "no hours are dimmed once a step is over an hour" {
+  set_time_limit(2m)
+  (end, step, count) = each((20 * day, "1 h", 21), (20 * day + 1, "2 h", 0))
+  tab = open_page("/?view=0-{end}&hours=6-10")
+  expect text_of(tab, "#scale").ends_with(step) and tab.count(css(".other-hours")) == count
+}
