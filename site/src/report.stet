@@ -93,8 +93,35 @@ fn plain_averages(totals: [Totals]) -> List<PlainAverage> {
     Average { total: pool.reading, count: pool.reported }
   })
 
-  // A plain average makes do with a single reading, so it's given no length to cover.
+  with_places(averages)
+}
+
+// A plain average makes do with a single reading, so it's given no length to cover.
+fn with_places(averages: [Average]) -> List<PlainAverage> {
   averages.map(reading => PlainAverage { reading, place: place_among(reading, averages, 0) })
+}
+
+// A neighborhood's places by a plain average, and by its own smoke.
+pub data Places { plain: Int?, own: Int? }
+
+// This needs no totals, which the winter doesn't keep for the minutes that a stove has replaced.
+pub fn places_of(area: Neighborhood, minutes: [Minute]) -> Places {
+  claim result.own == rank(minutes)[Int(area)].place
+
+  plain = with_places(Neighborhood.all.map(one => average_reading(minutes, one)))
+  Places { plain: plain[Int(area)].place, own: rank(minutes)[Int(area)].place }
+}
+
+fn average_reading(minutes: [Minute], area: Neighborhood) -> Average {
+  var average = Average {}
+  for minute in minutes {
+    for reading in minute.readings[Int(area)] {
+      average.total += reading else continue
+      average.count += 1
+    }
+  }
+
+  average
 }
 
 pub fn Report.is_ranked(self, area: Neighborhood) -> Bool {

@@ -1,6 +1,6 @@
 import ./agreement { Smoke }
 import ./calendar { period_near }
-import ./examples { FewDays, changeable, even, report_of }
+import ./examples { Episode, FewDays, changeable, even, report_of }
 import ./hours { all_day }
 import ./reading_back { by_the_clock }
 
@@ -91,5 +91,13 @@ test "a report on some hours is that of a winter with no other minutes" (
     expect report.plain.all(plain => plain.place is none)
   } else {
     expect report == Report { ..report_of(counted), period, hours }
+  }
+}
+
+test "the places that a stove compares are those that the table would give" (episode: Episode) {
+  report = report_of(episode.minutes())
+  for row, area in Neighborhood.all {
+    expect places_of(area, episode.minutes())
+      == Places { plain: report.plain[row].place, own: report.standings[row].place }
   }
 }

@@ -38,7 +38,7 @@ test "a scene agrees with a plain list, as stoves are lit and put out" (steps: S
     }
 
     expect scene.winter.minutes == shown
-    expect scene.stove.map(lit => (lit.sensor, lit.after.period)) == burning
+    expect scene.stove.map(lit => (lit.sensor, lit.period)) == burning
     for sensor in all_sensors[4..7] {
       expect scene.winter.totals(sensor, period_near(0, shown.size)) == Totals(shown, sensor)
     }

@@ -1,6 +1,7 @@
 // The button that lights a stove beside a sensor, and the account of what that did.
 import icons { Icon }
 import ../district { Sensor }
+import ../hours { all_day }
 import ../scene { Stove }
 import ../state/findings
 import ../state/readings
@@ -24,16 +25,24 @@ pub view StoveButton(sensor: Sensor) {
 }
 
 pub view StoveReport(stove: Stove) {
-  live area = stove.sensor.neighborhood
-  live plain = change(stove.before.plain[Int(@area)].place, stove.after.plain[Int(@area)].place)
-  live own =
-    change(stove.before.standings[Int(@area)].place, stove.after.standings[Int(@area)].place)
+  live effect = readings.scene.stove_effect(findings.hours)
+  live hours = if findings.hours == all_day {
+    "all day"
+  } else {
+    "the hours {findings.hours.text()}"
+  }
 
   <section class="panel stove" aria-label="Your stove">
     <p role="status">
       <b>"Your stove beside {stove.sensor.label()}"</b>
-      " burns through {stove.before.period.text()}. By a plain average, {@area.label} {@plain}. "
-      <b>"By its own smoke, it {@own}."</b>
+      " burns through {stove.period.text()}. "
+      if findings.hours.runs(stove.period).is_empty() {
+        "That has none of {@hours}, so there are no ranks to compare."
+      } else if @effect is some(effect) {
+        "These ranks are for {@hours}. "
+        "By a plain average, {stove.sensor.neighborhood.label} {change(effect.before.plain, effect.after.plain)}. "
+        <b>"By its own smoke, it {change(effect.before.own, effect.after.own)}."</b>
+      }
     </p>
     <button class="small" on.click={readings.put_out_stove()}>"Put it out"</button>
   </section>

@@ -17,7 +17,7 @@ test "a stove that burns all winter fools the plain average, and not the ranking
   layers = tab.texts(css(".close-up p"))
   tab.click("Light a stove beside it")
   expect text_of(tab, ".stove p")
-    == "Your stove beside Salkhit 1 burns through 1 Dec – 28 Feb. "
+    == "Your stove beside Salkhit 1 burns through 1 Dec – 28 Feb. These ranks are for all day. "
       + "By a plain average, Salkhit climbs from rank 6 to 1. By its own smoke, it stays at rank 6."
   expect table_rows(tab)[5].starts_with("6 Salkhit") and table_rows(tab)[5].ends_with("% 1")
   expect tab.texts(css(".close-up p"))[3] != layers[3] and layers[3].starts_with("+ Stove plumes")
@@ -48,4 +48,30 @@ test "a second stove puts out the first, and none can be lit beside a silent sen
 
   tab.click("Lane of Zakh 1")
   expect tab.is_disabled("Light a stove beside it")
+}
+
+test "the stove burns through its whole period, and its report follows the hours" {
+  set_time_limit(2m)
+  tab = open_page("/?view=60480-61920&hours=18-24")
+  tab.click("Lane of Zakh 1")
+  tab.click("Light a stove beside it")
+  opening = "Your stove beside Zakh 1 burns through 12 Jan."
+  expect text_of(tab, ".stove p")
+    == "{opening} These ranks are for the hours 18–24. "
+      + "By a plain average, Zakh climbs from rank 3 to 2. By its own smoke, it stays at rank 5."
+  tab.click("All day")
+  expect text_of(tab, ".stove p")
+    == "{opening} These ranks are for all day. "
+      + "By a plain average, Zakh climbs from rank 4 to 1. By its own smoke, it stays at rank 4."
+  tab.click("Put it out")
+  expect table_rows(tab)[3].starts_with("4 Zakh 12.8 ")
+}
+
+test "a stove that burns in none of the hours has no ranks to compare" {
+  set_time_limit(2m)
+  tab = open_page()
+  go(tab, "Try to fool it")
+  tab.click("Mornings 06–10")
+  expect text_of(tab, ".stove p")
+    .ends_with("24:00. That has none of the hours 06–10, so there are no ranks to compare.")
 }

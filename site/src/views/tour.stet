@@ -58,5 +58,5 @@ pub view Tour() {
 fn is_current(visit: Visit, ranked: Period, stove: Stove?) -> Bool {
   if visit.period != ranked { return false }
   if visit.sight != :decoy { return stove is none }
-  stove?.sensor == visit.sensor and stove?.before.period == some(visit.period)
+  stove?.sensor == visit.sensor and stove?.period == some(visit.period)
 }

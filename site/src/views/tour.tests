@@ -1,10 +1,7 @@
 import test_tabs { css, open_tab }
 import ../calendar { day, hour, period_near }
 import ../district { all_sensors }
-import ../hours { all_day }
-import ../ranking { Average }
 import ../reading_back { go, open_page, text_of }
-import ../report { Report }
 
 with test_tabs
 
@@ -63,21 +60,10 @@ test "a caption only stays while the period and the stove are as its visit left 
   (visited, other) = (period_near(0, hour), period_near(day, hour))
   (sight, ranked) = (each(Sight.all), each(visited, other))
   visit = Visit { sight, period: visited, sensor: all_sensors[0], caption: "" }
-  report = Report {
-    period: each(visited, other),
-    hours: all_day,
-    counted_minutes: hour,
-    standings: [],
-    plain: [],
-    haze: Average {},
-    fallen_minutes: 0,
-    plumes: [],
-  }
-
-  lit = Stove { sensor: all_sensors[each(0, 1)], before: report, after: report }
+  lit = Stove { sensor: all_sensors[each(0, 1)], period: each(visited, other) }
   stove = each(none, some(lit))
 
-  is_its_own_stove = stove is not none and lit.sensor == all_sensors[0] and report.period == visited
+  is_its_own_stove = stove is not none and lit.sensor == all_sensors[0] and lit.period == visited
   expect is_current(visit, ranked, stove)
     == (ranked == visited and if sight == :decoy { is_its_own_stove } else { stove is none })
 }
