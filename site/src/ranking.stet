@@ -81,10 +81,14 @@ pub fn rank(minutes: [Minute]) -> List<Standing> {
       and standing.place == place_among(standing.buildup, average_buildups(minutes), minutes.size)
   }
 
-  averages = average_buildups(minutes)
+  standings_of(average_buildups(minutes), minutes.size)
+}
+
+// The same from each neighborhood's average, over a period of this length.
+pub fn standings_of(averages: [Average], length: Int) -> List<Standing> {
   Neighborhood.all.map(neighborhood => {
     buildup = averages[Int(neighborhood)]
-    Standing { neighborhood, buildup, place: place_among(buildup, averages, minutes.size) }
+    Standing { neighborhood, buildup, place: place_among(buildup, averages, length) }
   })
 }
 

@@ -6,6 +6,7 @@ import ./hours { Hours }
 import ./minute { Minute }
 import ./ranking { Average, Standing, place_among, rank }
 import ./sums { pooled_sums }
+import ./tally { Tally }
 import ./totals { Totals }
 import ./winter { Winter }
 
@@ -53,24 +54,17 @@ pub fn report_on(winter: Winter, period: Period, hours: Hours) -> Report? {
   }
 
   if not winter.has(period) { return none }
-  minutes = hours.pick(winter.minutes[period.start..period.end], period)
+  tally = Tally(winter.minutes, period, hours)
   totals = all_sensors.map(sensor => winter.counted_totals(sensor, period, hours))
   Report {
     period,
     hours,
-    counted_minutes: minutes.size,
-    standings: rank(minutes),
+    counted_minutes: tally.length,
+    standings: tally.standings(),
     plain: plain_averages(totals),
-    haze: average_haze(minutes),
-    fallen_minutes: minutes.count(minute => minute.has_fallen_haze()),
+    haze: tally.haze,
+    fallen_minutes: tally.fallen_minutes,
     plumes: totals.map(average_plume),
-  }
-}
-
-fn average_haze(minutes: [Minute]) -> Average {
-  Average {
-    total: minutes.sum(minute => Int(minute.haze else 0)),
-    count: minutes.count(minute => minute.haze is not none),
   }
 }
 
