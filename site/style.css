@@ -54,6 +54,15 @@ body,
   margin: 0;
 }
 
+.panel hgroup h2 {
+  font: 700 1.2rem var(--font-heading);
+}
+
+.panel hgroup p {
+  color: var(--muted-foreground);
+  font-size: 0.85rem;
+}
+
 .segmented {
   background: var(--muted);
 }

@@ -25,16 +25,25 @@ hgroup p {
 main {
   display: grid;
   grid-template-columns: minmax(0, 1fr) 25rem;
-  grid-template-rows: auto 1fr;
+  grid-template-rows: auto auto 1fr;
   align-items: start;
   gap: 0.5rem 1.5rem;
   margin-top: 0.5rem;
 }
 
+/* The answer stays beside the lanes and the charts, and scrolls by itself if it's too tall. */
 aside {
   position: sticky;
   top: 0.75rem;
-  grid-area: 1 / 2 / span 2;
+  grid-area: 1 / 2 / span 3;
+  max-height: calc(100vh - 1.5rem);
+  overflow-y: auto;
+  display: grid;
+  grid-template-columns: minmax(0, 1fr);
+  gap: 0.75rem;
+}
+
+.charts {
   display: grid;
   grid-template-columns: minmax(0, 1fr);
   gap: 0.75rem;
@@ -69,6 +78,8 @@ footer {
 
   aside {
     grid-area: auto;
+    max-height: none;
+    overflow-y: visible;
     width: min(100%, 34rem);
     margin-inline: auto;
   }

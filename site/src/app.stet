@@ -6,6 +6,7 @@ import ./state/address
 import ./state/readings
 import ./views/about { About }
 import ./views/experiment { StoveReport }
+import ./views/hour_chart { HourChart }
 import ./views/hour_picker { HourPicker }
 import ./views/lanes { Lanes }
 import ./views/legend { Legend }
@@ -61,6 +62,9 @@ view Page() {
           </button>
         </footer>
       </aside>
+      <div class="charts">
+        <HourChart/>
+      </div>
     </main>
     if @is_explaining { <About on.close={@is_explaining = false}/> }
   </div>
