@@ -3,8 +3,10 @@ import site
 import widgets/shortcuts
 import ./commands { commands, run }
 import ./state/address
+import ./state/findings
 import ./state/readings
 import ./views/about { About }
+import ./views/day_chart { DayChart }
 import ./views/experiment { StoveReport }
 import ./views/hour_chart { HourChart }
 import ./views/hour_picker { HourPicker }
@@ -64,6 +66,7 @@ view Page() {
       </aside>
       <div class="charts">
         <HourChart/>
+        if findings.days.size >= 2 { <DayChart days={findings.days}/> }
       </div>
     </main>
     if @is_explaining { <About on.close={@is_explaining = false}/> }

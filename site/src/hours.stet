@@ -42,6 +42,16 @@ pub fn Hours.runs(self, period: Period) -> List<Period> {
   runs
 }
 
+// The runs that the period doesn't cut short.
+pub fn Hours.whole_runs(self, period: Period) -> List<Period> {
+  @runs(period).filter(run => run.length() == @length())
+}
+
+// In minutes.
+fn Hours.length(self) -> Int {
+  hour * (if @start < @end { @end - @start } else { @end + 24 - @start })
+}
+
 // Of a period's minutes, those that count.
 pub fn Hours.pick(self, minutes: [Minute], period: Period) -> List<Minute> {
   require minutes.size == period.length()

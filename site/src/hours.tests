@@ -40,3 +40,12 @@ fn minutes_of(period: Period) -> List<Int> {
 test "each minute is in the hours or in the others, and never in both" (hours: Hours, minute: u16) {
   expect hours.has(minute) != (hours.others()?.has(minute) else false)
 }
+
+test "the whole runs are those of each date that fit in the period" (hours: Hours, period: Period) {
+  length = 60 * ((hours.end + 23 - hours.start) % 24 + 1)
+  starts = List.filled_by(90, date => 1440 * date + 60 * hours.start)
+  expect hours.whole_runs(period)
+    == starts
+      .filter(start => period.start <= start and start + length <= period.end)
+      .map(start => period_near(start, length))
+}

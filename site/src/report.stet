@@ -1,6 +1,7 @@
 // All that the page says about the chosen hours of one period.
 import ./advice { paid_for }
 import ./calendar { Period }
+import ./days { Day, rank_days }
 import ./district { Neighborhood, all_sensors }
 import ./hours { Hours }
 import ./minute { Minute }
@@ -14,7 +15,7 @@ import ./winter { Winter }
 // shown for contrast, since it follows every spike.
 pub data PlainAverage { reading: Average, place: Int? }
 
-// The lists are in the district's own order.
+// The days are in order of date, and the other lists in the district's own order.
 pub data Report {
   period: Period,
   hours: Hours,
@@ -24,6 +25,7 @@ pub data Report {
   haze: Average,
   fallen_minutes: Int,    // How many had a haze that disagreement brought to 0.
   plumes: List<Average>,  // Each sensor's, over the minutes that were split.
+  days: List<Day>,
 }
 
 // Whether the report's ranking and its counts are those of these minutes.
@@ -65,6 +67,7 @@ pub fn report_on(winter: Winter, period: Period, hours: Hours) -> Report? {
     haze: tally.haze,
     fallen_minutes: tally.fallen_minutes,
     plumes: totals.map(average_plume),
+    days: rank_days(winter.minutes, period, hours),
   }
 }
 

@@ -90,7 +90,11 @@ test "a report on some hours is that of a winter with no other minutes" (
     expect report.standings.all(standing => standing.place is none)
     expect report.plain.all(plain => plain.place is none)
   } else {
-    expect report == Report { ..report_of(counted), period, hours }
+    expect report == Report { ..report_of(counted), period, hours, days: report.days }
+  }
+
+  for one in report.days {
+    expect one.standings == rank(winter.minutes[one.period.start..one.period.end])
   }
 }
 

@@ -15,6 +15,7 @@ pub var hours: Hours = Link {}.hours
 pub live period = selection.period else timeline.in_view
 pub live report = report_on(readings.scene.winter, @period, @hours)
 pub live standings = @report?.standings else []
+pub live days = @report?.days else []
 pub live chosen = paid_for(@standings, @budget)
 
 pub fn set_budget(count: Budget) { @budget = count }

@@ -32,7 +32,7 @@ view RankedPeriod() {
   live counted = findings.hours.runs(findings.period).sum(run => run.length())
 
   <div class="period">
-    <p id="ranked-period">
+    <p id="ranked-period" tabindex="-1">
       if selection.period is none { "In view: " } else { "Selected: " }
       <b>{findings.period.text()}</b>
       " · {length_text(findings.period.length())}"
