@@ -1,11 +1,14 @@
 // Says when the advice on a period rests on too little.
-import ./advice { names, tied }
+import ./advice { names, paid_for, tied }
 import ./close_calls { close_call }
+import ./days { score_of }
 import ./district { Neighborhood }
 import ./hours { all_day }
 import ./minute { Minute }
 import ./ranking { Standing }
 import ./report { Report }
+
+const fewest_days_to_doubt = 7
 
 // What a planner should know before acting on the headline.
 pub fn cautions(report: Report, budget: Size) -> List<Text> {
@@ -54,6 +57,11 @@ pub fn cautions(report: Report, budget: Size) -> List<Text> {
     )
   }
 
+  seldom = seldom_paid(report, budget)
+  if not seldom.is_empty() {
+    found.push("Ranked day by day, {scores(report, seldom, budget)}.")
+  }
+
   found
 }
 
@@ -98,6 +106,32 @@ fn shares(report: Report, standings: [Standing]) -> Text {
         "{names(group)} {verb} ranked on {percent}% of {whole(report, "the period")}"
       } else {
         "{names(group)} on {percent}%"
+      }
+    )
+  }
+
+  clauses.join(", and ")
+}
+
+// Those that are paid for the period, and would be on fewer than half of their ranked days.
+fn seldom_paid(report: Report, budget: Size) -> List<Neighborhood> {
+  paid_for(report.standings, budget).filter(area => {
+    score = score_of(area, report.days, budget)
+    score.ranked >= fewest_days_to_doubt and 2 * score.paid < score.ranked
+  })
+}
+
+// Such as "Guur would be paid on only 3 of 7 days, and Denj on only 2 of 8".
+fn scores(report: Report, areas: [Neighborhood], budget: Size) -> Text {
+  var clauses = List<Text>()
+  for area in areas {
+    score = score_of(area, report.days, budget)
+    share = "on only {score.paid} of {score.ranked}"
+    clauses.push(
+      if clauses.is_empty() {
+        "{area.label} would be paid {share} days"
+      } else {
+        "{area.label} {share}"
       }
     )
   }

@@ -1,6 +1,9 @@
 import ./agreement { Smoke }
+import ./calendar { period_near }
+import ./days { Day }
 import ./district { Neighborhood }
 import ./examples { Air, Episode, Short, Spells, even, has_haze, report_of }
+import ./ranking { rank }
 
 // The caution that has these words, or nothing. There's never more than one of a kind.
 fn caution_with(words: Str, report: Report, budget: Size = 2) -> Text {
@@ -129,6 +132,35 @@ test "a close call is any gap of under 3 between the last one paid and the next 
   expect caution_with("close call", report, budget: budget)
     == if is_close {
       "It's a close call between {ranked[paid - 1].0} and {ranked[paid].0}."
+    } else {
+      ""
+    }
+}
+
+// The report on some days, in each of which one minute stands for all.
+fn report_on_days(days: [Minute]) -> Report {
+  Report {
+    ..report_of(days),
+    days: days.map(minute => Day { period: period_near(0, 1), standings: rank([minute]) }),
+  }
+}
+
+test "all that would seldom be paid go in one caution, each with its own ranked days" {
+  usual = even([100, 100, 110, 110, 100, 100])
+  days = [even([100, 900, 100, 100, 800, 100]), even([100, none, 110, 110, 100, 100])]
+    + List.filled(6, usual)
+  expect caution_with("day by day", report_on_days(days))
+    == "Ranked day by day, Denj would be paid on only 1 of 7 days, and Guur on only 1 of 8."
+}
+
+test "it takes seven ranked days, fewer than half of them paid, and money for the period" {
+  (paid, unpaid, unranked) = (each(0..=5), each(1..=8), each(0, 2))
+  days = List.filled(paid, even([100, 900, 110, 100, 100, 100]))
+    + List.filled(unpaid, even([100, 100, 110, 100, 100, 100]))
+    + List.filled(unranked, even([100, none, 110, 100, 100, 100]))
+  expect caution_with("day by day", report_on_days(days), budget: 1)
+    == if 0 < paid < unpaid and paid + unpaid >= 7 {
+      "Ranked day by day, Denj would be paid on only {paid} of {paid + unpaid} days."
     } else {
       ""
     }

@@ -152,3 +152,17 @@ test "if no minute counts, everything is unknown and the sensors aren't blamed" 
     == "This period has none of the hours 06–10, so there's nothing to rank."
   expect tab.count(css("#unknown-haze")) == 1 and tab.count(css(".valley .unsplit")) == 7
 }
+
+test "one that's paid for a week, but on under half of its days, is cautioned about" {
+  set_time_limit(2m)
+  tab = open_page("/?rank=4320-14400")
+  expect text_of(tab, "#headline") == "Insulate Khonkhor and Guur."
+  expect cautions_on(tab) == ["Ranked day by day, Guur would be paid on only 3 of 7 days."]
+}
+
+test "six whole days need no such caution, and nor do four of seven" {
+  set_time_limit(2m)
+  (period, score) = each(("4321-14400", "Guur 2 of 6"), ("2880-12960", "Guur 4 of 7"))
+  tab = open_page("/?rank={period}")
+  expect tab.texts(css(".scores li"))[4] == score and cautions_on(tab).is_empty()
+}
