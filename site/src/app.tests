@@ -67,6 +67,32 @@ test "the page fits a phone and a tablet" {
   }
 }
 
+test "the hours and both charts fit a phone, and a day is wide enough to tap" {
+  set_time_limit(2m)
+  tab = open_page()
+  for width in [1024, 700, 360] {
+    tab.resize(width, 800)
+    for part in ["html", ".hour-picker", ".hour-chart"] {
+      expect not tab.overflows_horizontally(css(part))
+    }
+  }
+
+  tab.tap("Evenings 18–24")
+  expect tab.bounding_box(css("#day-42")).width >= 24.0
+  tab.tap(css("#day-42"))
+  expect text_of(tab, "#ranked-period b") == "12 Jan, 18:00 – 24:00"
+}
+
+test "the hours, the advice and the table are on a laptop's first screen" {
+  set_time_limit(2m)
+  tab = open_page("/?rank=4321-100000&budget=3&hours=22-6")
+  tab.resize(1280, 800)
+  for part in [".hour-picker", "#counted", "#headline", ".ranking"] {
+    box = tab.bounding_box(css(part))
+    expect box.y >= 0.0 and box.y + box.height <= 800.0
+  }
+}
+
 test "nothing that a person does at random breaks the page" {
   set_time_limit(5m)
   tab = open_page()

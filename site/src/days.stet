@@ -13,7 +13,8 @@ pub data Day { period: Period, standings: List<Standing> }
 pub fn rank_days(minutes: [Minute], period: Period, hours: Hours) -> List<Day> {
   require period.end <= minutes.size
 
-  hours.whole_runs(period).map(run => Day { period: run, standings: Tally(minutes, run, hours).standings() })
+  hours.whole_runs(period)
+    .map(run => Day { period: run, standings: Tally(minutes, run, hours).standings() })
 }
 
 pub table Outcome | label: Str {

@@ -46,10 +46,12 @@ pub proof fn marks_follow_the_readings(report: Report, minutes: [Minute], area: 
   claim if unknowns_in(report) returns unknowns {
     unknowns.is_haze_unknown == minutes.all(minute => minute.haze is none)
       and unknowns.buildups.has(area)
-        == (minutes.is_empty() or 2 * minutes.count(minute => minute.buildup(area) is not none) < minutes.size)
+        == (minutes.is_empty()
+          or 2 * minutes.count(minute => minute.buildup(area) is not none) < minutes.size)
   }
 
   standing = report.standings[Int(area)]
   prove standing.buildup.count == minutes.count(minute => minute.buildup(area) is not none)
-  prove (standing.place is none) == (minutes.is_empty() or 2 * standing.buildup.count < minutes.size)
+  prove (standing.place is none)
+    == (minutes.is_empty() or 2 * standing.buildup.count < minutes.size)
 }

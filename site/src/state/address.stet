@@ -38,6 +38,8 @@ task write_link {
     router.replace("?winter={@shown.seed}&view={view}&rank={rank}&budget={@shown.budget}")
   } else {
     hours = hours_code(@shown.hours)
-    router.replace("?winter={@shown.seed}&view={view}&rank={rank}&budget={@shown.budget}&hours={hours}")
+    router.replace(
+      "?winter={@shown.seed}&view={view}&rank={rank}&budget={@shown.budget}&hours={hours}"
+    )
   }
 }

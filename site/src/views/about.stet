@@ -20,7 +20,7 @@ pub view About(on.close) {
       <b>"Adds"</b>
       " is how far a neighborhood's level stood above the haze, on average, in the minutes that could be split. "
       <b>"Split"</b>
-      " is the share of the period that could, and it takes half to be ranked. "
+      " is the share of the counted minutes that could, and it takes half to be ranked. "
       <b>"Plain rank"</b>
       " is the order that a simple average of the readings would give."
     </p>
@@ -33,6 +33,7 @@ pub view About(on.close) {
       "But as a real plume rises and fades, it passes through readings that do agree with the "
       "neighbors. Those are drawn as buildup, and they can tip a close ranking."
     </p>
+    <HoursAndDays/>
     <h3>"The lanes"</h3>
     <p>
       "Each step is an average, and a gap is a sensor that wasn't reporting. Whatever is taller "
@@ -42,6 +43,29 @@ pub view About(on.close) {
     <h3>"Keys"</h3>
     <shortcuts.Sheet commands={commands}/>
   </dialog.Dialog>
+}
+
+view HoursAndDays() {
+  <h3>"The hours"</h3>
+  <p>
+    "Homes are heated at some hours more than others, so the hours change the answer. They may pass "
+    "midnight. A minute counts if it's in the ranked period and in the hours, with the end left out. "
+    "The table, the advice, the remarks, the picture and an opened lane's averages use those minutes "
+    "alone. The lanes dim the other hours once a step is an hour or less. Your stove burns through "
+    "its whole period, and its report compares ranks in the chosen hours."
+  </p>
+  <p>
+    <b>"A typical day"</b>
+    " has the figure that the table would give for each hour alone, whatever hours are chosen. It's "
+    "unknown where that would be unranked, and blank where the period doesn't touch the hour."
+  </p>
+  <p>
+    <b>"Day by day"</b>
+    " ranks each run of the hours alone, with the same money, if two or more lie wholly in the "
+    "period. Each is named for the date on which it starts. Press one to select it, or reach it "
+    "with Tab and the arrow keys. There's a caution if a neighborhood that's paid is ranked on seven "
+    "days or more, and would be paid on fewer than half of them. That changes nobody's money."
+  </p>
 }
 
 view Layers() {

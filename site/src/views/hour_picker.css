@@ -41,6 +41,14 @@ select {
   color: var(--foreground);
 }
 
+@media (width < 1240px) {
+  .segmented button {
+    flex-direction: column;
+    gap: 0;
+    height: 2.5rem;
+  }
+}
+
 /* In one column the hours stay with the answer, which comes first. */
 @media (width < 1000px) {
   .hour-picker {
@@ -65,9 +73,6 @@ select {
 
   .segmented button {
     flex: 1;
-    flex-direction: column;
-    gap: 0;
-    height: 2.5rem;
     padding-inline: 0;
   }
 }

@@ -46,7 +46,9 @@ pub view RankingTable() {
         "place" => <Place place={row.place} is_chosen={findings.chosen.has(row.neighborhood)}/>
         "name" => "{row.name}"
         "adds" => <Amount adds={row.adds} most={@most}/>
-        "percent_split" => <span class="muted">{row.percent_split.map(share => "{share}%") else "–"}</span>
+        "percent_split" => <span class="muted">
+          {row.percent_split.map(share => "{share}%") else "–"}
+        </span>
         else => <span class="muted">{place_text(row.plain_place)}</span>
       }
     }
