@@ -1,6 +1,7 @@
 // The proof that a spike seen by one sensor alone never raises its neighborhood's rank.
 import ./agreement { is_lone_spike, lone_spike_never_raises_level }
 import ./district { Neighborhood, neighborhood_count, sensors_per_neighborhood }
+import ./hours { Hours }
 import ./lower_levels {
   is_level_no_higher, is_rank_no_higher, lower_levels_never_raise_rank, wins_no_money,
 }
@@ -33,6 +34,28 @@ pub proof fn lone_spikes_never_raise_rank(before: [Minute], after: [Minute], spi
   }
 
   lower_levels_never_raise_rank(before, after, spiked)
+}
+
+// Leaving out the other hours leaves lone spikes as lone spikes, so that holds for any hours.
+pub proof fn counted_spikes_are_lone(
+  before: [Minute],
+  after: [Minute],
+  spiked: Neighborhood,
+  hours: Hours,
+  start: Int,
+) {
+  require may_have_spikes(before, after, spiked)
+  claim may_have_spikes(hours.counted(before, start), hours.counted(after, start), spiked)
+
+  if before.size > 0 {
+    last = before.size - 1
+    counted_spikes_are_lone(before[..last], after[..last], spiked, hours, start)
+  }
+}
+
+pub spec fn may_have_spikes(before: [Minute], after: [Minute], spiked: Neighborhood) -> Bool {
+  before.size == after.size
+    and every at in 0..before.size { may_have_spike(before[at], after[at], spiked) }
 }
 
 proof fn in_one_minute(before: Minute, after: Minute, spiked: Neighborhood) {

@@ -2,12 +2,12 @@
 import ./advice { paid_for }
 import ./calendar { Period }
 import ./days { Day, rank_days }
-import ./district { Neighborhood, all_sensors }
+import ./district { Neighborhood, sensor_at, sensor_count }
 import ./hours { Hours }
 import ./minute { Minute }
 import ./ranking { Average, Standing, place_among, rank }
-import ./sums { pooled_sums }
-import ./tally { Tally }
+import ./sums { pooled_sums, sums_of }
+import ./tally { Tally, tally_gives_the_ranking }
 import ./totals { Totals }
 import ./winter { Winter }
 
@@ -38,32 +38,39 @@ pub spec fn Report.is_about(self, minutes: [Minute]) -> Bool {
 
 // It's none until the whole period has been invented.
 pub fn report_on(winter: Winter, period: Period, hours: Hours) -> Report? {
+  spec counted = winter.counted(period, hours)
   claim (result is none) == (period.end > winter.minutes.size)
   claim if result is some(report) {
-    report.period == period
-      and report.hours == hours
-      and report.is_about(hours.pick(winter.minutes[period.start..period.end], period))
+    report.period == period and report.hours == hours and report.is_about(counted)
   }
 
   claim if result is some(report) {
-    every row, plain in report.plain {
-      pool = pooled_sums(
-        hours.pick(winter.minutes[period.start..period.end], period),
-        Neighborhood.all[row].sensors(),
-      )
+    report.plain.size == Neighborhood.all.size and every row, plain in report.plain {
+      pool = pooled_sums(counted, Neighborhood.all[row].sensors())
       plain.reading.total == pool.reading and plain.reading.count == pool.reported
     }
   }
 
+  claim if result is some(report) { has_plain_places(report.plain) }
+
   if not winter.has(period) { return none }
   tally = Tally(winter.minutes, period, hours)
-  totals = all_sensors.map(sensor => winter.counted_totals(sensor, period, hours))
+  totals = all_totals(winter, period, hours)
+  readings = Neighborhood.all.map(area => pooled_reading(totals, area))
+  proof tally_gives_the_ranking(tally, counted)
+  prove every row, reading in readings {
+    pool = pooled_sums(counted, Neighborhood.all[row].sensors())
+    reading.total == pool.reading and reading.count == pool.reported
+  } by {
+    readings_are_pooled(totals, counted, Neighborhood.all[row])
+  }
+
   Report {
     period,
     hours,
     counted_minutes: tally.length,
     standings: tally.standings(),
-    plain: plain_averages(totals),
+    plain: with_places(readings),
     haze: tally.haze,
     fallen_minutes: tally.fallen_minutes,
     plumes: totals.map(average_plume),
@@ -71,31 +78,58 @@ pub fn report_on(winter: Winter, period: Period, hours: Hours) -> Report? {
   }
 }
 
+// Each sensor's, in the order of `all_sensors`.
+fn all_totals(winter: Winter, period: Period, hours: Hours) -> List<Totals> {
+  require winter.has(period)
+  claim are_totals_of(result, winter.counted(period, hours))
+
+  var totals = List<Totals>()
+  for index in 0..sensor_count {
+    totals.push(winter.counted_totals(sensor_at(index), period, hours))
+  }
+
+  totals
+}
+
+spec fn are_totals_of(totals: [Totals], minutes: [Minute]) -> Bool {
+  totals.size == sensor_count
+    and every index, own in totals { own.sums() == sums_of(minutes, sensor_at(index)) }
+}
+
 fn average_plume(totals: Totals) -> Average {
   Average { total: totals.parts.plume, count: totals.reported - totals.declined }
 }
 
-// There are totals for each of `all_sensors`.
-fn plain_averages(totals: [Totals]) -> List<PlainAverage> {
-  claim result.size == Neighborhood.all.size
-  claim every row, plain in result {
-    sensors = Neighborhood.all[row].sensors()
-    plain.reading.total == sensors.sum(sensor => Int(totals[sensor.index()].reading))
-      and plain.reading.count == sensors.sum(sensor => Int(totals[sensor.index()].reported))
+fn pooled_reading(totals: [Totals], area: Neighborhood) -> Average {
+  Average {
+    total: area.sensors().sum(sensor => Int(totals[sensor.index()].reading)),
+    count: area.sensors().sum(sensor => Int(totals[sensor.index()].reported)),
+  }
+}
+
+proof fn readings_are_pooled(totals: [Totals], minutes: [Minute], area: Neighborhood) {
+  require are_totals_of(totals, minutes)
+
+  spec pool = pooled_sums(minutes, area.sensors())
+  claim if pooled_reading(totals, area) returns reading {
+    reading.total == pool.reading and reading.count == pool.reported
   }
 
-  averages = Neighborhood.all.map(neighborhood => {
-    var pool = Totals.empty()
-    for sensor in neighborhood.sensors() { pool.add(totals[sensor.index()]) }
-    Average { total: pool.reading, count: pool.reported }
-  })
-
-  with_places(averages)
+  prove every sensor in area.sensors() { totals[sensor.index()].sums() == sums_of(minutes, sensor) }
 }
 
 // A plain average makes do with a single reading, so it's given no length to cover.
 fn with_places(averages: [Average]) -> List<PlainAverage> {
+  claim identical(result.map(plain => plain.reading), averages)
+  claim has_plain_places(result)
+
   averages.map(reading => PlainAverage { reading, place: place_among(reading, averages, 0) })
+}
+
+pub spec fn has_plain_places(all: [PlainAverage]) -> Bool {
+  every plain in all {
+    plain.place == place_among(plain.reading, all.map(rival => rival.reading), 0)
+  }
 }
 
 // A neighborhood's places by a plain average, and by its own smoke.

@@ -2,7 +2,7 @@
 import ./calendar { Period }
 import ./district { Sensor }
 import ./hours { Hours }
-import ./lone_spikes { lone_spikes_never_raise_rank, may_have_spike }
+import ./lone_spikes { counted_spikes_are_lone, lone_spikes_never_raise_rank, may_have_spike }
 import ./minute { Minute }
 import ./ranking { rank }
 import ./report { Places, places_of }
@@ -90,6 +90,13 @@ pub fn Scene.stove_effect(self, hours: Hours) -> Effect? {
   (area, period) = (lit.sensor.neighborhood, lit.period)
   before = hours.pick(@unstoked, period)
   after = hours.pick(@winter.minutes[period.start..period.end], period)
+  proof counted_spikes_are_lone(
+    @unstoked,
+    @winter.minutes[period.start..period.end],
+    area,
+    hours,
+    period.start,
+  )
   proof lone_spikes_never_raise_rank(before, after, area)
   Effect { before: places_of(area, before), after: places_of(area, after) }
 }

@@ -1,10 +1,10 @@
 // Adds up what a ranking needs from the counted minutes. A drag does this to a whole winter at
 // every step, so it takes one pass and copies nothing.
 import ./calendar { Period }
-import ./district { neighborhood_count }
-import ./hours { Hours }
+import ./district { Neighborhood, neighborhood_count }
+import ./hours { Hours, all_runs_count, next_run_counts }
 import ./minute { Minute }
-import ./ranking { Average, Standing, standings_of }
+import ./ranking { Average, Standing, average_buildups, rank, standings_of }
 
 pub type Tally {
   pub readonly length: Int = 0,
@@ -16,23 +16,66 @@ pub type Tally {
 // `minutes` are the winter's, from its start.
 pub fn Tally.new(minutes: [Minute], period: Period, hours: Hours) -> Tally {
   require period.end <= minutes.size
+  spec during = minutes[period.start..period.end]
+  claim result.is_of(hours.counted(during, period.start))
 
   var tally = Tally {}
-  for run in hours.runs(period) { tally.add(minutes[run.start..run.end]) }
+  runs = hours.runs(period)
+  for done, run in runs {
+    invariant tally.is_of(hours.counted_in(during, period.start, runs, done))
+
+    proof next_run_counts(hours, during, period.start, runs, done)
+    prove identical(
+      during[run.start - period.start..run.end - period.start],
+      minutes[run.start..run.end],
+    )
+    spec before = tally
+    tally.add(minutes[run.start..run.end])
+    proof tallies_join(
+      before,
+      tally,
+      hours.counted_in(during, period.start, runs, done),
+      minutes[run.start..run.end],
+    )
+  }
+
+  proof all_runs_count(hours, during, period.start, runs)
   tally
 }
 
 fn Tally.add(edit self, minutes: [Minute]) {
-  for minute in minutes { @count(minute) }
+  claim @has_added(old self, minutes)
+
+  for done, minute in minutes {
+    invariant @has_added(old self, minutes[..done])
+
+    @count(minute)
+  }
 }
 
 fn Tally.count(edit self, minute: Minute) {
+  claim @length == old @length + 1
+  claim @haze.total == old @haze.total + (minute.haze else 0)
+  claim @haze.count == old @haze.count + (if minute.haze is none { 0 } else { 1 })
+  claim @fallen_minutes == old @fallen_minutes + (if minute.has_fallen_haze() { 1 } else { 0 })
+  claim every row in 0..neighborhood_count {
+    has_counted(@buildups[row], old @buildups[row], minute, row)
+  }
+
   @length += 1
   haze = minute.haze else return
   @haze.total += haze
   @haze.count += 1
   if minute.has_fallen_haze() { @fallen_minutes += 1 }
   for row in 0..neighborhood_count {
+    invariant every at in 0..neighborhood_count {
+      if at < row {
+        has_counted(@buildups[at], old @buildups[at], minute, at)
+      } else {
+        @buildups[at] == old @buildups[at]
+      }
+    }
+
     level = minute.levels[row] else continue
     @buildups[row].total += max(0, level - haze)
     @buildups[row].count += 1
@@ -40,3 +83,35 @@ fn Tally.count(edit self, minute: Minute) {
 }
 
 pub fn Tally.standings(self) -> List<Standing> { standings_of(@buildups, @length) }
+
+// Whether this is the tally of these minutes, by the plain rules.
+pub spec fn Tally.is_of(self, minutes: [Minute]) -> Bool { @has_added(Tally {}, minutes) }
+
+spec fn Tally.has_added(self, before: Tally, minutes: [Minute]) -> Bool {
+  @length == before.length + minutes.size
+    and @haze.total == before.haze.total + minutes.sum(minute => Int(minute.haze else 0))
+    and @haze.count == before.haze.count + minutes.count(minute => minute.haze is not none)
+    and @fallen_minutes == before.fallen_minutes + minutes.count(minute => minute.has_fallen_haze())
+    and every area: Neighborhood {
+      (was, now) = (before.buildups[Int(area)], @buildups[Int(area)])
+      now.total == was.total + minutes.sum(minute => Int(minute.buildup(area) else 0))
+        and now.count == was.count + minutes.count(minute => minute.buildup(area) is not none)
+    }
+}
+
+spec fn has_counted(now: Average, was: Average, minute: Minute, row: Int) -> Bool {
+  added = minute.buildup(Neighborhood.all[row]) else return now == was
+  now.total == was.total + added and now.count == was.count + 1
+}
+
+proof fn tallies_join(before: Tally, after: Tally, earlier: [Minute], later: [Minute]) {
+  require before.is_of(earlier), after.has_added(before, later)
+  claim after.is_of(earlier + later)
+}
+
+pub proof fn tally_gives_the_ranking(tally: Tally, minutes: [Minute]) {
+  require tally.is_of(minutes)
+  claim identical(tally.standings(), rank(minutes))
+
+  prove identical(tally.buildups[..], average_buildups(minutes))
+}

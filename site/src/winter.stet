@@ -1,9 +1,9 @@
 // Holds the winter's minutes, with totals by the quarter hour so that any zoom is quick to draw.
 import ./calendar { Period }
 import ./district { Sensor, sensor_at, sensor_count }
-import ./hours { Hours }
+import ./hours { Hours, all_runs_count, next_run_counts }
 import ./minute { Minute, Shortage }
-import ./sums { Sums, pooled_sums, sums_join, sums_of }
+import ./sums { Sums, pooled_sums, sums_add_up, sums_join, sums_of }
 import ./totals { Totals }
 
 pub const quarter_hour = 15
@@ -100,6 +100,11 @@ pub spec fn Winter.during(self, period: Period) -> [Minute] {
   @minutes[min(period.start, @minutes.size)..min(period.end, @minutes.size)]
 }
 
+// Those of them that are in these hours.
+pub spec fn Winter.counted(self, period: Period, hours: Hours) -> [Minute] {
+  hours.counted(@during(period), period.start)
+}
+
 // A sensor's totals over as much of the period as has come.
 pub fn Winter.totals(self, sensor: Sensor, period: Period) -> Totals {
   claim result.sums() == sums_of(@during(period), sensor)
@@ -125,8 +130,32 @@ pub fn Winter.totals(self, sensor: Sensor, period: Period) -> Totals {
 
 // The same for just the minutes that are in these hours.
 pub fn Winter.counted_totals(self, sensor: Sensor, period: Period, hours: Hours) -> Totals {
+  spec during = @during(period)
+  claim if @has(period) { result.sums() == sums_of(@counted(period, hours), sensor) }
+
   var totals = Totals.empty()
-  for run in hours.runs(period) { totals.add(@totals(sensor, run)) }
+  runs = hours.runs(period)
+  for done, run in runs {
+    invariant if @has(period) {
+      totals.sums() == sums_of(hours.counted_in(during, period.start, runs, done), sensor)
+    }
+
+    totals.add(@totals(sensor, run))
+    prove if @has(period) {
+      totals.sums() == sums_of(hours.counted_in(during, period.start, runs, done + 1), sensor)
+    } by {
+      next_run_counts(hours, during, period.start, runs, done)
+      prove identical(during[run.start - period.start..run.end - period.start], @during(run))
+      sums_add_up(hours.counted_in(during, period.start, runs, done), @during(run), sensor)
+    }
+  }
+
+  prove if @has(period) {
+    totals.sums() == sums_of(hours.counted(during, period.start), sensor)
+  } by {
+    all_runs_count(hours, during, period.start, runs)
+  }
+
   totals
 }
 
