@@ -24,7 +24,13 @@ pub fn choose(standings: [Standing], budget: Size) -> List<Standing> {
 }
 
 pub fn paid_for(standings: [Standing], budget: Size) -> List<Neighborhood> {
+  claim every area: Neighborhood { result.has(area) == is_paid(area, standings, budget) }
+
   choose(standings, budget).map(standing => standing.neighborhood)
+}
+
+pub spec fn is_paid(area: Neighborhood, standings: [Standing], budget: Int) -> Bool {
+  standings.any(own => own.neighborhood == area and is_funded(own, standings, budget))
 }
 
 // Whether it adds smoke, and the money covers it along with all that are ahead of it or tied.

@@ -1,7 +1,7 @@
 // All that the page says about the chosen hours of one period.
 import ./advice { paid_for }
 import ./calendar { Period }
-import ./days { Day, rank_days }
+import ./days { Day, are_days_of, rank_days }
 import ./district { Neighborhood, sensor_at, sensor_count }
 import ./hours { Hours }
 import ./minute { Minute }
@@ -52,6 +52,18 @@ pub fn report_on(winter: Winter, period: Period, hours: Hours) -> Report? {
   }
 
   claim if result is some(report) { has_plain_places(report.plain) }
+  claim if result is some(report) {
+    are_days_of(report.days, winter.minutes, hours.whole_runs(period))
+  }
+
+  claim if result is some(report) {
+    report.haze.total == counted.sum(minute => Int(minute.haze else 0))
+      and report.plumes.size == sensor_count
+      and every index, plume in report.plumes {
+        sums = sums_of(counted, sensor_at(index))
+        plume.total == sums.plume and plume.count == sums.reported - sums.declined
+      }
+  }
 
   if not winter.has(period) { return none }
   tally = Tally(winter.minutes, period, hours)
