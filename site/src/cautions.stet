@@ -1,7 +1,7 @@
 // Says when the advice on a period rests on too little.
-import ./advice { names, paid_for, tied }
+import ./advice { is_paid, names, paid_for, tied }
 import ./close_calls { close_call }
-import ./days { score_of }
+import ./days { is_paid_on, is_ranked_on, score_of }
 import ./district { Neighborhood }
 import ./hours { all_day }
 import ./minute { Minute }
@@ -115,6 +115,13 @@ fn shares(report: Report, standings: [Standing]) -> Text {
 
 // Those that are paid for the period, and would be on fewer than half of their ranked days.
 fn seldom_paid(report: Report, budget: Size) -> List<Neighborhood> {
+  claim every area: Neighborhood {
+    ranked = report.days.count(one => is_ranked_on(one, area))
+    paid = report.days.count(one => is_paid_on(one, area, budget))
+    result.has(area)
+      == (is_paid(area, report.standings, budget) and ranked >= 7 and paid < ranked - paid)
+  }
+
   paid_for(report.standings, budget).filter(area => {
     score = score_of(area, report.days, budget)
     score.ranked >= fewest_days_to_doubt and 2 * score.paid < score.ranked

@@ -35,11 +35,13 @@ pub fn Hours.has(self, minute: Int) -> Bool {
 // The stretches of a period that are in these hours. The first and the last may be cut short.
 pub fn Hours.runs(self, period: Period) -> List<Period> {
   claim @are_runs(result, period.start, period.end)
+  claim every run in result { run.end <= @next_edge(run.start) }
 
   var runs = List<Period>(), start = period.start
   while start < period.end {
     invariant period.start <= start <= period.end
     invariant @are_runs(runs, period.start, start)
+    invariant every run in runs { run.end <= @next_edge(run.start) }
 
     end = min(@next_edge(start), period.end)
     if @has(start) { runs.push(Period { start, end }) }
@@ -55,7 +57,16 @@ pub fn Hours.whole_runs(self, period: Period) -> List<Period> {
     period.start <= run.start and run.end <= period.end and @is_stretch(run.start, run.end, true)
   }
 
-  @runs(period).filter(run => run.length() == @length())
+  claim every run in result {
+    run.start % day == @start * 60 and run.end - run.start == @length()
+  }
+
+  whole = @runs(period).filter(run => run.length() == @length())
+  prove every run in whole { run.start % day == @start * 60 } by {
+    whole_run_starts_on_time(self, run)
+  }
+
+  whole
 }
 
 // In minutes.
@@ -201,4 +212,11 @@ pub proof fn stretch_counts(
     prove identical(minutes[..to][..to - 1], minutes[..to - 1])
     prove hours.covers(start + to - 1) == is_inside
   }
+}
+
+proof fn whole_run_starts_on_time(hours: Hours, run: Period) {
+  require hours.has(run.start),
+    run.end <= hours.next_edge(run.start),
+    run.length() == hours.length()
+  claim run.start % day == hours.start * 60
 }
