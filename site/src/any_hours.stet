@@ -3,7 +3,6 @@
 import ./advice { is_paid }
 import ./calendar { Period }
 import ./days { Day, is_paid_on, is_ranked_on }
-import ./counting { count_is_no_less }
 import ./district { Neighborhood }
 import ./funding { is_chosen }
 import ./hours { Hours, all_day, stretch_counts }
@@ -50,9 +49,6 @@ pub proof fn other_minutes_change_nothing(
       first.plain.map(plain => plain.reading),
       second.plain.map(plain => plain.reading),
     )
-    prove first.plain == second.plain
-    prove first.plumes == second.plumes
-    prove first.days == second.days
   }
 }
 
@@ -139,11 +135,4 @@ proof fn over_the_days(was: [Day], now: [Day], area: Neighborhood, budget: Size)
   }
 
   claim has_gained_no_days(was, now, area, budget)
-
-  count_is_no_less(
-    now,
-    was,
-    one => is_paid_on(one, area, budget),
-    one => is_paid_on(one, area, budget),
-  )
 }

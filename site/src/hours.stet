@@ -39,10 +39,6 @@ pub fn Hours.runs(self, period: Period) -> List<Period> {
 
   var runs = List<Period>(), start = period.start
   while start < period.end {
-    invariant period.start <= start <= period.end
-    invariant @are_runs(runs, period.start, start)
-    invariant every run in runs { run.end <= @next_edge(run.start) }
-
     end = min(@next_edge(start), period.end)
     if @has(start) { runs.push(Period { start, end }) }
     start = end
@@ -82,8 +78,6 @@ pub fn Hours.pick(self, minutes: [Minute], period: Period) -> List<Minute> {
   var picked = List<Minute>()
   runs = @runs(period)
   for done, run in runs {
-    invariant identical(picked, @counted_in(minutes, period.start, runs, done))
-
     proof next_run_counts(self, minutes, period.start, runs, done)
     picked.extend(minutes[run.start - period.start..run.end - period.start])
   }
@@ -178,15 +172,6 @@ pub proof fn next_run_counts(
 pub proof fn all_runs_count(hours: Hours, minutes: [Minute], start: Int, runs: [Period]) {
   require start >= 0, hours.are_runs(runs, start, start + minutes.size)
   claim identical(hours.counted_in(minutes, start, runs, runs.size), hours.counted(minutes, start))
-
-  stretch_counts(
-    hours,
-    minutes,
-    start,
-    reached(start, runs, runs.size) - start,
-    minutes.size,
-    false,
-  )
 }
 
 pub proof fn stretch_counts(
@@ -209,8 +194,6 @@ pub proof fn stretch_counts(
 
   if from < to {
     stretch_counts(hours, minutes, start, from, to - 1, is_inside)
-    prove identical(minutes[..to][..to - 1], minutes[..to - 1])
-    prove hours.covers(start + to - 1) == is_inside
   }
 }
 

@@ -74,8 +74,3 @@ pub proof fn sums_join(minutes: [Minute], start: Int, middle: Int, end: Int, sen
   claim sums_of(minutes[start..end], sensor)
     == sums_of(minutes[start..middle], sensor).plus(sums_of(minutes[middle..end], sensor))
 }
-
-// So can two stretches that lie apart.
-pub proof fn sums_add_up(earlier: [Minute], later: [Minute], sensor: Sensor) {
-  claim sums_of(earlier + later, sensor) == sums_of(earlier, sensor).plus(sums_of(later, sensor))
-}

@@ -22,13 +22,10 @@ pub fn Tally.new(minutes: [Minute], period: Period, hours: Hours) -> Tally {
   var tally = Tally {}
   runs = hours.runs(period)
   for done, run in runs {
+    // It has added up the counted minutes as far as the end of the run before this one.
     invariant tally.is_of(hours.counted_in(during, period.start, runs, done))
 
     proof next_run_counts(hours, during, period.start, runs, done)
-    prove identical(
-      during[run.start - period.start..run.end - period.start],
-      minutes[run.start..run.end],
-    )
     spec before = tally
     tally.add(minutes[run.start..run.end])
     proof tallies_join(
@@ -68,14 +65,6 @@ fn Tally.count(edit self, minute: Minute) {
   @haze.count += 1
   if minute.has_fallen_haze() { @fallen_minutes += 1 }
   for row in 0..neighborhood_count {
-    invariant every at in 0..neighborhood_count {
-      if at < row {
-        has_counted(@buildups[at], old @buildups[at], minute, at)
-      } else {
-        @buildups[at] == old @buildups[at]
-      }
-    }
-
     level = minute.levels[row] else continue
     @buildups[row].total += max(0, level - haze)
     @buildups[row].count += 1

@@ -3,7 +3,7 @@ import ./calendar { Period }
 import ./district { Sensor, sensor_at, sensor_count }
 import ./hours { Hours, all_runs_count, next_run_counts }
 import ./minute { Minute, Shortage }
-import ./sums { Sums, pooled_sums, sums_add_up, sums_join, sums_of }
+import ./sums { Sums, pooled_sums, sums_join, sums_of }
 import ./totals { Totals }
 
 pub const quarter_hour = 15
@@ -146,7 +146,6 @@ pub fn Winter.counted_totals(self, sensor: Sensor, period: Period, hours: Hours)
     } by {
       next_run_counts(hours, during, period.start, runs, done)
       prove identical(during[run.start - period.start..run.end - period.start], @during(run))
-      sums_add_up(hours.counted_in(during, period.start, runs, done), @during(run), sensor)
     }
   }
 
