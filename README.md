@@ -2,8 +2,8 @@
 
 A web page that invents a winter of minute-by-minute readings from thirty smoke sensors in a ger
 district of Ulaanbaatar. It peels each reading into citywide haze, neighborhood buildup and plumes
-from a nearby stove, and ranks the six neighborhoods by the smoke that they add themselves. The
-places and the readings are all made up.
+from a nearby stove, and ranks the six neighborhoods by the smoke that they add themselves, all day
+or in chosen hours. The places and the readings are all made up.
 
     stet run --watch    # serves it at http://127.0.0.1:8080
     stet test           # some page tests need Chromium
@@ -22,7 +22,7 @@ The links below go after the page's address. The counts were measured once, with
   what's in view. A handle moves only its own end, so you can zoom in on each end to set it to the
   minute. The address keeps the period, so a link shows the same finding.
 - **Press a layer** in the legend to peel it off. Point at a lane to see a reading added up, or click
-  it to see its layers apart. An opened lane also counts the readings in the ranked period that
+  it to see its layers apart. An opened lane also counts the readings in the counted minutes that
   weren't split for want of sensors in its neighborhood, and for want of neighborhoods. Where both
   were short, it counts the first.
 - **Light a stove** beside an opened lane's sensor, and compare what that does to a plain average
@@ -45,8 +45,9 @@ The links below go after the page's address. The counts were measured once, with
 
 - **Choose a start and an end** in whole hours, which may pass midnight, or press All day, Mornings,
   Midday, Evenings or Nights. The address keeps them as `hours=22-6`, and leaves out all day. The
-  start is 0 to 23, the end is 1 to 24, and they differ. Anything else in an address means all day.
-  They stay through zooming, selecting and another winter. "Worth a look" goes back to all day.
+  start is 0 to 23, the end is 1 to 24, and they differ. Anything else in an address means all day,
+  and the two lists don't offer the other end's hour. They stay through zooming, selecting and
+  another winter. "Worth a look" goes back to all day.
 - **A minute counts** if it's in the ranked period and in the hours, with the end left out. The
   table, the advice, the remarks, the picture, and an opened lane's averages and reasons use those
   minutes alone. Wherever this file speaks of a share of the period, it's a share of those.
@@ -138,7 +139,23 @@ These hold for any readings from 0 to 9999, and not only for the invented ones.
 - **The whole-number averages add up too,** with whatever wasn't split as a fourth part. Each is less
   than 1 µg/m³ from its true average, so an empty layer stays empty (`Totals.mean_parts`).
 - **Putting a stove out gives back the minutes that were invented,** however many were lit before it.
-  The places that it reports never have its neighborhood climb by its own smoke (`Scene`).
+  In any hours, the places that it reports never have its neighborhood climb by its own smoke
+  (`Scene`, `Scene.stove_effect`).
+- **A report is about just the counted minutes** (`report_on`), and so are an opened lane's totals
+  once the period has been invented (`Winter.counted_totals`). The report has all the numbers behind
+  the table, the advice, the remarks, the picture and the days.
+- **A reading outside the counted minutes changes nothing in the report**
+  (`other_minutes_change_nothing`).
+- **With all day chosen, every minute of the period counts** (`all_day_counts_every_minute`).
+- **For any hours, a neighborhood's own lone spikes never raise its rank, win it money or add to its
+  paid days** (`lone_spikes_gain_nothing`).
+- **Each figure of the typical day is the ranking's for that hour alone.** It's blank just where the
+  period has none of the hour, and otherwise unknown just where it's unranked (`typical_day`).
+- **Each day is a whole run of the hours inside the period, ranked on its own minutes**
+  (`Hours.whole_runs`, `rank_days`). Its marks and the two counts follow the same rule for the money
+  (`Day.outcome`, `score_of`). That no such day is missed or repeated is only tested.
+- **The caution about days is raised exactly as said above,** for just those neighborhoods
+  (`seldom_paid`).
 
 ### Checked as the page runs
 
@@ -148,9 +165,11 @@ those that a sum fits its type, or that a period and its columns lie inside the 
 ### Only tested
 
 - All that the page draws and does. The proofs end at the numbers, and don't cover the outlines, the
-  words of the advice and its cautions, or which sensor, period and budget a view asks about. Page
-  tests read back the lanes, the table, the card and the picture, and compare them with sums of
-  their own.
+  words of the advice and its cautions, or which sensor, period, hours and budget a view asks about.
+  Page tests read back the lanes, the table, the card, the picture and both charts, and compare them
+  with sums of their own.
+- Reading the hours from an address, the count of minutes beside the period, which hours are dimmed,
+  and when an opened lane's layers are unknown.
 - That a caution which is raised gets its remark, with the right names and numbers, and which of
   several that share a place a close call names. Generated periods check these against models.
 - The cautions about a tie, and about who can't be ranked.
@@ -196,13 +215,15 @@ evenings of winters 1 to 3, a neighborhood's own plumes raised its rank twice, a
 
 ## The code
 
-All of it is in site/src. The rules are in agreement, haze, minute, ranking and advice, in that order.
-lone_spikes, drawn_plumes, lower_levels and funding have the proofs that span them. cautions,
-close_calls and unknowns find what a finding can't be trusted for. totals, winter and scene keep
-the sums that are drawn, and sums says what those should be. invent/ makes the readings, state/ has
-the vars, and views/ draws them.
+All of it is in site/src. The rules are in agreement, haze, minute, ranking and advice, in that
+order. hours says which minutes count, tally adds them up in one pass, and report, typical_day and
+days rank them. lone_spikes, drawn_plumes, lower_levels, funding and any_hours have the proofs that
+span them. cautions, close_calls and unknowns find what a finding can't be trusted for. totals,
+winter and scene keep the sums that are drawn, and sums says what those should be. invent/ makes the
+readings, state/ has the vars, and views/ draws them.
 
-The page uses Stet's look, data_table, gestures, range_slider, dialog, shortcuts and icons. It leaves
-out two parts that might have fitted. extra/zoomable magnifies a picture in both directions, but the
-lanes zoom only in time and are redrawn in finer steps. widgets/tooltips stays beside an element,
-but the reading's card has to follow the pointer along a lane.
+The page uses Stet's look, data_table, gestures, range_slider, dialog, shortcuts, list_keys and
+icons. Day by day isn't a data_table, since each of its 90 columns is one button. The page also
+leaves out two parts that might have fitted. extra/zoomable magnifies a picture in both directions,
+but the lanes zoom only in time and are redrawn in finer steps. widgets/tooltips stays beside an
+element, but the reading's card has to follow the pointer along a lane.
