@@ -65,6 +65,11 @@ footer {
     padding-inline: 1.1rem;
   }
 
+  /* The stove's report is fixed to the bottom, where it would hide the last chart. */
+  .page:has(:global(.stove)) {
+    padding-bottom: 12rem;
+  }
+
   header,
   main {
     display: contents;

@@ -83,6 +83,17 @@ test "the hours and both charts fit a phone, and a day is wide enough to tap" {
   expect text_of(tab, "#ranked-period b") == "12 Jan, 18:00 – 24:00"
 }
 
+test "on a phone, the last chart can be scrolled clear of the stove's report" {
+  set_time_limit(2m)
+  tab = open_page("/?view=0-10080&hours=22-6")
+  tab.click("Lane of Denj 1")
+  tab.click("Light a stove beside it")
+  tab.resize(360, 800)
+  (whole, chart) = (tab.bounding_box(css(".page")), tab.bounding_box(css(".day-chart")))
+  expect whole.y + whole.height - (chart.y + chart.height)
+    >= 800.0 - tab.bounding_box(css(".stove")).y
+}
+
 test "the hours, the advice and the table are on a laptop's first screen" {
   set_time_limit(2m)
   tab = open_page("/?rank=4321-100000&budget=3&hours=22-6")

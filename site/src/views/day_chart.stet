@@ -1,7 +1,7 @@
 // Day by day: a row for each neighborhood, and a column for each day, which selects it.
 import widgets/list_keys
 import ../advice { listed }
-import ../calendar { date_text }
+import ../calendar { date_text, day }
 import ../days { Day, Outcome, score_of }
 import ../district { Neighborhood }
 import ../state/findings
@@ -58,14 +58,14 @@ view Days(days: List<Day>, edit noticed: Size?) {
     move = list_keys.move_for(event.key, :row) else return
     next = list_keys.item_after(move, at, days.size, :stop, _ => true) else return
     event.prevent_default()
-    Window.focus("day-{next}")
+    Window.focus("day-{days[next].period.start / day}")
   }
 
   <div class="days" role="toolbar" aria-label="Days" on.pointerleave={@noticed = none}>
-    for at, one in days key at {
+    for at, one in days key one.period.start {
       <button
         class="plain"
-        id="day-{at}"
+        id="day-{one.period.start / day}"
         aria-label={describe(one, findings.budget)}
         tabindex={if at == min(@focused, days.size - 1) { 0 } else { -1 }}
         on.focus={(@focused, @noticed) = (at, some(at))}

@@ -62,3 +62,12 @@ test "a sight goes back to all day, and its caption goes when the hours change" 
   tab.click("Nights 22–06")
   expect text_of(tab, "#caption") == hint
 }
+
+test "typing an hour into a list doesn't peel a layer" {
+  set_time_limit(2m)
+  tab = open_page()
+  tab.press_in("Start of the hours", "2")
+  expect tab.count(css(".legend [aria-pressed=false]")) == 0
+  tab.press_in("All day", "2")
+  expect tab.count(css(".legend [aria-pressed=false]")) == 1
+}
