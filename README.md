@@ -20,11 +20,13 @@ The links below go after the page's address. The counts were measured once, with
   above the lanes carries the view along the winter.
 - **Drag across the lanes,** or move the two handles, to rank that period. Otherwise the page ranks
   what's in view. A handle moves only its own end, so you can zoom in on each end to set it to the
-  minute. The address keeps the period, so a link shows the same finding.
+  minute. The address keeps the period, so a link shows the same finding. The rest of the lanes is
+  dimmed, but never the neighborhoods' names and ranks.
 - **Press a layer** in the legend to peel it off. Point at a lane to see a reading added up, or click
   it to see its layers apart. An opened lane also counts the readings in the counted minutes that
   weren't split for want of sensors in its neighborhood, and for want of neighborhoods. Where both
-  were short, it counts the first.
+  were short, it counts the first. If nothing in a column of several minutes was split, its card
+  gives the three layers as unknown.
 - **Light a stove** beside an opened lane's sensor, and compare what that does to a plain average
   and to the ranking. "Try to fool it" does so for you. A stove isn't kept in the address.
 
@@ -40,6 +42,22 @@ The links below go after the page's address. The counts were measured once, with
 4. A neighborhood **adds** its level less the haze, or nothing if it's below the haze. It's ranked by
    the average of that over the minutes that could be split, if those are at least half of the
    period. A tie shares its place.
+
+## Short gaps
+
+- **A gap of 120 silent minutes or fewer is bridged** with a straight line, from the sensor's last
+  reading before it to its first after it (`?view=60480-60840`, Khonkhor 2). Each minute's estimate
+  is the nearest whole number, and a half goes up. The ends are the readings on show, so they include
+  your stove's smoke. A longer gap stays empty, and so does one with no reading at one end.
+- **An estimate is peeled like a reading,** against the level and the haze of that minute's real
+  readings. It never counts as a sensor that's reporting, even toward its own split. So it's left
+  whole where a real neighbor's reading is, as in the blackout (`?view=61560-61920`).
+- **It's drawn striped,** in its layers' colors, and its card says that it's estimated.
+- **A column that has a real reading** is the average of its real readings alone. One that lies in a
+  bridged gap is the average of its estimates.
+- **No figure outside the card uses an estimate.** The ranking, the cautions, the charts, the strip
+  and the scale that the lanes share come from real readings, and so do an opened lane's averages and
+  reasons. An opened lane draws the estimates too, and its rows are tall enough for them.
 
 ## The hours
 
