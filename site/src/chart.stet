@@ -2,7 +2,7 @@
 import ./calendar { Period, day, hour, period_near, winter_length }
 import ./district { Sensor }
 import ./sums { sums_of }
-import ./totals { Parts, is_mean_of }
+import ./totals { Parts, Totals, is_mean_of }
 import ./winter { Winter }
 
 const most_columns = 480
@@ -91,6 +91,12 @@ pub fn Layer.of(self, parts: Parts) -> Int {
     :plume => parts.plume
     :unsplit => parts.unsplit
   }
+}
+
+// If no reading was split, the three layers are unknown, and not 0.
+pub fn Layer.mean(self, totals: Totals) -> Int? {
+  if self != :unsplit and totals.declined == totals.reported { return none }
+  totals.mean_parts().map(parts => @of(parts))
 }
 
 pub fn stack_height(parts: Parts, layers: [Layer]) -> Int { layers.sum(layer => layer.of(parts)) }

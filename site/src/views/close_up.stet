@@ -31,7 +31,7 @@ pub view CloseUp(sensor: Sensor, means: List<Parts>) {
       for layer in Layer.all if layer != :unsplit or @has_unsplit {
         <Row
           label="{if layer == :haze { "=" } else { "+" }} {layer.label}"
-          mean={mean_of(layer, @totals)}
+          mean={layer.mean(@totals)}
           means={means}
           layers={[layer]}
         />
@@ -39,12 +39,6 @@ pub view CloseUp(sensor: Sensor, means: List<Parts>) {
     </div>
     if @totals.declined > 0 { <Reasons sensor={sensor} totals={@totals}/> }
   </div>
-}
-
-// If no reading was split, the three layers are unknown, and not 0.
-fn mean_of(layer: Layer, totals: Totals) -> Int? {
-  if layer != :unsplit and totals.declined == totals.reported { return none }
-  totals.mean_parts().map(parts => layer.of(parts))
 }
 
 view Reasons(sensor: Sensor, totals: Totals) {

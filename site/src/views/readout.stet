@@ -27,10 +27,9 @@ pub view Readout(sensor: Sensor, column: Period, across: F64) {
 }
 
 view Sum(totals: Totals, label: Str) {
-  parts = totals.mean_parts() else return
-
   for layer in Layer.all if layer != :unsplit or totals.declined > 0 {
-    <p class="part {layer.name}"><span>"{layer.label} " <b>"{layer.of(parts)}"</b></span></p>
+    mean = layer.mean(totals).map(smoke => "{smoke}") else "unknown"
+    <p class="part {layer.name}"><span>"{layer.label} " <b>{mean}</b></span></p>
   }
   <p class="sum"><span>"{label} " <b>"{totals.mean_reading() else 0}"</b></span></p>
 }

@@ -51,6 +51,23 @@ test "the card adds a reading up, or says why it can't" {
   expect tab.count(css(".readout")) == 0
 }
 
+test "the three layers are unknown in a column where nothing was split" {
+  set_time_limit(2m)
+  tab = open_page("/?view=64800-66240")
+  point_at_column(tab, 16, 216, 288)
+  expect tab.texts(css(".readout p")) == [
+    "Zakh 2 15 Jan, 18:00 – 18:05",
+    "Citywide haze unknown",
+    "Neighborhood buildup unknown",
+    "Stove plumes unknown",
+    "Not split 353",
+    "Average reading 353",
+  ]
+
+  point_at_column(tab, 15, 216, 288)
+  expect text_of(tab, ".readout") == "Zakh 1 15 Jan, 18:00 – 18:05 This sensor wasn't reporting."
+}
+
 test "a reading in a blackout is blamed on the district and not on its neighbors" {
   sensor = all_sensors[0]
   expect why_declined(even([100, 100, 100, none, none, none]), sensor)
