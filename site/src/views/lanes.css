@@ -118,13 +118,17 @@ h3 small {
     display: none;
   }
 
+  /* There they stand in front of the shades, and their background hides a selection's edges. */
   h3 {
-    position: static;
+    position: relative;
+    inset: auto;
+    z-index: 2;
     display: flex;
     align-items: center;
     gap: 0.5rem;
     width: auto;
     padding-top: 0.3rem;
+    background: var(--night);
   }
 
   h3 small {

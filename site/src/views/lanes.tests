@@ -30,3 +30,15 @@ test "the lanes show the readings in a blackout, when none of them is split" {
     < lane_top(tab, hollow, :unsplit, 61620)
     <= ceiling
 }
+
+test "on a phone, each name and rank has a row of its own above its lanes" {
+  set_time_limit(2m)
+  tab = open_page("/?view=61560-61920&rank=61700-61860")
+  tab.resize(390, 800)
+  (groups, names) = (tab.bounding_boxes(css(".group")), tab.bounding_boxes(css(".group h3")))
+  expect names.size == 6
+  for row, name in names {
+    expect (name.x, name.width) == (groups[row].x, groups[row].width)
+    expect groups[row].y <= name.y and not name.overlaps(tab.bounding_box(css("#lane-{5 * row}")))
+  }
+}
