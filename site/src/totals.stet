@@ -120,7 +120,7 @@ pub fn Totals.mean_parts(self) -> Parts? {
   }
 }
 
-fn rounded(total: Size, count: Size) -> Size {
+pub fn rounded(total: Size, count: Size) -> Size {
   require count > 0
 
   (total + count / 2) / count
@@ -143,7 +143,7 @@ pub spec fn is_mean_of(mean: Parts, sums: Sums) -> Bool {
 }
 
 // Whether `mean` is the whole number that's nearest to total / count. A half goes up.
-spec fn is_nearest(mean: Int, total: Int, count: Int) -> Bool {
+pub spec fn is_nearest(mean: Int, total: Int, count: Int) -> Bool {
   -count <= 2 * (total - mean * count) < count
 }
 

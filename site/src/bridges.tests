@@ -1,0 +1,80 @@
+import ./calendar { period_near }
+import ./examples { even }
+
+const sensor = Sensor { neighborhood: :denj, slot: 0 }
+
+// Minutes in which the sensor reads these, and all the others read 100.
+fn reading(values: [Smoke?]) -> List<Minute> {
+  values.map(value => {
+    var readings = even([100; 6]).readings
+    readings[1][0] = value
+    Minute(readings)
+  })
+}
+
+fn estimates(values: [Smoke?]) -> List<Smoke?> {
+  minutes = reading(values)
+  List.filled_by(values.size, at => {
+    bridge_over(minutes, sensor, period_near(at, 1)).map(bridge => bridge.estimate(at))
+  })
+}
+
+test "a half goes up, whether the line rises or falls" {
+  expect estimates([10, none, 11, none, 10]) == [none, 11, none, 11, none]
+  expect estimates([9999, none, none, none, 0]) == [none, 7499, 5000, 2500, none]
+}
+
+test "a gap with no reading at one end stays empty" {
+  expect estimates([none, none, 7, none, 9, none]) == [none, none, none, 8, none, none]
+}
+
+test "120 silent minutes are bridged, and none of 121 is" {
+  (length, bridged) = each((120, 120), (121, 0))
+  var values = List<Smoke?>.filled(length + 2, none)
+  (values[0], values[length + 1]) = (50, 300)
+  expect estimates(values).count(estimate => estimate is not none) == bridged
+}
+
+test "a period with a reading in it has no bridge" {
+  minutes = reading([5, none, none, 5, none, none, 5])
+  for start in 0..7 {
+    for end in start + 1..=8 {
+      is_silent = (start >= 1 and end <= 3) or (start >= 4 and end <= 6)
+      expect (bridge_over(minutes, sensor, Period { start, end }) is not none) == is_silent
+    }
+  }
+}
+
+// Silences are often near the limit, and may come first or last.
+type Brief = Int where 1 <= it <= 4
+type Long = Int where 118 <= it <= 123
+type Stretch = reads(Smoke) | brief(Brief) | long(Long)
+type Stretches = List<Stretch> where it.size <= 7
+
+test "the estimates are those of a line drawn between each reading and the next" (
+  stretches: Stretches,
+) {
+  var values = List<Smoke?>()
+  for stretch in stretches {
+    match stretch {
+      :reads(smoke) => values.push(smoke)
+      :brief(length) => values.grow_by(length, none)
+      :long(length) => values.grow_by(length, none)
+    }
+  }
+
+  var expected = List<Smoke?>.filled(values.size, none), last: (Int, Int)? = none
+  for to, value in values {
+    after = value else continue
+    if last is some((from, before)) and to - from <= 121 {
+      for at in from + 1..to {
+        height = F64(before) + F64((after - before) * (at - from)) / F64(to - from)
+        expected[at] = (height + 0.5).floor().to_int_clamped(0, 9999)
+      }
+    }
+
+    last = (to, after)
+  }
+
+  expect estimates(values) == expected
+}
