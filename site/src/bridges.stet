@@ -3,8 +3,9 @@
 import ./agreement { Smoke }
 import ./calendar { Period }
 import ./district { Sensor }
-import ./minute { Minute }
-import ./totals { is_nearest, rounded }
+import ./minute { Minute, Peeled }
+import ./sums { peeled_sums }
+import ./totals { Totals, is_nearest, rounded }
 
 // The most silent minutes in a row that are bridged.
 const longest_gap = 120
@@ -64,4 +65,34 @@ pub fn Bridge.estimate(self, at: Int) -> Smoke {
   claim min(@before, @after) <= result <= max(@before, @after)
 
   rounded(@before * (@to - at) + @after * (at - @from), @to - @from)
+}
+
+// The estimate for each minute of a period that the bridge spans, peeled into its layers.
+pub fn Bridge.peel(self, minutes: [Minute], sensor: Sensor, period: Period) -> List<Peeled> {
+  require @from < period.start, period.end <= @to < minutes.size
+  claim result.size == period.length()
+  claim every at in period.start..period.end {
+    result[at - period.start] == minutes[at].peel_smoke(@estimate(at), sensor.neighborhood)
+  }
+
+  List.filled_by(period.length(), passed => {
+    at = period.start + passed
+    minutes[at].peel_smoke(@estimate(at), sensor.neighborhood)
+  })
+}
+
+// The totals of a period's estimates, or none unless it lies in a bridged gap.
+pub fn estimated_totals(minutes: [Minute], sensor: Sensor, period: Period) -> Totals? {
+  claim (result is none) == (bridge_over(minutes, sensor, period) is none)
+  claim if result is some(totals) and bridge_over(minutes, sensor, period) is some(bridge) {
+    totals.sums() == peeled_sums(bridge.peel(minutes, sensor, period))
+  }
+
+  // An estimate never takes the place of anything that the sensor really read.
+  claim if result is not none {
+    minutes[period.start..period.end].all(minute => minute.reading(sensor) is none)
+  }
+
+  bridge = try bridge_over(minutes, sensor, period)
+  Totals.of_peeled(bridge.peel(minutes, sensor, period))
 }

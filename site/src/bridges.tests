@@ -1,5 +1,6 @@
 import ./calendar { period_near }
 import ./examples { even }
+import ./totals { Parts }
 
 const sensor = Sensor { neighborhood: :denj, slot: 0 }
 
@@ -43,6 +44,35 @@ test "a period with a reading in it has no bridge" {
       expect (bridge_over(minutes, sensor, Period { start, end }) is not none) == is_silent
     }
   }
+}
+
+// The middle minute's estimate, on a level line, where its neighborhood reads this.
+fn peeled_among(row: [Smoke?; 5], height: Smoke) -> Parts? {
+  var minutes = reading([height, none, height]), readings = minutes[1].readings
+  readings[1] = row
+  minutes[1] = Minute(readings)
+  estimated_totals(minutes, sensor, period_near(1, 1))?.parts
+}
+
+test "an estimate is peeled against the real readings of its minute" {
+  row: [Smoke?; 5] = [none, 200, 200, 200, 200]
+  expect peeled_among(row, 80) == some(Parts { haze: 80 })
+  expect peeled_among(row, 240) == some(Parts { haze: 100, buildup: 140 })
+  expect peeled_among(row, 241) == some(Parts { haze: 100, buildup: 100, plume: 41 })
+}
+
+test "an estimate is never the third sensor, and backs no level" {
+  expect peeled_among([none, 200, 200, none, none], 200) == some(Parts { unsplit: 200 })
+
+  // A real 400 would have made that the level.
+  expect peeled_among([none, 200, 200, 400, 400], 400)
+    == some(Parts { haze: 100, buildup: 100, plume: 200 })
+}
+
+test "a period's average is that of its whole-number estimates, and not of the line" {
+  // The line is at 10.25 and 10.5.
+  totals = estimated_totals(reading([10, none, none, none, 11]), sensor, period_near(1, 2))
+  expect totals?.reported == some(2) and totals?.mean_reading() == some(11)
 }
 
 // Silences are often near the limit, and may come first or last.

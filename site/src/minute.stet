@@ -92,11 +92,27 @@ pub fn Minute.peel(self, sensor: Sensor) -> Peeled {
       and layers.plume == plume_above(@background(sensor.neighborhood), whole)
   }
 
-  reading = @reading(sensor) else return :silent
-  level = @levels[Int(sensor.neighborhood)] else return :unsplit(reading, :sensors)
-  haze = @haze else return :unsplit(reading, :neighborhoods)
-  shared = if level == 0 { lowest(@readings[Int(sensor.neighborhood)]) } else { level }
-  :split(split(reading, shared, haze))
+  @peel_smoke(@reading(sensor) else return :silent, sensor.neighborhood)
+}
+
+// Peels a reading or an estimate by the same rules. Only this minute's real readings say where the
+// layers end, and whether enough were reporting.
+pub fn Minute.peel_smoke(self, smoke: Smoke, neighborhood: Neighborhood) -> Peeled {
+  claim match result {
+    :silent => false
+    :unsplit(whole, shortage) => whole == smoke
+      and not has_company(@readings, neighborhood)
+      and (shortage == :neighborhoods) == is_quorate(@readings[Int(neighborhood)])
+    :split(layers) => has_company(@readings, neighborhood)
+      and layers.haze + layers.buildup + layers.plume == smoke
+      and layers.haze == min(smoke, @haze else 0)
+      and layers.plume == plume_above(@background(neighborhood), smoke)
+  }
+
+  level = @levels[Int(neighborhood)] else return :unsplit(smoke, :sensors)
+  haze = @haze else return :unsplit(smoke, :neighborhoods)
+  shared = if level == 0 { lowest(@readings[Int(neighborhood)]) } else { level }
+  :split(split(smoke, shared, haze))
 }
 
 // Overlapping plumes can leave a neighborhood's sensors agreeing on nothing. The ranking then gives

@@ -1,6 +1,6 @@
 // What a sensor's totals should be, said the slow and obvious way. Only claims use this.
 import ./district { Sensor }
-import ./minute { Minute }
+import ./minute { Minute, Peeled }
 
 pub spec data Sums {
   haze: Int,
@@ -39,6 +39,24 @@ pub spec fn sums_of(minutes: [Minute], sensor: Sensor) -> Sums {
     reported: minutes.count(minute => minute.reading(sensor) is not none),
     declined: minutes.count(minute => minute.peel(sensor) is :unsplit(_, _)),
     short_of_sensors: minutes.count(minute => minute.peel(sensor) is :unsplit(_, :sensors)),
+  }
+}
+
+// The same for smoke that has already been peeled, as estimates are.
+pub spec fn peeled_sums(peeled: [Peeled]) -> Sums {
+  haze = peeled.sum(one => if one is :split(layers) { Int(layers.haze) } else { 0 })
+  buildup = peeled.sum(one => if one is :split(layers) { Int(layers.buildup) } else { 0 })
+  plume = peeled.sum(one => if one is :split(layers) { Int(layers.plume) } else { 0 })
+  unsplit = peeled.sum(one => if one is :unsplit(whole, _) { Int(whole) } else { 0 })
+  Sums {
+    haze,
+    buildup,
+    plume,
+    unsplit,
+    reading: haze + buildup + plume + unsplit,
+    reported: peeled.count(one => one is not :silent),
+    declined: peeled.count(one => one is :unsplit(_, _)),
+    short_of_sensors: peeled.count(one => one is :unsplit(_, :sensors)),
   }
 }
 

@@ -1,7 +1,7 @@
 // Adds up one sensor's layers over some minutes, and averages them in whole numbers.
 import ./district { Sensor }
 import ./minute { Minute, Peeled, Shortage }
-import ./sums { Sums, sums_of }
+import ./sums { Sums, peeled_sums, sums_of }
 
 // Smoke by its source. `unsplit` is from the readings that the page declined to split.
 pub data Parts { haze: Size = 0, buildup: Size = 0, plume: Size = 0, unsplit: Size = 0 }
@@ -37,6 +37,14 @@ pub fn Totals.new(minutes: [Minute], sensor: Sensor) -> Totals {
 
   var totals = Totals {}
   for minute in minutes { totals.count(minute.peel(sensor)) }
+  totals
+}
+
+pub fn Totals.of_peeled(peeled: [Peeled]) -> Totals {
+  claim result.sums() == peeled_sums(peeled)
+
+  var totals = Totals {}
+  for one in peeled { totals.count(one) }
   totals
 }
 
