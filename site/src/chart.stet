@@ -1,4 +1,5 @@
 // Turns a stretch of the winter into the columns and outlines that the lanes draw.
+import ./bridges { estimated_totals }
 import ./calendar { Period, day, hour, period_near, winter_length }
 import ./district { Sensor }
 import ./sums { sums_of }
@@ -61,6 +62,23 @@ pub fn Columns.means(self, winter: Winter, sensor: Sensor) -> List<Parts> {
 
   List.filled_by(@count, column => {
     winter.totals(sensor, @around(@start + column * @width)).mean_parts() else Parts {}
+  })
+}
+
+// The average of its estimates in each column that lies in a bridged gap, and zeros in the rest.
+pub fn Columns.estimates(self, winter: Winter, sensor: Sensor) -> List<Parts> {
+  claim result.size == @count
+  claim every column, mean in result {
+    period = period_near(@start + column * @width, @width)
+    match estimated_totals(winter.minutes, sensor, period) {
+      some(totals) => is_mean_of(mean, totals.sums())
+      none => mean == Parts {}
+    }
+  }
+
+  List.filled_by(@count, column => {
+    estimated_totals(winter.minutes, sensor, @around(@start + column * @width))?.mean_parts()
+      else Parts {}
   })
 }
 

@@ -56,7 +56,15 @@ pub fn drawn_height(tab: BrowserTab, selector: Str, minute: Int) -> Int {
 }
 
 pub fn lane_top(tab: BrowserTab, sensor: Sensor, layer: Layer, minute: Int) -> Int {
-  drawn_height(tab, "#lane-{sensor.index()} path.{layer.name}", minute)
+  drawn_height(tab, "#lane-{sensor.index()} .measured path.{layer.name}", minute)
+}
+
+// The tops of the four layers that are drawn as estimated in a lane, or in a row of an opened one.
+pub fn estimated_tops(tab: BrowserTab, within: Str, minute: Int) -> List<Int> {
+  Layer.all.map(layer => {
+    path = "{within} .estimated path.{layer.name}"
+    if tab.count(css(path)) == 0 { 0 } else { drawn_height(tab, path, minute) }
+  })
 }
 
 // The tops of the haze, the buildup, the plumes and the whole reading, averaged the slow way.

@@ -12,9 +12,9 @@ import ../totals { Parts, Totals }
 import ./experiment { StoveButton }
 import ./plot { Plot }
 
-pub view CloseUp(sensor: Sensor, means: List<Parts>) {
+pub view CloseUp(sensor: Sensor, means: List<Parts>, estimates: List<Parts>) {
   live totals = readings.scene.winter.counted_totals(sensor, findings.period, findings.hours)
-  live has_unsplit = @totals.declined > 0 or means.any(parts => parts.unsplit > 0)
+  live has_unsplit = @totals.declined > 0 or (means + estimates).any(parts => parts.unsplit > 0)
   live hours = if findings.hours == all_day { "" } else { ", in the hours {findings.hours.text()}" }
 
   <div class="close-up" id="close-up">
@@ -27,12 +27,19 @@ pub view CloseUp(sensor: Sensor, means: List<Parts>) {
           <Icon name={icons.x}/>
         </button>
       </header>
-      <Row label="Reading" mean={@totals.mean_reading()} means={means} layers={Layer.all}/>
+      <Row
+        label="Reading"
+        mean={@totals.mean_reading()}
+        means={means}
+        estimates={estimates}
+        layers={Layer.all}
+      />
       for layer in Layer.all if layer != :unsplit or @has_unsplit {
         <Row
           label="{if layer == :haze { "=" } else { "+" }} {layer.label}"
           mean={layer.mean(@totals)}
           means={means}
+          estimates={estimates}
           layers={[layer]}
         />
       }
@@ -56,11 +63,18 @@ view Reasons(sensor: Sensor, totals: Totals) {
 }
 
 // The rows share the height in proportion to their ceilings, so all are drawn to the same scale.
-view Row(label: Str, mean: Int?, means: List<Parts>, layers: List<Layer>) {
-  live ceiling = round_ceiling(means.map(parts => stack_height(parts, layers)).max() else 0)
+view Row(label: Str, mean: Int?, means: List<Parts>, estimates: List<Parts>, layers: List<Layer>) {
+  live ceiling =
+    round_ceiling((means + estimates).map(parts => stack_height(parts, layers)).max() else 0)
 
   <p>"{label} " <b>{mean.map(smoke => "{smoke}") else "unknown"}</b></p>
   <div class="chart" style.flex-grow="{@ceiling}">
-    <Plot means={means} layers={layers} shown={timeline.drawn} ceiling={@ceiling}/>
+    <Plot
+      means={means}
+      estimates={estimates}
+      layers={layers}
+      shown={timeline.drawn}
+      ceiling={@ceiling}
+    />
   </div>
 }

@@ -3,7 +3,8 @@ import ../calendar { day, period_near, whole_winter }
 import ../district { all_sensors }
 import ../minute { Minute }
 import ../reading_back {
-  by_the_clock, drawn_height, expected_tops, invented, number, open_page, point_at_column, text_of,
+  by_the_clock, drawn_height, estimated_tops, expected_tops, invented, number, open_page,
+  point_at_column, text_of,
 }
 
 with test_tabs
@@ -130,4 +131,23 @@ test "the three layers are unknown if no counted reading was split, and all is i
   tab.type("Start of the period", "61630")
   tab.click("Mornings 06–10")
   expect tab.texts(css(".close-up b")) == ["unknown"; 5] and reasons(tab).is_empty()
+}
+
+test "an opened lane draws a bridge in each row, and averages only its real readings" {
+  set_time_limit(2m)
+  tab = open_page("/?view=60480-60840&rank=60480-60540")
+  tab.click("Lane of Khonkhor 2")
+  expect tab.texts(css(".close-up b")) == ["211", "126", "85", "0"]
+  expect [1, 2, 3].map(row => estimated_tops(tab, ".chart:nth-of-type({row})", 60540))
+    == [[115, 164, 164, 164], [115, 0, 0, 0], [0, 49, 0, 0]]
+}
+
+test "a lane with only estimates has room to draw them, and no averages or reasons" {
+  set_time_limit(2m)
+  tab = open_page("/?view=61620-61740")
+  tab.click("Lane of Khonkhor 1")
+  expect tab.texts(css(".close-up b")) == ["unknown"; 5] and reasons(tab).is_empty()
+  expect estimated_tops(tab, ".chart:nth-of-type(5)", 61739) == [0, 0, 0, 414]
+  expect tab.attribute(css(".chart:nth-of-type(5) .estimated"), "viewBox")
+    == some("61620 -450 120 450")
 }

@@ -40,6 +40,7 @@ pub view Lanes() {
 }
 
 view Lane(sensor: Sensor, means: List<Parts>, ceiling: Int) {
+  live estimates = Columns(timeline.drawn).estimates(readings.scene.winter, sensor)
   live is_open = opened.sensor == some(sensor)
   live is_pointed_at = pointing.sensor == some(sensor) and not selection.is_sweeping
 
@@ -59,9 +60,15 @@ view Lane(sensor: Sensor, means: List<Parts>, ceiling: Int) {
       "{sensor.slot + 1}"
     </button>
     if @is_open {
-      <CloseUp sensor={sensor} means={means}/>
+      <CloseUp sensor={sensor} means={means} estimates={@estimates}/>
     } else {
-      <Plot means={means} layers={peeling.shown} shown={timeline.drawn} ceiling={ceiling}/>
+      <Plot
+        means={means}
+        estimates={@estimates}
+        layers={peeling.shown}
+        shown={timeline.drawn}
+        ceiling={ceiling}
+      />
     }
     if @is_pointed_at and pointing.column is some(column) and pointing.across is some(across) {
       <Readout sensor={sensor} column={column} across={across}/>

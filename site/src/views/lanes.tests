@@ -1,7 +1,10 @@
-import test_tabs { css }
+import test_tabs { css, wait }
 import ../calendar { day, period_near }
 import ../chart { Layer }
-import ../reading_back { expected_tops, invented, lane_top, number, open_page, text_of }
+import ../stove { with_stove }
+import ../reading_back {
+  estimated_tops, expected_tops, invented, lane_top, number, open_page, text_of,
+}
 
 with test_tabs
 
@@ -29,6 +32,64 @@ test "the lanes show the readings in a blackout, when none of them is split" {
     < lane_top(tab, ridge, :unsplit, 61620)
     < lane_top(tab, hollow, :unsplit, 61620)
     <= ceiling
+}
+
+test "a short gap is drawn as estimated from end to end, and the readings round it as measured" {
+  set_time_limit(2m)
+  (tab, sensor) = (open_page("/?view=60480-60840"), all_sensors[11])
+  for minute in 60492..=60604 {
+    measured = lane_top(tab, sensor, :unsplit, minute)
+    estimated = estimated_tops(tab, "#lane-11", minute)[3]
+    if 60493 < minute < 60603 {
+      expect measured == 0 and 118 <= estimated <= 199
+    } else {
+      expect measured > 0 and estimated == 0
+    }
+  }
+
+  expect [60493, 60603].map(minute => lane_top(tab, sensor, :unsplit, minute)) == [199, 118]
+  expect estimated_tops(tab, "#lane-11", 60494) == [124, 198, 198, 198]
+  expect estimated_tops(tab, "#lane-11", 60548) == [112, 159, 159, 159]
+
+  tab.click("Citywide haze")
+  expect estimated_tops(tab, "#lane-11", 60548) == [0, 47, 47, 47]
+}
+
+test "a column is drawn from its real readings if it has any, and otherwise from its estimates" {
+  set_time_limit(2m)
+  (tab, sensor) = (open_page("/?view=60480-61920"), all_sensors[11])
+  expect Layer.all.map(layer => lane_top(tab, sensor, layer, 60490)) == [125, 207, 207, 207]
+  expect estimated_tops(tab, "#lane-11", 60494) == [0, 0, 0, 0]
+  expect estimated_tops(tab, "#lane-11", 60540) == [114, 163, 163, 163]
+}
+
+test "a gap is bridged though both its ends are out of view, but not if it's too long" {
+  set_time_limit(2m)
+  tab = open_page("/?view=61620-61740")
+
+  // The line runs from 354 to 414. With two sensors reporting, its estimates are left whole.
+  expect estimated_tops(tab, "#lane-10", 61680) == [0, 0, 0, 384]
+
+  tab.visit("/?winter=3&view=10800-11160")
+  wait(2s)
+  expect lane_top(tab, all_sensors[2], :unsplit, 10890) == 0
+  expect lane_top(tab, all_sensors[2], :unsplit, 11159) > 0
+  expect tab.count(css("#lane-2 .estimated")) == 0
+}
+
+test "a bridge starts from the stove's smoke, until it's put out" {
+  set_time_limit(2m)
+  (tab, sensor) = (open_page("/?view=60480-60840&rank=60492-60494"), all_sensors[11])
+  puff = with_stove(invented()[60492..60494], sensor)[1].reading(sensor) else 0
+  tab.click("Lane of Khonkhor 2")
+  tab.click("Light a stove beside it")
+  tab.click("Close the lane")
+
+  // 01:08 is halfway, and long after the stove's period.
+  expect puff > 2400
+    and estimated_tops(tab, "#lane-11", 60548) == [112, 148, (puff + 119) / 2, (puff + 119) / 2]
+  tab.click("Put it out")
+  expect estimated_tops(tab, "#lane-11", 60548) == [112, 159, 159, 159]
 }
 
 test "on a phone, each name and rank has a row of its own above its lanes" {

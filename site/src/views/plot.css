@@ -1,7 +1,17 @@
 .plot {
-  display: block;
+  position: relative;
+  height: 100%;
+}
+
+svg {
+  position: absolute;
   width: 100%;
   height: 100%;
+}
+
+/* A paler color would pass for a measured lane that's dimmed, but stripes show through any shade. */
+.estimated {
+  mask-image: repeating-linear-gradient(135deg, black 0 2.5px, rgb(0 0 0 / 20%) 2.5px 5px);
 }
 
 path {

@@ -3,12 +3,28 @@ import ../calendar { Period }
 import ../chart { Columns, Layer, stack_height }
 import ../totals { Parts }
 
+// The estimates have a drawing of their own, which lies over the gaps and is striped.
+pub view Plot(
+  means: List<Parts>,
+  layers: List<Layer>,
+  shown: Period,
+  ceiling: Int,
+  estimates: List<Parts> = [],
+) {
+  <div class="plot">
+    <Stack kind="measured" means={means} layers={layers} shown={shown} ceiling={ceiling}/>
+    if estimates.any(parts => parts != Parts {}) {
+      <Stack kind="estimated" means={estimates} layers={layers} shown={shown} ceiling={ceiling}/>
+    }
+  </div>
+}
+
 // Each layer is drawn from the ground up, behind those that it sits on.
-pub view Plot(means: List<Parts>, layers: List<Layer>, shown: Period, ceiling: Int) {
+view Stack(kind: Literal, means: List<Parts>, layers: List<Layer>, shown: Period, ceiling: Int) {
   live columns = Columns(shown)
 
   <svg
-    class="plot"
+    class={kind}
     viewBox="{shown.start} {-ceiling} {shown.length()} {ceiling}"
     preserveAspectRatio="none"
     aria-hidden="true"

@@ -119,10 +119,10 @@ fn dimmed(tab: BrowserTab, selector: Str, hours_in_view: F64) -> List<F64> {
 test "the lanes draw every minute, and dim the other hours" {
   set_time_limit(2m)
   tab = open_page("/?view=61200-62640")
-  outline = tab.attribute(css("#lane-7 path.plume"), "d")
+  outline = tab.attribute(css("#lane-7 .measured path.plume"), "d")
   expect tab.count(css(".other-hours")) == 0
   tab.click("Nights 22–06")
-  expect tab.attribute(css("#lane-7 path.plume"), "d") == outline
+  expect tab.attribute(css("#lane-7 .measured path.plume"), "d") == outline
   expect dimmed(tab, ".group + .other-hours", 24.0) == [0.0, 10.0]
   expect dimmed(tab, ".other-hours + .other-hours", 24.0) == [18.0, 24.0]
 }
