@@ -1,5 +1,6 @@
 // The card that spells out the reading under the mouse.
 import ../agreement { count_reporting }
+import ../bridges { estimated_totals }
 import ../calendar { Period }
 import ../chart { Layer }
 import ../district { Sensor }
@@ -8,22 +9,29 @@ import ../state/readings
 import ../totals { Totals }
 
 pub view Readout(sensor: Sensor, column: Period, across: F64) {
-  live totals = readings.scene.winter.totals(sensor, column)
+  live estimates = estimated_totals(readings.scene.winter.minutes, sensor, column)
+  live totals = @estimates else readings.scene.winter.totals(sensor, column)
+  live label = sum_label(@estimates is not none, column.length() == 1)
 
   <div class="readout" class.flipped={across > 0.5} style.left="{100.0 * across}%">
     <p><b>{sensor.label()}</b> " {column.text()}"</p>
     if @totals.reported == 0 {
       <p>"This sensor wasn't reporting."</p>
     } else if column.length() == 1 and @totals.declined == 1 {
-      <p class="sum"><span>"Reading " <b>"{@totals.reading}"</b></span></p>
+      <p class="sum"><span>"{@label} " <b>"{@totals.reading}"</b></span></p>
       <p>{why_declined(readings.scene.winter.minutes[column.start], sensor)}</p>
     } else {
-      <Sum
-        totals={@totals}
-        label={if column.length() == 1 { "Reading" } else { "Average reading" }}
-      />
+      <Sum totals={@totals} label={@label}/>
     }
+    if @estimates is not none { <p>"Not measured: it's on a line across a short gap."</p> }
   </div>
+}
+
+table sum_label(is_estimated: Bool, is_one_minute: Bool) -> Str {
+  false | true  => "Reading"
+  false | false => "Average reading"
+  true  | true  => "Estimated reading"
+  true  | false => "Estimated average"
 }
 
 view Sum(totals: Totals, label: Str) {
@@ -35,7 +43,7 @@ view Sum(totals: Totals, label: Str) {
 }
 
 fn why_declined(minute: Minute, sensor: Sensor) -> Text {
-  if minute.peel(sensor) is :unsplit(_, :sensors) {
+  if minute.levels[Int(sensor.neighborhood)] is none {
     nearby = count_reporting(minute.readings[Int(sensor.neighborhood)])
     return "Not split: only {nearby} of the 5 sensors here reported, and it takes 3."
   }

@@ -1,4 +1,4 @@
-import test_tabs { css }
+import test_tabs { BrowserTab, css, wait }
 import ../calendar { day, hour, period_near }
 import ../district { all_sensors }
 import ../examples { even }
@@ -66,6 +66,81 @@ test "the three layers are unknown in a column where nothing was split" {
 
   point_at_column(tab, 15, 216, 288)
   expect text_of(tab, ".readout") == "Zakh 1 15 Jan, 18:00 – 18:05 This sensor wasn't reporting."
+}
+
+const not_measured = "Not measured: it's on a line across a short gap."
+
+fn card_at(tab: BrowserTab, lane: Int, column: Int, count: Int) -> List<Text> {
+  point_at_column(tab, lane, column, count)
+  tab.texts(css(".readout p"))
+}
+
+fn card(title: Str, sum: Str, haze: Int, buildup: Int, plume: Int) -> List<Text> {
+  [title, "Citywide haze {haze}", "Neighborhood buildup {buildup}", "Stove plumes {plume}", sum]
+}
+
+test "the card adds an estimate up and says that it is one, but never says so of a reading" {
+  set_time_limit(2m)
+  tab = open_page("/?view=60480-60840")
+  expect card_at(tab, 11, 13, 360) == card("Khonkhor 2 12 Jan, 00:13", "Reading 199", 124, 75, 0)
+  expect card_at(tab, 11, 14, 360)
+    == card("Khonkhor 2 12 Jan, 00:14", "Estimated reading 198", 124, 74, 0) + [not_measured]
+  expect card_at(tab, 11, 60, 360)
+    == card("Khonkhor 2 12 Jan, 01:00", "Estimated reading 164", 115, 49, 0) + [not_measured]
+
+  // The line is at 158.5.
+  expect card_at(tab, 11, 68, 360)
+    == card("Khonkhor 2 12 Jan, 01:08", "Estimated reading 159", 112, 47, 0) + [not_measured]
+  expect card_at(tab, 11, 123, 360) == card("Khonkhor 2 12 Jan, 02:03", "Reading 118", 98, 20, 0)
+}
+
+test "a column's card is estimated only if it has no real reading" {
+  set_time_limit(2m)
+  tab = open_page("/?view=60480-61920")
+  expect card_at(tab, 11, 12, 288)
+    == card("Khonkhor 2 12 Jan, 01:00 – 01:05", "Estimated average 163", 114, 49, 0)
+      + [not_measured]
+  expect card_at(tab, 11, 2, 288)
+    == card("Khonkhor 2 12 Jan, 00:10 – 00:15", "Average reading 207", 125, 82, 0)
+
+  // Nothing is split in the blackout.
+  expect card_at(tab, 10, 240, 288) == [
+    "Khonkhor 1 12 Jan, 20:00 – 20:05",
+    "Citywide haze unknown",
+    "Neighborhood buildup unknown",
+    "Stove plumes unknown",
+    "Not split 385",
+    "Estimated average 385",
+    not_measured,
+  ]
+}
+
+test "an estimate that's far above its neighbors has a plume" {
+  set_time_limit(2m)
+  tab = open_page("/?view=69840-70200")
+  expect card_at(tab, 9, 274, 360)
+    == card("Denj 5 18 Jan, 16:34", "Estimated reading 140", 88, 23, 29) + [not_measured]
+}
+
+test "an estimate isn't counted as the third sensor" {
+  set_time_limit(2m)
+  tab = open_page("/?view=61620-61740")
+  expect card_at(tab, 10, 60, 120) == [
+    "Khonkhor 1 12 Jan, 20:00",
+    "Estimated reading 384",
+    "Not split: only 2 of the 5 sensors here reported, and it takes 3.",
+    not_measured,
+  ]
+}
+
+test "120 silent minutes have estimates, and 123 have none" {
+  set_time_limit(2m)
+  tab = open_page("/?view=76560-76920")
+  expect card_at(tab, 17, 120, 360)
+    == card("Zakh 3 23 Jan, 06:00", "Estimated reading 237", 198, 39, 0) + [not_measured]
+  tab.visit("/?winter=3&view=10800-11160")
+  wait(4s)
+  expect card_at(tab, 2, 90, 360) == ["Salkhit 3 8 Dec, 13:30", "This sensor wasn't reporting."]
 }
 
 test "a reading in a blackout is blamed on the district and not on its neighbors" {
