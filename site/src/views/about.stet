@@ -36,10 +36,11 @@ pub view About(on.close) {
     <HoursAndDays/>
     <h3>"The lanes"</h3>
     <p>
-      "Each step is an average, and a gap is a sensor that wasn't reporting. Whatever is taller "
-      "than its lane is cut off, so click the lane to see it whole. Drag to select, and hold Shift "
-      "to pan. The places and the readings are all invented."
+      "Each step is an average. An empty stretch is a sensor that wasn't reporting, and not clean "
+      "air. Whatever is taller than its lane is cut off, so click the lane to see it whole. Drag to "
+      "select, and hold Shift to pan. The places and the readings are all invented."
     </p>
+    <Bridges/>
     <h3>"Keys"</h3>
     <shortcuts.Sheet commands={commands}/>
   </dialog.Dialog>
@@ -65,6 +66,21 @@ view HoursAndDays() {
     "period. Each is named for the date on which it starts. Press one to select it, or reach it "
     "with Tab and the arrow keys. There's a caution if a neighborhood that's paid is ranked on seven "
     "days or more, and would be paid on fewer than half of them. That changes nobody's money."
+  </p>
+}
+
+view Bridges() {
+  <p>
+    <b>"Stripes are estimates. "</b>
+    "A gap of 120 silent minutes or fewer is bridged with a straight line, from the sensor's last "
+    "reading before it to its first after it, with your stove's smoke if they have any. A longer "
+    "gap stays empty, and so does one with no reading at one end. A step that has a real reading is "
+    "drawn from its real readings alone."
+  </p>
+  <p>
+    "An estimate is peeled like a reading, against what the other sensors really read in that "
+    "minute. It never counts as a sensor that's reporting, and has no part in the ranking or in an "
+    "opened lane's averages."
   </p>
 }
 

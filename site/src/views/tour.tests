@@ -29,6 +29,8 @@ test "each sight sets the page up afresh, and its caption goes when it's no long
   expect text_of(tab, "#in-view") == "12 Jan, 18:00 – 24:00"
   expect tab.count(css(".stove")) == 0 and tab.count(css(".close-up")) == 0
   expect text_of(tab, ".tour [aria-current=true]") == "The blackout"
+  expect text_of(tab, "#caption").ends_with("The stripes are estimates.")
+  expect tab.count(css("#lane-10 .estimated")) == 1
   go(tab, "Later")
   expect text_of(tab, "#caption") == hint
 }
