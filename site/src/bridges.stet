@@ -30,7 +30,7 @@ pub fn bridge_over(minutes: [Minute], sensor: Sensor, period: Period) -> Bridge?
     }
   }
 
-  if period.end >= minutes.size { return none }
+  if period.length() > longest_gap or period.end >= minutes.size { return none }
   (from, before) = try last_reading(minutes, sensor, period.end - longest_gap - 1, period.end)
   if from >= period.start { return none }
   for to in period.end..min(from + longest_gap + 2, minutes.size) {

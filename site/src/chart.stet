@@ -65,20 +65,19 @@ pub fn Columns.means(self, winter: Winter, sensor: Sensor) -> List<Parts> {
   })
 }
 
-// The average of its estimates in each column that lies in a bridged gap, and zeros in the rest.
-pub fn Columns.estimates(self, winter: Winter, sensor: Sensor) -> List<Parts> {
+// The average of its estimates in each column, or none where that isn't in a bridged gap.
+pub fn Columns.estimates(self, winter: Winter, sensor: Sensor) -> List<Parts?> {
   claim result.size == @count
   claim every column, mean in result {
     period = period_near(@start + column * @width, @width)
     match estimated_totals(winter.minutes, sensor, period) {
-      some(totals) => is_mean_of(mean, totals.sums())
-      none => mean == Parts {}
+      some(totals) => mean is some(parts) and is_mean_of(parts, totals.sums())
+      none => mean is none
     }
   }
 
   List.filled_by(@count, column => {
     estimated_totals(winter.minutes, sensor, @around(@start + column * @width))?.mean_parts()
-      else Parts {}
   })
 }
 

@@ -29,8 +29,7 @@ pub fn plan_visit(winter: Winter, sight: Sight) -> Visit {
     }
     :blackout => {
       period = evening_with_most(evening => winter.pooled(all_sensors, evening).declined)
-      caption =
-        "With too few sensors to compare, the green readings are left whole. The stripes are estimates."
+      caption = "With too few sensors to compare, the green readings are left whole. The stripes are estimates."
       Visit { sight, period, caption }
     }
     :decoy => {

@@ -12,9 +12,9 @@ import ../totals { Parts, Totals }
 import ./experiment { StoveButton }
 import ./plot { Plot }
 
-pub view CloseUp(sensor: Sensor, means: List<Parts>, estimates: List<Parts>) {
+pub view CloseUp(sensor: Sensor, means: List<Parts>, estimates: List<Parts?>) {
   live totals = readings.scene.winter.counted_totals(sensor, findings.period, findings.hours)
-  live has_unsplit = @totals.declined > 0 or (means + estimates).any(parts => parts.unsplit > 0)
+  live has_unsplit = @totals.declined > 0 or drawn(means, estimates).any(parts => parts.unsplit > 0)
   live hours = if findings.hours == all_day { "" } else { ", in the hours {findings.hours.text()}" }
 
   <div class="close-up" id="close-up">
@@ -48,6 +48,11 @@ pub view CloseUp(sensor: Sensor, means: List<Parts>, estimates: List<Parts>) {
   </div>
 }
 
+// All that's drawn, whether it was measured or estimated.
+fn drawn(means: [Parts], estimates: [Parts?]) -> List<Parts> {
+  means + estimates.filter_map(parts => parts)
+}
+
 view Reasons(sensor: Sensor, totals: Totals) {
   <ul class="unsplit">
     for shortage in Shortage.all if totals.declined_for(shortage) > 0 {
@@ -63,9 +68,9 @@ view Reasons(sensor: Sensor, totals: Totals) {
 }
 
 // The rows share the height in proportion to their ceilings, so all are drawn to the same scale.
-view Row(label: Str, mean: Int?, means: List<Parts>, estimates: List<Parts>, layers: List<Layer>) {
+view Row(label: Str, mean: Int?, means: List<Parts>, estimates: List<Parts?>, layers: List<Layer>) {
   live ceiling =
-    round_ceiling((means + estimates).map(parts => stack_height(parts, layers)).max() else 0)
+    round_ceiling(drawn(means, estimates).map(parts => stack_height(parts, layers)).max() else 0)
 
   <p>"{label} " <b>{mean.map(smoke => "{smoke}") else "unknown"}</b></p>
   <div class="chart" style.flex-grow="{@ceiling}">

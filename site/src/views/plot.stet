@@ -9,12 +9,13 @@ pub view Plot(
   layers: List<Layer>,
   shown: Period,
   ceiling: Int,
-  estimates: List<Parts> = [],
+  estimates: List<Parts?> = [],
 ) {
   <div class="plot">
     <Stack kind="measured" means={means} layers={layers} shown={shown} ceiling={ceiling}/>
-    if estimates.any(parts => parts != Parts {}) {
-      <Stack kind="estimated" means={estimates} layers={layers} shown={shown} ceiling={ceiling}/>
+    if estimates.any(parts => parts is not none) {
+      bridged = estimates.map(parts => parts else Parts {})
+      <Stack kind="estimated" means={bridged} layers={layers} shown={shown} ceiling={ceiling}/>
     }
   </div>
 }
