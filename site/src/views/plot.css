@@ -11,8 +11,8 @@ svg {
 
 /* A paler color would pass for a measured lane that's dimmed, but stripes show through any shade. */
 .estimated {
-  mask-image: repeating-linear-gradient(135deg, black 0 25%, rgb(0 0 0 / 20%) 25% 50%);
-  mask-size: 7px 7px;
+  mask-image: repeating-linear-gradient(135deg, black 0 25%, rgb(0 0 0 / 10%) 25% 50%);
+  mask-size: 8px 8px;
 }
 
 path {
