@@ -88,11 +88,34 @@ pub fn estimated_totals(minutes: [Minute], sensor: Sensor, period: Period) -> To
     totals.sums() == peeled_sums(bridge.peel(minutes, sensor, period))
   }
 
+  // However many are averaged, they stay between the two readings that the bridge joins.
+  claim if result is some(totals) and bridge_over(minutes, sensor, period) is some(bridge) {
+    totals.mean_reading() is some(mean)
+      and min(bridge.before, bridge.after) <= mean <= max(bridge.before, bridge.after)
+  }
+
   // An estimate never takes the place of anything that the sensor really read.
   claim if result is not none {
     minutes[period.start..period.end].all(minute => minute.reading(sensor) is none)
   }
 
   bridge = try bridge_over(minutes, sensor, period)
-  Totals.of_peeled(bridge.peel(minutes, sensor, period))
+  peeled = bridge.peel(minutes, sensor, period)
+  proof sum_lies_between(peeled, min(bridge.before, bridge.after), max(bridge.before, bridge.after))
+  Totals.of_peeled(peeled)
+}
+
+proof fn sum_lies_between(peeled: [Peeled], low: Int, high: Int) {
+  require every one in peeled {
+    match one {
+      :silent => false
+      :unsplit(whole, _) => low <= whole <= high
+      :split(layers) => low <= layers.haze + layers.buildup + layers.plume <= high
+    }
+  }
+
+  claim peeled_sums(peeled).reported == peeled.size
+  claim low * peeled.size <= peeled_sums(peeled).reading <= high * peeled.size
+
+  if peeled.size > 0 { sum_lies_between(peeled[..peeled.size - 1], low, high) }
 }
