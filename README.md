@@ -50,8 +50,9 @@ The links below go after the page's address. The counts were measured once, with
   is the nearest whole number, and a half goes up. The ends are the readings on show, so they include
   your stove's smoke. A longer gap stays empty, and so does one with no reading at one end.
 - **An estimate is peeled like a reading,** against the level and the haze of that minute's real
-  readings. It never counts as a sensor that's reporting, even toward its own split. So it's left
-  whole where a real neighbor's reading is, as in the blackout (`?view=61560-61920`).
+  readings. It never counts as a sensor that's reporting, even toward its own split. So it isn't
+  split unless 3 others in its neighborhood were reporting, and the blackout's estimates are left whole
+  (`?view=61560-61920`).
 - **It's drawn striped,** in its layers' colors, and its card says that it's estimated.
 - **A column that has a real reading** is the average of its real readings alone. One that lies in a
   bridged gap is the average of its estimates.
@@ -151,9 +152,18 @@ These hold for any readings from 0 to 9999, and not only for the invented ones.
   has one (`marks_follow_the_readings`).
 - **Each reason's count is that of the readings that weren't split for it** (`Minute.peel`,
   `reasons_are_counted`).
-- **The totals behind the lanes and the card are those of the minutes,** layer by layer
-  (`Winter.totals`, `Winter.pooled`), and each column of a lane is the average of its own minutes
+- **The measured totals behind the lanes and the card are those of the real readings,** layer by
+  layer (`Winter.totals`, `Winter.pooled`), and each measured column is the average of its own minutes
   (`Columns.means`). That stays true while the winter is invented, and as stoves are lit and put out.
+- **A column has estimates exactly when it lies in a gap of 120 minutes or fewer** with a reading at
+  each end (`bridge_over`, `Columns.estimates`). So no estimate takes the place of a real reading
+  (`estimated_totals`).
+- **An estimate is the whole number nearest to the line, and lies between the two readings that it
+  joins** (`Bridge.estimate`). A column's figure is the average of its estimates, and lies between
+  them too (`estimated_totals`, `Columns.estimates`).
+- **An estimate's layers add up to it,** and end where a reading's would against that minute's real
+  level and haze. It's split exactly when enough real sensors were reporting (`Bridge.peel`,
+  `Minute.peel_smoke`).
 - **The whole-number averages add up too,** with whatever wasn't split as a fourth part. Each is less
   than 1 µg/m³ from its true average, so an empty layer stays empty (`Totals.mean_parts`).
 - **Putting a stove out gives back the minutes that were invented,** however many were lit before it.
@@ -187,7 +197,10 @@ those that a sum fits its type, or that a period and its columns lie inside the 
   Page tests read back the lanes, the table, the card, the picture and both charts, and compare them
   with sums of their own.
 - Reading the hours from an address, the count of minutes beside the period, which hours are dimmed,
-  and when an opened lane's layers are unknown.
+  and when the layers of a card or an opened lane are unknown.
+- That an estimate goes in the striped drawing and its card says so, and that a bridge follows your
+  stove. How the stripes look, and that a phone's names stand in front of the shades, were only
+  checked in pictures.
 - That a caution which is raised gets its remark, with the right names and numbers, and which of
   several that share a place a close call names. Generated periods check these against models.
 - The cautions about a tie, and about who can't be ranked.
@@ -230,6 +243,8 @@ evenings of winters 1 to 3, a neighborhood's own plumes raised its rank twice, a
   sensors saw as buildup. This is also why the haze lets off the lowest neighborhood, though it
   can't let off two.
 - What even the second cleanest neighborhood adds is taken for haze, so the figures run low.
+- A bridge knows only its two ends. It misses whatever came and went in the gap, and if an end is in
+  a plume, it draws that plume out across the gap.
 
 ## The code
 
@@ -237,8 +252,9 @@ All of it is in site/src. The rules are in agreement, haze, minute, ranking and 
 order. hours says which minutes count, tally adds them up in one pass, and report, typical_day and
 days rank them. lone_spikes, drawn_plumes, lower_levels, funding and any_hours have the proofs that
 span them. cautions, close_calls and unknowns find what a finding can't be trusted for. totals,
-winter and scene keep the sums that are drawn, and sums says what those should be. invent/ makes the
-readings, state/ has the vars, and views/ draws them.
+winter and scene keep the sums that are drawn, and sums says what those should be. bridges works out
+the estimates, which are never stored among the readings. invent/ makes the readings, state/ has the
+vars, and views/ draws them.
 
 The page uses Stet's look, data_table, gestures, range_slider, dialog, shortcuts, list_keys and
 icons. Day by day isn't a data_table, since each of its 90 columns is one button. The page also
