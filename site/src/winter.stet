@@ -72,12 +72,10 @@ pub fn Winter.overwrite(edit self, start: Int, minutes: [Minute]) {
   }
 
   for quarter in start / quarter_hour..last {
-    invariant @quarters.size == sensor_count
+    // Only the quarter hours from this one up to `last` have yet to be added up again.
     invariant every at, row in @quarters { is_fresh_but(row, quarter, last, @minutes, at) }
 
     for index in 0..sensor_count {
-      invariant @quarters.size == sensor_count
-
       // The sensors that are done are fresh for one more quarter hour than the rest.
       invariant every at, row in @quarters {
         is_fresh_but(row, if at < index { quarter + 1 } else { quarter }, last, @minutes, at)
