@@ -117,73 +117,93 @@ haze and all six are unknown.
 
 ### Proved
 
-These hold for any readings from 0 to 9999, and not only for the invented ones.
+These hold for any readings from 0 to 9999, and not only for the invented ones. They're about the
+numbers that the page works out. Getting those onto the screen is [only tested](#only-tested).
 
-- **The three layers add up to the whole-number reading,** and each ends where the steps above say
-  (`Minute.peel`, `shared_level`, `city_haze`).
+#### Splitting a reading
+
+- **The three layers add up to the whole-number reading,** and each ends where
+  [the steps above](#how-a-reading-is-split) say (`Minute.peel`, `shared_level`, `city_haze`).
 - **Where too few were reporting, a reading isn't split,** and otherwise it always is
   (`Minute.peel`). It takes 3 of the neighborhood's 5 sensors, and that many in 4 of the 6
-  neighborhoods. A minute that isn't split is left out of the neighborhood's average.
-- **A spike seen by one sensor alone never raises its neighborhood's rank**
-  (`lone_spikes_never_raise_rank`). That holds for any period, and any number of spikes at that
-  neighborhood's sensors, one to a minute. A spike is alone if it's more than 10 µg/m³ plus 15% from
-  every neighbor's reading. The stove that you can light only adds such spikes (`with_stove`).
-- **A minute's reading that's drawn with a plume never raises its neighborhood's rank**
-  (`plumes_never_raise_rank`), even if it isn't alone, and even several in one minute. Whatever those
-  sensors had read instead, the figure would have been no lower and the rank no lower. But this and
-  the last rule [don't cover the whole of a real plume](#where-the-proofs-about-spikes-stop).
-- **A neighborhood adds its level less the haze** (`Minute.buildup`). Whatever it's charged in a
-  minute, most of its reporting sensors have at least that much buildup, and no plume
-  (`charged_smoke_is_drawn_as_buildup`).
-- **The smokier comes first.** A neighborhood's place is one more than the number of ranked ones with
-  a higher average (`place_among`, `smokier_comes_first`).
+  neighborhoods. The readings left whole for each reason are counted correctly
+  (`reasons_are_counted`).
+
+#### The ranking and the money
+
+- **A neighborhood adds its level less the haze** (`Minute.buildup`), and a minute that isn't split is
+  left out of its average. Whatever it's charged in a minute, most of its reporting sensors have at
+  least that much buildup, and no plume (`charged_smoke_is_drawn_as_buildup`).
+- **The smokier comes first.** A neighborhood is ranked if at least half of the period was split. Its
+  place is one more than the number of ranked ones with a higher average (`place_among`,
+  `smokier_comes_first`).
 - **The money goes to the smokiest** (`choose`, `money_goes_to_the_smokiest`). A neighborhood is
-  picked exactly when it's ranked, adds some smoke, and there's money for it and for every ranked one
-  that adds as much or more. They're listed with the smokiest first. A neighborhood's own lone spikes,
-  and its readings with a plume, never win it money that it wouldn't have had.
-- **No close call is hidden** (`close_call`, `no_close_call_is_hidden`). One is found exactly when
-  the last one paid leads the next ranked one by under 3. If none is, every one that's paid leads
-  every other ranked one by 3 or more.
-- **The cautions about missing minutes and the haze are raised exactly as said above,** for just
-  those neighborhoods (`cautions_follow_the_readings`). A haze of 0 is counted as fallen unless some
-  neighborhood's sensors really agree on 0 (`Minute.has_fallen_haze`). That no other minute is counted
-  is only tested.
-- **The picture is told to mark** just the unranked neighborhoods, and the haze just when no minute
-  has one (`marks_follow_the_readings`).
-- **Each reason's count is that of the readings that weren't split for it** (`Minute.peel`,
-  `reasons_are_counted`).
-- **The measured totals behind the lanes and the card are those of the real readings,** layer by
-  layer (`Winter.totals`, `Winter.pooled`), and each measured column is the average of its own minutes
-  (`Columns.means`). That stays true while the winter is invented, and as stoves are lit and put out.
+  paid exactly when it's ranked, adds some smoke, and there's money for it and for every ranked one
+  that adds as much or more. They're listed with the smokiest first.
+
+#### Spikes
+
+These don't cover the whole of a real plume. As it rises and fades, it passes through readings that
+are close to the neighbors', and [those can raise a rank and win money](#where-the-proofs-about-spikes-stop).
+
+- **A spike seen by one sensor alone never raises its neighborhood's rank,** wins it money or adds to
+  its paid days (`lone_spikes_never_raise_rank`, `lone_spikes_gain_nothing`). A spike is alone if it's
+  more than 10 µg/m³ plus 15% from every neighbor's reading. That holds for any period and hours, and
+  any number of spikes in that neighborhood, one to a minute.
+- **A minute's reading that has a plume never raises its neighborhood's figure or rank,** or wins it
+  money, compared with anything else that the sensor might have read (`plumes_never_raise_rank`).
+  That holds even if it isn't alone, and for several in one minute.
+- **Your stove only adds lone spikes** (`with_stove`), so its report never has its neighborhood climb
+  by its own smoke (`Scene.stove_effect`). Putting it out gives back the readings as they were
+  invented (`Scene`).
+
+#### The lanes and the card
+
+- **A column that has real readings is their average,** layer by layer (`Winter.totals`,
+  `Winter.pooled`, `Columns.means`). That stays true while the winter is invented, and as stoves are
+  lit and put out.
+- **The whole-number averages add up too,** with "Not split" as a fourth part. Rounding moves each by
+  less than 1 µg/m³, so an empty layer stays empty (`Totals.mean_parts`). A reading that wasn't split
+  counts as 0 in the three layers, so they look low where many weren't.
 - **A column has estimates exactly when it lies in a gap of 120 minutes or fewer** with a reading at
   each end (`bridge_over`, `Columns.estimates`). So no estimate takes the place of a real reading
   (`estimated_totals`).
 - **An estimate is the whole number nearest to the line, and lies between the two readings that it
-  joins** (`Bridge.estimate`). A column's figure is the average of its estimates, and lies between
+  joins** (`Bridge.estimate`). An estimated column is the average of its estimates, and lies between
   them too (`estimated_totals`, `Columns.estimates`).
 - **An estimate's layers add up to it,** and end where a reading's would against that minute's real
   level and haze. It's split exactly when enough real sensors were reporting (`Bridge.peel`,
   `Minute.peel_smoke`).
-- **The whole-number averages add up too,** with whatever wasn't split as a fourth part. Each is less
-  than 1 µg/m³ from its true average, so an empty layer stays empty (`Totals.mean_parts`).
-- **Putting a stove out gives back the minutes that were invented,** however many were lit before it.
-  In any hours, the places that it reports never have its neighborhood climb by its own smoke
-  (`Scene`, `Scene.stove_effect`).
-- **A report is about just the counted minutes** (`report_on`), and so are an opened lane's totals
-  once the period has been invented (`Winter.counted_totals`). The report has all the numbers behind
-  the table, the advice, the remarks, the picture and the days.
-- **A reading outside the counted minutes changes nothing in the report**
-  (`other_minutes_change_nothing`).
+
+#### The hours and the days
+
+- **Only the counted minutes matter** to the table, the advice, the remarks, the picture and the
+  days. A reading in any other minute changes none of their numbers (`report_on`,
+  `other_minutes_change_nothing`). An opened lane adds up the same minutes, once the period has been
+  invented (`Winter.counted_totals`).
 - **With all day chosen, every minute of the period counts** (`all_day_counts_every_minute`).
-- **For any hours, a neighborhood's own lone spikes never raise its rank, win it money or add to its
-  paid days** (`lone_spikes_gain_nothing`).
 - **Each figure of the typical day is the ranking's for that hour alone.** It's blank just where the
   period has none of the hour, and otherwise unknown just where it's unranked (`typical_day`).
-- **Each day is a whole run of the hours inside the period, ranked on its own minutes**
-  (`Hours.whole_runs`, `rank_days`). Its marks and the two counts follow the same rule for the money
-  (`Day.outcome`, `score_of`). That no such day is missed or repeated is only tested.
-- **The caution about days is raised exactly as said above,** for just those neighborhoods
-  (`seldom_paid`).
+- **Each day in "Day by day" lies wholly in the period, and is ranked and paid on its own minutes**
+  (`Hours.whole_runs`, `rank_days`, `Day.outcome`).
+- **A count such as "57 of 88" is right for the days that were found** (`score_of`), and so is the
+  caution that a paid neighborhood wouldn't be on most days (`seldom_paid`). That no day is missed or
+  found twice is only tested.
+
+#### The cautions
+
+- **A close call is found exactly when the last one paid leads the next ranked one by under 3**
+  (`close_call`). If none is found, every one that's paid leads every other ranked one by 3 or more
+  (`no_close_call_is_hidden`).
+- **Two cautions name exactly the neighborhoods that [they should](#when-the-page-cautions):** those
+  ranked on less than nine tenths of the period, and those that the haze was found without
+  (`cautions_follow_the_readings`).
+- **The caution that the haze fell to 0 is raised exactly when someone is ranked and over a tenth of
+  the minutes were flagged** (`cautions_follow_the_readings`). A minute with a haze of 0 is always
+  flagged if no neighborhood's sensors really agree on 0 (`Minute.has_fallen_haze`). Whether any other
+  minute is flagged is only tested.
+- **The neighborhoods that are unknown in the picture are just the unranked ones,** and the haze is
+  unknown just when no minute has one (`marks_follow_the_readings`).
 
 ### Checked as the page runs
 
@@ -196,13 +216,16 @@ those that a sum fits its type, or that a period and its columns lie inside the 
   words of the advice and its cautions, or which sensor, period, hours and budget a view asks about.
   Page tests read back the lanes, the table, the card, the picture and both charts, and compare them
   with sums of their own.
+- The last step to each printed figure: dividing a proved total to get Adds or an hour of the typical
+  day, and working out the Split percentage.
 - Reading the hours from an address, the count of minutes beside the period, which hours are dimmed,
   and when the layers of a card or an opened lane are unknown.
 - That an estimate goes in the striped drawing and its card says so, and that a bridge follows your
   stove. How the stripes look, and that a phone's names stand in front of the shades, were only
   checked in pictures.
-- That a caution which is raised gets its remark, with the right names and numbers, and which of
-  several that share a place a close call names. Generated periods check these against models.
+- That a caution's remark appears just when it's raised, with the right names and numbers, and which
+  neighborhood a close call names if several share a place. Generated periods check these against
+  models.
 - The cautions about a tie, and about who can't be ranked.
 - The places by a plain average and who it would have paid, the heights in the picture, and which
   sensors' plumes it marks as unknown.
