@@ -57,3 +57,68 @@ Each of these follows the rules as they're written, but could mislead a planner.
 
 The links in README.md for the limits that you've already accepted were opened too. Each gives the
 caution that it should.
+
+## 9 January 2027, a second look, of f1445db
+
+Two small bugs, both in the card. No figure, rank or advice broke a written rule, and nothing
+panicked. Links are as above, unless they name a winter or a budget.
+
+### What was tried
+
+- **A hundred winters, against the smoke that was really invented.** A caller that isn't committed
+  ranked every day, twelve weeks and the whole of winters 1 to 100, in each of the five preset hours.
+  That's 51,600 periods, each also ranked with no plumes at all. It planned all four sights in each
+  winter too. The links below were then opened on the built page, in Chromium.
+- **Anything left stale:** 60 runs of 2 to 7 random steps, some during a glide or a new winter. After
+  each, with the stove out, the lanes, shades, handles, lists, picture, table and both charts matched
+  a fresh page.
+- **The page while it loads,** also with the processor slowed four times. Back, a reload, and twelve
+  new winters in a row, which stayed at 172 MB.
+- **Other screens:** widths from 320 to 1,024, a phone on its side, high contrast and printing.
+- **Controls:** the handles in turn by mouse, finger and keys, where the focus goes when a button
+  vanishes, and whether a phone's buttons stay put as the remarks above them change.
+
+### Bug: the card runs off the window
+
+- **Input.** At 1280×800, press "The busiest stove", and point at the lane that it opens, Zakh 2, at
+  20:17.
+- **Right answer.** The whole card. README.md says "Point at a lane to see a reading added up", and
+  this sight is there to show that lane's plumes.
+- **What it did.** More than half of the card is below the window, wherever in the lane you point. The
+  haze shows, the buildup is cut through, and the plumes and the sum can't be seen until you scroll.
+  Closed lanes lose less. The lowest on screen loses its card's last lines, and once the page is
+  scrolled, the highest loses the sensor's name and the time.
+
+### Bug: while the winter is invented, the card says that a working sensor wasn't reporting
+
+- **Input.** At `?view=126360-126720`, point at Salkhit 3 at 19:46, and reload. Keep the mouse moving
+  a little.
+- **Right answer.** No card, or that the reading hasn't come yet, as the advice says with "Inventing
+  the winter…". The sensor reads 139 in that minute.
+- **What it did.** It says "This sensor wasn't reporting.", and then changes to 139. That lasted
+  0.6 s, and 3.4 s with the processor slowed four times.
+
+### For the owner to decide
+
+1. **Should there be a caution when a neighborhood is down to three or four sensors?** README.md
+   accepts that plumes can move the money, but its counts come from winters 1 to 3, and other winters
+   do worse. Zakh suffers most, since two of its sensors stand by chimneys. Both cases have Split at
+   100% and no caution.
+   - **Plumes can win money for a whole evening.** At `?winter=73&view=99000-99360&budget=3`, Zakh is
+     paid on 37.1 to Denj's 32.1, though they really add 38 and 68. With no plumes, Zakh would show
+     25.6 and Denj would be paid. Two of Zakh's sensors are silent at 19:49, and the two by chimneys
+     match, so their cards give 829 and 763 of buildup and no plume. Plumes take Zakh from 20.0 to
+     32.5 at `?winter=16&view=111960-112320`, where README.md's most for an evening is 2.7.
+   - **They can lose it for a whole day.** At `?winter=41&view=64800-66240`, Zakh 1 is silent. Zakh
+     really adds the most, 72, and would be first with no plumes. It's ranked fourth, and the only
+     remark is that a plain average would have paid it. With money for two, plumes gave one
+     neighborhood's money to another with no caution in 42 of the 51,600 periods, and Zakh lost in 37.
+     This widens the first question of the review above.
+2. **Is 3 µg/m³ wide enough for a close call?** The figures run low, as README.md says, but not
+   equally. Over the whole of `?winter=24`, Denj is paid on 53.3 to Guur's 49.8 with no caution, though
+   they really add 59.5 and 61.1. That was one whole winter in the hundred.
+3. **Should the page work on paper and in high contrast?** Try `?view=57600-67680&hours=22-6`. In both,
+   Day by day has no marks. Printed without backgrounds, the lanes' other hours are blank, as if no
+   sensor had reported. In high contrast, A typical day marks all 24 hours as chosen.
+4. **Should the handles tell a screen reader the date and time?** They give the minute of the winter,
+   such as "60601" for 12 Jan, 02:01.
