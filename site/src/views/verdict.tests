@@ -49,6 +49,11 @@ fn without(name: Str) -> Text {
   "The haze was found without {name} for over a tenth of the period, so the figures may be too low."
 }
 
+fn disagreed(name: Str, share: Str) -> Text {
+  "{name}'s sensors agreed on nothing in {share} minutes. "
+    + "Such minutes count as 0, so its figure may be too low."
+}
+
 test "a neighborhood that was dark all evening is ranked with a caution" {
   set_time_limit(2m)
   tab = open_page("/?winter=4&view=11520-12960")
@@ -98,6 +103,16 @@ test "a haze that fell to 0 is doubted in one minute of nine, and not in one of 
     "The haze fell to 0 in 1 of 9 minutes, when sensors disagreed, so the figures may be too high.",
   ]
   expect cautions_on(open_page("/?rank=72481-72491")).is_empty()
+}
+
+test "a neighborhood that loses its money while its sensors agree on nothing is named" {
+  set_time_limit(2m)
+  tab = open_page("/?winter=41&view=64800-66240")
+  expect text_of(tab, "#headline") == "Insulate Guur and Khonkhor."
+  expect table_rows(tab)[3].starts_with("4 Zakh 45.5 100% ")
+
+  // Bulag's 26 minutes are too few.
+  expect cautions_on(tab) == [disagreed("Zakh", "223 of 1,440")]
 }
 
 test "a small figure that's paid ahead of nothing at all is a close call" {
