@@ -37,6 +37,28 @@ test "different shares go in one caution, with the smallest first" {
     == "Khonkhor is ranked on 60% of the period, and Denj and Guur on 80%. Their smokiest hours may be missing."
 }
 
+// The first count of minutes that follows a neighborhood's name.
+fn minutes_after(area: Neighborhood, caution: Str) -> Int? {
+  (_, rest) = caution.cut_text(area.label)
+  (try rest).words()
+    .list()
+    .filter_map(word => word.replace(",", "").replace(".", "").to_int())
+    .first()
+}
+
+test "just the ranked that often agreed on nothing are named, with their split minutes of that" (
+  episode: Episode,
+) {
+  caution = caution_with("agreed on nothing", report_of(episode.minutes()))
+  for area in Neighborhood.all {
+    count = episode.airs().count(airs => has_haze(airs) and airs[Int(area)] == :scattered)
+    is_named = episode.is_ranked(area) and count > episode.airs().size / 10
+    expect minutes_after(area, caution) == if is_named { some(count) } else { none }
+  }
+
+  expect caution.is_empty() or Neighborhood.all.any(area => caution.contains(area.label))
+}
+
 fn is_worth_a_caution(episode: Episode, minutes: Int) -> Bool {
   Neighborhood.all.any(area => episode.is_ranked(area)) and minutes > episode.airs().size / 10
 }
