@@ -94,6 +94,12 @@ advice however short it is.
 - **A ranked neighborhood had less than nine tenths of the period split.** Each is named with its
   Split figure, since its smokiest hours may be missing. At `?winter=4&view=11520-12960`, Khonkhor
   really adds 54 but shows 19.8, so Guur is paid, which really adds 30.
+- **A ranked neighborhood's sensors agreed on nothing** in more than a tenth of the period. Those
+  minutes count as 0, so its figure may be too low. Each is named with its count of them, the most
+  first. Only a minute that was split for it adds to the count, and not one in which its sensors
+  really agree on 0. It follows the readings on show, so it includes your stove. At
+  `?winter=41&view=64800-66240`, Zakh really adds the most, 72, but has 223 such minutes and is fourth
+  on 45.5.
 - **The haze fell to 0** because two or more neighborhoods' sensors agreed on nothing. The whole
   city's smoke is then charged to the others, so the figures may be too high. That happens in about
   60 minutes of a winter. At `?rank=72481-72482`, every sensor reads 193 or more, and clean Bulag
@@ -198,6 +204,10 @@ are close to the neighbors', and [those can raise a rank and win money](#where-t
 - **Two cautions name exactly the neighborhoods that [they should](#when-the-page-cautions):** those
   ranked on less than nine tenths of the period, and those that the haze was found without
   (`cautions_follow_the_readings`).
+- **A ranked neighborhood is cautioned about exactly when its sensors agreed on nothing in over a
+  tenth of the minutes,** counting only those that were split for it, and its count is right
+  (`disputes_follow_the_readings`, `agrees_on_nothing`). So it's always named if, in over a tenth of
+  them, it's charged nothing while all its reporting sensors read above the haze.
 - **The caution that the haze fell to 0 is raised exactly when someone is ranked and over a tenth of
   the minutes were flagged** (`cautions_follow_the_readings`). A minute with a haze of 0 is always
   flagged if no neighborhood's sensors really agree on 0 (`Minute.has_fallen_haze`). Whether any other
@@ -251,7 +261,8 @@ evenings of winters 1 to 3, a neighborhood's own plumes raised its rank twice, a
 - A column that's wider than a minute is an average, so one that shows a plume may have such
   readings in it too.
 - Plumes that happen to match at most of a neighborhood's sensors count too, and are drawn as
-  buildup.
+  buildup. Where only three sensors report, two plumes that match can win money for a whole evening
+  (`?winter=73&view=99000-99360&budget=3`, Zakh).
 - The proofs compare a spike with another reading, and not with silence. A sensor with a plume is
   still reporting, so it can be the third that lets a minute be split and counted.
 - They're about a neighborhood's own spikes. A spike can *lower* its neighborhood's level, because
@@ -262,7 +273,8 @@ evenings of winters 1 to 3, a neighborhood's own plumes raised its rank twice, a
 ## What else the method can't do
 
 - If a neighborhood's sensors agree on nothing, it's charged nothing for that minute, since leaving
-  the minute out would let a spike raise its average. The lanes still draw the smoke that all its
+  the minute out would let a spike raise its average. That can cost it its money, and there's only a
+  caution if it happens in over a tenth of the period. The lanes still draw the smoke that all its
   sensors saw as buildup. This is also why the haze lets off the lowest neighborhood, though it
   can't let off two.
 - What even the second cleanest neighborhood adds is taken for haze, so the figures run low.

@@ -1,5 +1,6 @@
 // Says when the advice on a period rests on too little.
 import ./advice { is_paid, names, paid_for, tied }
+import ./agreement { agrees_on_nothing }
 import ./close_calls { close_call }
 import ./days { is_paid_on, is_ranked_on, score_of }
 import ./district { Neighborhood }
@@ -42,6 +43,14 @@ pub fn cautions(report: Report, budget: Size) -> List<Text> {
     found.push("{shares(report, thin)}. {whose} smokiest hours may be missing.")
   }
 
+  disputed = often_disputed(report)
+  if not disputed.is_empty() {
+    figures = if disputed.size == 1 { "its figure" } else { "their figures" }
+    found.push(
+      "{disputes(report, disputed)}. Such minutes count as 0, so {figures} may be too low."
+    )
+  }
+
   if has_doubtful_fall(report) {
     share = "{report.fallen_minutes.with_commas()} of {report.counted_minutes.with_noun("minute", "minutes")}"
     found.push(
@@ -78,6 +87,31 @@ fn thinly_ranked(report: Report) -> List<Standing> {
     standing.place is not none
       and is_over_a_tenth(report, report.counted_minutes - standing.buildup.count)
   })
+}
+
+// Those that are ranked, and whose sensors agreed on nothing in over a tenth of the period.
+fn often_disputed(report: Report) -> List<Neighborhood> {
+  ranked = report.standings.filter(standing => standing.place is not none)
+  ranked
+    .map(standing => standing.neighborhood)
+    .filter(area => is_over_a_tenth(report, report.disputed_minutes[Int(area)]))
+}
+
+// Such as "Guur's sensors agreed on nothing in 13 of 60 minutes, and Zakh's in 9".
+fn disputes(report: Report, areas: [Neighborhood]) -> Text {
+  var clauses = List<Text>()
+  for area in areas.sorted_by(one => -report.disputed_minutes[Int(one)]) {
+    count = report.disputed_minutes[Int(area)].with_commas()
+    clauses.push(
+      if clauses.is_empty() {
+        "{area.label}'s sensors agreed on nothing in {count} of {report.counted_minutes.with_noun("minute", "minutes")}"
+      } else {
+        "{area.label}'s in {count}"
+      }
+    )
+  }
+
+  clauses.join(", and ")
 }
 
 // The haze is only doubted if there's a figure for it to spoil.
@@ -178,6 +212,37 @@ pub proof fn cautions_follow_the_readings(report: Report, minutes: [Minute], are
   own = report.standings[Int(area)]
   prove is_among(area, thinly_ranked(report)) == thinly_ranked(report).has(own)
   prove is_among(area, missed_by_haze(report)) == missed_by_haze(report).has(own)
+}
+
+// The same for the caution about sensors that agreed on nothing, and for the count that it gives.
+pub proof fn disputes_follow_the_readings(report: Report, minutes: [Minute], area: Neighborhood) {
+  require report.is_about(minutes), report.has_disputes_of(minutes)
+
+  spec is_ranked = minutes.size > 0 and 2 * split_minutes(minutes, area) >= minutes.size
+  spec disputed = minutes.count(minute => {
+    minute.buildup(area) is not none and agrees_on_nothing(minute.readings[Int(area)])
+  })
+
+  claim report.disputed_minutes[Int(area)] == disputed
+  claim often_disputed(report).has(area) == (is_ranked and 10 * disputed > minutes.size)
+
+  // Smoke that all of a neighborhood's sensors saw is never often dropped without a word.
+  claim if is_ranked and 10 * minutes.count(minute => is_let_off(minute, area)) > minutes.size {
+    often_disputed(report).has(area)
+  }
+
+  prove report.disputed_minutes[Int(area)] == disputed
+  prove report.standings[Int(area)].buildup.count == split_minutes(minutes, area)
+  prove every row, standing in report.standings { standing.neighborhood == Neighborhood.all[row] }
+  prove (report.standings[Int(area)].place is not none) == is_ranked
+  prove minutes.count(minute => is_let_off(minute, area)) <= disputed
+}
+
+// Whether it's charged nothing, though all of its reporting sensors read above the haze.
+spec fn is_let_off(minute: Minute, area: Neighborhood) -> Bool {
+  minute.buildup(area) == some(0) and every reading in minute.readings[Int(area)] {
+    if reading is some(smoke) { smoke > (minute.haze else 0) }
+  }
 }
 
 spec fn split_minutes(minutes: [Minute], area: Neighborhood) -> Int {

@@ -81,7 +81,7 @@ test "a haze that disagreement brought to 0 is counted, and one that's really 0 
 }
 
 test "just those that the haze was often found without are named" (episode: Episode) {
-  caution = caution_with("too low", report_of(episode.minutes()))
+  caution = caution_with("found without", report_of(episode.minutes()))
   missed = Neighborhood.all.filter(area => {
     is_worth_a_caution(
       episode,
@@ -99,7 +99,7 @@ test "minutes without a neighborhood are counted for each one, and not together"
     ([:calm, :dark, :calm, :calm, :calm, :calm], 1),
   ]
   expect cautions(report_of(Episode { spells, lull: 8 }.minutes()), 2).is_empty()
-  expect caution_with("too low", report_of(Episode { spells, lull: 7 }.minutes()))
+  expect caution_with("found without", report_of(Episode { spells, lull: 7 }.minutes()))
     == "The haze was found without each of Salkhit and Denj for over a tenth of the period, so the figures may be too low."
 }
 

@@ -48,6 +48,16 @@ pub fn Minute.buildup(self, neighborhood: Neighborhood) -> Smoke? {
   max(0, level - (try @haze))
 }
 
+// Whether the minute is split for this neighborhood, and counts as 0 because its sensors agree on
+// nothing.
+pub fn Minute.is_disputed(self, neighborhood: Neighborhood) -> Bool {
+  claim result
+    == (has_company(@readings, neighborhood) and agrees_on_nothing(@readings[Int(neighborhood)]))
+
+  row = Int(neighborhood)
+  @haze is not none and @levels[row] == some(0) and agrees_on_nothing(@readings[row])
+}
+
 // Whether the haze is 0 because two or more neighborhoods agree on nothing. If two others really
 // have a level of 0, it would have been 0 anyway.
 pub fn Minute.has_fallen_haze(self) -> Bool {

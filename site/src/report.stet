@@ -2,7 +2,7 @@
 import ./advice { paid_for }
 import ./calendar { Period }
 import ./days { Day, are_days_of, rank_days }
-import ./district { Neighborhood, sensor_at, sensor_count }
+import ./district { Neighborhood, neighborhood_count, sensor_at, sensor_count }
 import ./hours { Hours }
 import ./minute { Minute }
 import ./ranking { Average, Standing, place_among, rank }
@@ -26,6 +26,9 @@ pub data Report {
   fallen_minutes: Int,    // How many had a haze that disagreement brought to 0.
   plumes: List<Average>,  // Each sensor's, over the minutes that were split.
   days: List<Day>,
+
+  // For each neighborhood, how many were split while its sensors agreed on nothing.
+  disputed_minutes: [Int; neighborhood_count],
 }
 
 // Whether the report's ranking and its counts are those of these minutes.
@@ -34,6 +37,12 @@ pub spec fn Report.is_about(self, minutes: [Minute]) -> Bool {
     and @standings == rank(minutes)
     and @haze.count == minutes.count(minute => minute.haze is not none)
     and @fallen_minutes == minutes.count(minute => minute.has_fallen_haze())
+}
+
+pub spec fn Report.has_disputes_of(self, minutes: [Minute]) -> Bool {
+  every row, count in @disputed_minutes {
+    count == minutes.count(minute => minute.is_disputed(Neighborhood.all[row]))
+  }
 }
 
 // It's none until the whole period has been invented.
@@ -51,6 +60,7 @@ pub fn report_on(winter: Winter, period: Period, hours: Hours) -> Report? {
     }
   }
 
+  claim if result is some(report) { report.has_disputes_of(counted) }
   claim if result is some(report) { has_plain_places(report.plain) }
   claim if result is some(report) {
     are_days_of(report.days, winter.minutes, hours.whole_runs(period))
@@ -87,6 +97,7 @@ pub fn report_on(winter: Winter, period: Period, hours: Hours) -> Report? {
     fallen_minutes: tally.fallen_minutes,
     plumes: totals.map(average_plume),
     days: rank_days(winter.minutes, period, hours),
+    disputed_minutes: tally.disputed_minutes,
   }
 }
 

@@ -10,6 +10,7 @@ pub type Tally {
   pub readonly length: Int = 0,
   pub readonly haze: Average = Average {},
   pub readonly fallen_minutes: Int = 0,
+  pub readonly disputed_minutes: [Int; neighborhood_count] = [0; neighborhood_count],
   buildups: [Average; neighborhood_count] = [Average {}; neighborhood_count],
 }
 
@@ -59,6 +60,12 @@ fn Tally.count(edit self, minute: Minute) {
     has_counted(@buildups[row], old @buildups[row], minute, row)
   }
 
+  claim every row in 0..neighborhood_count {
+    @disputed_minutes[row]
+      == old @disputed_minutes[row]
+        + (if minute.is_disputed(Neighborhood.all[row]) { 1 } else { 0 })
+  }
+
   @length += 1
   haze = minute.haze else return
   @haze.total += haze
@@ -68,6 +75,7 @@ fn Tally.count(edit self, minute: Minute) {
     level = minute.levels[row] else continue
     @buildups[row].total += max(0, level - haze)
     @buildups[row].count += 1
+    if minute.is_disputed(Neighborhood.all[row]) { @disputed_minutes[row] += 1 }
   }
 }
 
@@ -85,6 +93,8 @@ spec fn Tally.has_added(self, before: Tally, minutes: [Minute]) -> Bool {
       (was, now) = (before.buildups[Int(area)], @buildups[Int(area)])
       now.total == was.total + minutes.sum(minute => Int(minute.buildup(area) else 0))
         and now.count == was.count + minutes.count(minute => minute.buildup(area) is not none)
+        and @disputed_minutes[Int(area)]
+          == before.disputed_minutes[Int(area)] + minutes.count(minute => minute.is_disputed(area))
     }
 }
 

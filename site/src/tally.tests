@@ -10,4 +10,6 @@ test "one pass finds what the plain rules do" (seed: u8, days: FewDays, hours: H
   expect tally.length == counted.size and tally.standings() == rank(counted)
   expect tally.haze == Average { total: hazes.sum(haze => Int(haze)), count: hazes.size }
   expect tally.fallen_minutes == counted.count(minute => minute.has_fallen_haze())
+  expect tally.disputed_minutes[..]
+    == Neighborhood.all.map(area => counted.count(minute => minute.is_disputed(area)))
 }

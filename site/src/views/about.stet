@@ -33,6 +33,13 @@ pub view About(on.close) {
       "But as a real plume rises and fades, it passes through readings that do agree with the "
       "neighbors. Those are drawn as buildup, and they can tip a close ranking."
     </p>
+    <p>
+      "If plumes leave a neighborhood's sensors agreeing on nothing, that minute still counts as "
+      "split, and it adds 0. So there's a caution when that happens to a ranked neighborhood in more "
+      "than a tenth of the counted minutes, with your stove's smoke if it's lit: its figure may be "
+      "too low. Minutes that weren't split for it, or when its sensors really agree on 0, aren't "
+      "among those. The caution changes nobody's money."
+    </p>
     <HoursAndDays/>
     <h3>"The lanes"</h3>
     <p>

@@ -1,10 +1,11 @@
 import test_tabs { css, open_tab, wait }
 import ../calendar { day, hour, period_near, whole_winter }
-import ../district { Neighborhood }
+import ../district { Neighborhood, all_sensors }
 import ../reading_back {
   by_the_clock, cautions_on, expected_rows, go, invented, open_page, rows_for, style_number,
   table_rows, text_of,
 }
+import ../stove { with_stove }
 
 with test_tabs
 
@@ -100,9 +101,11 @@ test "a haze that was found without a clean neighborhood is doubted" {
 test "a haze that fell to 0 is doubted in one minute of nine, and not in one of ten" {
   set_time_limit(2m)
   expect cautions_on(open_page("/?rank=72481-72490")) == [
+    "Salkhit's sensors agreed on nothing in 3 of 9 minutes, and Zakh's in 1. "
+      + "Such minutes count as 0, so their figures may be too low.",
     "The haze fell to 0 in 1 of 9 minutes, when sensors disagreed, so the figures may be too high.",
   ]
-  expect cautions_on(open_page("/?rank=72481-72491")).is_empty()
+  expect cautions_on(open_page("/?rank=72481-72491")) == [disagreed("Salkhit", "3 of 10")]
 }
 
 test "a neighborhood that loses its money while its sensors agree on nothing is named" {
@@ -113,6 +116,53 @@ test "a neighborhood that loses its money while its sensors agree on nothing is 
 
   // Bulag's 26 minutes are too few.
   expect cautions_on(tab) == [disagreed("Zakh", "223 of 1,440")]
+}
+
+test "one remark names all whose sensors often agreed on nothing, with the most minutes first" {
+  set_time_limit(2m)
+  tab = open_page("/?rank=45060-45120")
+  expect text_of(tab, "#headline") == "Insulate Khonkhor and Denj."
+  expect table_rows(tab)[2].starts_with("3 Guur 86.3 ")
+  expect cautions_on(tab) == [
+    "Guur's sensors agreed on nothing in 13 of 60 minutes, and Zakh's in 9. "
+      + "Such minutes count as 0, so their figures may be too low.",
+  ]
+}
+
+test "agreeing on nothing in 6 minutes of 60 needs no caution, and in 7 does" {
+  set_time_limit(2m)
+  expect cautions_on(open_page("/?rank=42300-42360")).is_empty()
+  expect cautions_on(open_page("/?rank=42840-42900")) == [disagreed("Zakh", "7 of 60")]
+}
+
+test "the whole winter has no caution about agreeing on nothing, in any of the preset hours" {
+  set_time_limit(2m)
+  tab = open_page()
+  for hours in ["Mornings 06–10", "Midday 11–15", "Evenings 18–24", "Nights 22–06", "All day"] {
+    tab.click(hours)
+    expect not text_of(tab, ".remark").contains("agreed on nothing")
+  }
+}
+
+test "the minutes of agreeing on nothing are a share of those that count" {
+  set_time_limit(2m)
+  tab = open_page("/?view=47520-48960")
+  expect not text_of(tab, ".remark").contains("agreed on nothing")
+  tab.click("Evenings 18–24")
+  expect cautions_on(tab)
+    == ["It's a close call between Khonkhor and Zakh.", disagreed("Zakh", "55 of 360")]
+}
+
+test "the minutes of agreeing on nothing include those that your stove causes" {
+  set_time_limit(2m)
+  tab = open_page("/?rank=42300-42360")
+  stoked = with_stove(invented()[42300..42360], all_sensors[15])
+  count = stoked.count(minute => minute.levels[3] == some(0))
+  tab.click("Lane of Zakh 1")
+  tab.click("Light a stove beside it")
+  expect count > 6 and cautions_on(tab).has(disagreed("Zakh", "{count} of 60"))
+  tab.click("Put it out")
+  expect cautions_on(tab).is_empty()
 }
 
 test "a small figure that's paid ahead of nothing at all is a close call" {
