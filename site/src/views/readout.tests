@@ -68,6 +68,40 @@ test "the three layers are unknown in a column where nothing was split" {
   expect text_of(tab, ".readout") == "Zakh 1 15 Jan, 18:00 – 18:05 This sensor wasn't reporting."
 }
 
+fn is_card_inside(tab: BrowserTab, width: Int, height: Int) -> Bool {
+  box = tab.bounding_box(css(".readout"))
+  0.0 <= box.x <= F64(width) - box.width and 0.0 <= box.y <= F64(height) - box.height
+}
+
+test "the busiest stove's card is inside the window, with no scrolling" {
+  set_time_limit(2m)
+  tab = open_page()
+  go(tab, "The busiest stove")
+  tab.point_at(css("html"), 406.0, 760.0)
+  expect tab.bounding_box(css(".page")).y == 0.0 and tab.has_text(css(".readout"), "20:17")
+  expect tab.texts(css(".readout b")) == ["Zakh 2", "71", "11", "83", "165"]
+  expect is_card_inside(tab, 1280, 800)
+}
+
+test "the card is inside the window on the lowest lane, the highest and a narrow one" {
+  set_time_limit(2m)
+  tab = open_page("/?view=60480-60840")
+  point_at_column(tab, 21, 100, 360)
+  expect text_of(tab, ".readout").starts_with("Guur 2 12 Jan, 01:40")
+  expect tab.bounding_box(css(".page")).y == 0.0 and is_card_inside(tab, 1280, 800)
+
+  tab.scroll_by(css("#lane-10"), 0.0, 400.0)
+  ruler = tab.bounding_box(css(".ruler"))
+  highest = tab.bounding_boxes(css(".lane")).partition_point(lane => lane.y < ruler.height)
+  point_at_column(tab, highest, 100, 360)
+  expect ruler.y == 0.0 and is_card_inside(tab, 1280, 800)
+
+  tab.resize(390, 800)
+  point_at_column(tab, 3, 175, 360)
+  expect text_of(tab, ".readout").starts_with("Salkhit 4 12 Jan, 02:55")
+  expect is_card_inside(tab, 390, 800)
+}
+
 const not_measured = "Not measured: it's on a line across a short gap."
 
 fn card_at(tab: BrowserTab, lane: Int, column: Int, count: Int) -> List<Text> {
