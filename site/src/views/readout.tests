@@ -1,4 +1,4 @@
-import test_tabs { BrowserTab, css, wait }
+import test_tabs { BoundingBox, BrowserTab, css, wait }
 import ../calendar { day, hour, period_near }
 import ../district { all_sensors }
 import ../examples { even }
@@ -100,6 +100,38 @@ test "the card is inside the window on the lowest lane, the highest and a narrow
   point_at_column(tab, 3, 175, 360)
   expect text_of(tab, ".readout").starts_with("Salkhit 4 12 Jan, 02:55")
   expect is_card_inside(tab, 390, 800)
+}
+
+// How far a point is outside a box, across or down, whichever is more.
+fn distance(box: BoundingBox, x: F64, y: F64) -> F64 {
+  max(max(box.x - x, x - box.x - box.width), max(box.y - y, y - box.y - box.height))
+}
+
+test "in any window, however it's scrolled, the card is inside it and beside the pointer" {
+  set_time_limit(3m)
+  (width, height) = each((1280, 800), (390, 800), (700, 240), (260, 480))
+
+  // The hollow has the tallest cards that evening, and one of its lanes is open.
+  tab = open_page("/?view=61200-61920")
+  tab.click("Lane of Khonkhor 1")
+  tab.resize(width, height)
+  for lane in [0, 10, 29] {
+    tab.hover(css("#lane-{lane}"))
+    (page, ruler) = (tab.bounding_box(css("html")), tab.bounding_box(css(".ruler")))
+    lanes = tab.bounding_boxes(css(".lane"))
+    in_sight = List.filled_by(height / 4, step => F64(4 * step)).filter(y => {
+      y > ruler.y + ruler.height + 12.0 and lanes.any(box => distance(box, box.x + 9.0, y) < -1.0)
+    })
+
+    for y in [in_sight[0], in_sight[in_sight.size / 2], in_sight[in_sight.size - 1]] {
+      for across in [0.01, 0.45, 0.55, 0.99] {
+        x = lanes[0].x + across * lanes[0].width
+        tab.point_at(css("html"), x, y - page.y)
+        expect tab.bounding_box(css("html")).y == page.y and is_card_inside(tab, width, height)
+        expect 0.0 < distance(tab.bounding_box(css(".readout")), x, y) <= 24.0
+      }
+    }
+  }
 }
 
 const not_measured = "Not measured: it's on a line across a short gap."
