@@ -25,8 +25,9 @@ The links below go after the page's address. The counts were measured once, with
 - **Press a layer** in the legend to peel it off. Point at a lane to see a reading added up, or click
   it to see its layers apart. An opened lane also counts the readings in the counted minutes that
   weren't split for want of sensors in its neighborhood, and for want of neighborhoods. Where both
-  were short, it counts the first. If nothing in a column of several minutes was split, its card
-  gives the three layers as unknown.
+  were short, it counts the first.
+- **The card** stays beside the pointer, and wholly inside any window that's large enough for it. If
+  nothing in a column of several minutes was split, it gives the three layers as unknown.
 - **Light a stove** beside an opened lane's sensor, and compare what that does to a plain average
   and to the ranking. "Try to fool it" does so for you. A stove isn't kept in the address.
 
@@ -291,8 +292,8 @@ winter and scene keep the sums that are drawn, and sums says what those should b
 the estimates, which are never stored among the readings. invent/ makes the readings, state/ has the
 vars, and views/ draws them.
 
-The page uses Stet's look, data_table, gestures, range_slider, dialog, shortcuts, list_keys and
-icons. Day by day isn't a data_table, since each of its 90 columns is one button. The page also
+The page uses Stet's look, data_table, gestures, range_slider, dialog, floating, shortcuts, list_keys
+and icons. Day by day isn't a data_table, since each of its 90 columns is one button. The page also
 leaves out two parts that might have fitted. extra/zoomable magnifies a picture in both directions,
 but the lanes zoom only in time and are redrawn in finer steps. widgets/tooltips stays beside an
 element, but the reading's card has to follow the pointer along a lane.

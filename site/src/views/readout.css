@@ -1,7 +1,8 @@
+:global(#readout) {
+  pointer-events: none;
+}
+
 .readout {
-  position: absolute;
-  top: 50%;
-  z-index: 4;
   display: grid;
   gap: 0.15rem;
   width: 14.5rem;
@@ -13,12 +14,6 @@
   color: var(--muted-foreground);
   font-size: 0.8rem;
   font-variant-numeric: tabular-nums;
-  pointer-events: none;
-  translate: 16px -70%;
-}
-
-.flipped {
-  translate: calc(-100% - 16px) -70%;
 }
 
 p {

@@ -1,19 +1,41 @@
 // The card that spells out the reading under the mouse.
+import widgets/floating
 import ../agreement { count_reporting }
 import ../bridges { estimated_totals }
 import ../calendar { Period }
 import ../chart { Layer }
 import ../district { Sensor }
 import ../minute { Minute }
+import ../state/pointing
 import ../state/readings
 import ../totals { Totals }
 
+// It stands off the pointer by a corner, so that a narrow or a low window can slide it along an
+// edge without covering what's pointed at.
 pub view Readout(sensor: Sensor, column: Period, across: F64) {
+  live placement = floating.Placement {
+    side: :top,
+    align: if across > 0.5 { :end } else { :start },
+    gap: 12,
+    align_offset: 16,
+    window_padding: 0,
+  }
+
+  <floating.Panel
+    id="readout"
+    anchor={:point(pointing.in_window.0, pointing.in_window.1)}
+    placement={@placement}
+  >
+    <Card sensor={sensor} column={column}/>
+  </floating.Panel>
+}
+
+view Card(sensor: Sensor, column: Period) {
   live estimates = estimated_totals(readings.scene.winter.minutes, sensor, column)
   live totals = @estimates else readings.scene.winter.totals(sensor, column)
   live label = sum_label(@estimates is not none, column.length() == 1)
 
-  <div class="readout" class.flipped={across > 0.5} style.left="{100.0 * across}%">
+  <div class="readout">
     <p><b>{sensor.label()}</b> " {column.text()}"</p>
     if @totals.reported == 0 {
       <p>"This sensor wasn't reporting."</p>

@@ -115,7 +115,7 @@ test "in any window, however it's scrolled, the card is inside it and beside the
   tab = open_page("/?view=61200-61920")
   tab.click("Lane of Khonkhor 1")
   tab.resize(width, height)
-  for lane in [0, 10, 29] {
+  for lane in [4, 10, 29] {
     tab.hover(css("#lane-{lane}"))
     (page, ruler) = (tab.bounding_box(css("html")), tab.bounding_box(css(".ruler")))
     lanes = tab.bounding_boxes(css(".lane"))

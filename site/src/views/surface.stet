@@ -29,8 +29,12 @@ pub view Surface(children: view()) {
   }
 
   fn move(event: PointerEvent) {
-    is_over_lanes = not event.touch and 0.0 <= event.x <= event.width
-    pointing.move_to(if is_over_lanes { event.x / event.width } else { none })
+    if not event.touch and 0.0 <= event.x <= event.width {
+      pointing.move_to(event.x / event.width, event.client_x, event.client_y)
+    } else {
+      pointing.leave()
+    }
+
     motion = @pointers.move(event) else return
     if selection.is_sweeping {
       selection.sweep_to(column_under(event))
@@ -53,7 +57,7 @@ pub view Surface(children: view()) {
       @pointers.cancel(event)
       selection.abandon_sweep()
     }
-    on.pointerleave={pointing.move_to(none)}
+    on.pointerleave={pointing.leave()}
     on.wheel={turn_wheel(event)}
   >
     children()
