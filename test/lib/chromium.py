@@ -122,7 +122,7 @@ class Tab:
 
 def report(faults):
     """Ends the script, which has passed if there are no faults."""
-    for fault in faults[:12]:
+    for fault in faults[:20]:
         print(fault)
     sys.exit(f"{len(faults)} faults" if faults else 0)
 
