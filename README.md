@@ -7,6 +7,7 @@ or in chosen hours. The places and the readings are all made up.
 
     stet run --watch    # serves it at http://127.0.0.1:8080
     stet test           # some page tests need Chromium
+    stet test --scripts # also checks the page's pixels, with Python and Chromium
     stet prove
     stet release        # writes the site to site/dist
 
@@ -30,6 +31,8 @@ The links below go after the page's address. The counts were measured once, with
   nothing in a column of several minutes was split, it gives the three layers as unknown.
 - **Light a stove** beside an opened lane's sensor, and compare what that does to a plain average
   and to the ranking. "Try to fool it" does so for you. A stove isn't kept in the address.
+- **Print it** for a meeting. A printout is dark on white, and the same with backgrounds or without.
+  Nothing on it scrolls, and the picture stays a night scene.
 
 ## How a reading is split
 
@@ -234,6 +237,9 @@ those that a sum fits its type, or that a period and its columns lie inside the 
 - That an estimate goes in the striped drawing and its card says so, and that a bridge follows your
   stove. How the stripes look, and that a phone's names stand in front of the shades, were only
   checked in pictures.
+- That the card is inside the window, in four sizes of window.
+- That a printout can be read and has its marks. test/paper.py measures every line of text on A4,
+  upright and sideways. Where the sheets break was only checked in pictures.
 - That a caution's remark appears just when it's raised, with the right names and numbers, and which
   neighborhood a close call names if several share a place. Generated periods check these against
   models.

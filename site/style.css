@@ -3,16 +3,17 @@
 /* Controls are the color of ice, which leaves the warm colors to mean smoke. */
 @palette { color: #a9c2ee; gray: cool }
 
-/* The page is always dark, since its subject is smoke on a winter night. */
+/* The page is dark on any screen, since its subject is smoke on a winter night. The light colors
+   are for paper. */
 :root {
   color-scheme: dark;
   --font-size: 15px;
   --font-heading: "Iowan Old Style", "Palatino Linotype", Georgia, "Liberation Serif", serif;
-  --night: #0c111c;
-  --panel: #141b2a;
-  --rule: #2a344a;
+  --night: light-dark(white, #0c111c);
+  --panel: light-dark(#f5f7fa, #141b2a);
+  --rule: light-dark(#c3cad8, #2a344a);
   --haze: #5d7399;
-  --buildup: #f5a742;
+  --buildup: light-dark(#e8900c, #f5a742);
   --plume: #ff4f81;
   --unsplit: #3f8f86;
   --gutter: 7.4rem;
@@ -26,11 +27,11 @@ body,
 
 .dark {
   --background: var(--night);
-  --muted: #222c41;
-  --secondary: #334060;
-  --accent: #334060;
+  --muted: light-dark(#e4e8f0, #222c41);
+  --secondary: light-dark(#d3daea, #334060);
+  --accent: light-dark(#d3daea, #334060);
   --border: var(--rule);
-  --muted-foreground: #9faac0;
+  --muted-foreground: light-dark(#4a5468, #9faac0);
   --popover: var(--panel);
   --card: var(--panel);
 }
@@ -70,6 +71,19 @@ body,
 @media (width < 640px) {
   :root {
     --gutter: 1.5rem;
+  }
+}
+
+/* The marks, the bars and the shades are backgrounds, so those are always printed. */
+@media print {
+  :root {
+    background: none;
+    color-scheme: light;
+    print-color-adjust: exact;
+  }
+
+  .panel {
+    break-inside: avoid;
   }
 }
 

@@ -106,7 +106,9 @@ def any_printout(tab, link, *presses):
             continue
 
         for kind, on_paper in seen(tab).items():
-            if any(was and not now for was, now in zip(on_screen[kind], on_paper)):
+            # The bar of a figure that's all but 0 is rounded to one pixel or to none.
+            marks = zip(tab.boxes(kind), on_screen[kind], on_paper, strict=True)
+            if any(was and not now and box["width"] >= 0.1 for box, was, now in marks):
                 yield f"some of {kind} can't be seen"
 
 

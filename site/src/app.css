@@ -56,6 +56,21 @@ footer {
   gap: 0.4rem;
 }
 
+@media print {
+  aside {
+    position: static;
+    max-height: none;
+    overflow-y: visible;
+  }
+}
+
+/* An upright sheet has room for all the lanes under their time axis. */
+@media print and (orientation: portrait) {
+  section {
+    break-inside: avoid;
+  }
+}
+
 /* In one column the answer comes first, and the legend moves down to be beside the lanes. */
 @media (width < 1000px) {
   .page {

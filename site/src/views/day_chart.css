@@ -100,6 +100,13 @@ small {
   }
 }
 
+/* Paper can't scroll, so there they all have to fit. */
+@media print {
+  button.plain {
+    flex-basis: 0;
+  }
+}
+
 /* A phone has no room for names beside the rows, so they go above. */
 @media (width < 640px) {
   .rows {

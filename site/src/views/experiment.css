@@ -10,7 +10,7 @@ button :global(svg) {
 }
 
 /* In one column the lanes are far from the verdict, so this stays in sight. */
-@media (width < 1000px) {
+@media screen and (width < 1000px) {
   .stove {
     position: fixed;
     inset: auto 0.6rem 0.6rem;

@@ -46,7 +46,7 @@
 }
 
 .marked {
-  border-color: var(--primary);
+  border-color: light-dark(var(--primary-text), var(--primary));
   color: var(--foreground);
 }
 

@@ -101,6 +101,16 @@ h3 small {
   font-weight: 700;
 }
 
+@media print {
+  .ruler {
+    position: relative;
+  }
+
+  .group {
+    break-inside: avoid;
+  }
+}
+
 /* A phone has no room for names beside the lanes, so they go above. */
 @media (width < 640px) {
   #scale {

@@ -38,7 +38,7 @@
 .place.chosen {
   border-color: var(--buildup);
   background: var(--buildup);
-  color: var(--night);
+  color: light-dark(var(--foreground), var(--night));
 }
 
 .amount {

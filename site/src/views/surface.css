@@ -14,6 +14,13 @@
   pointer-events: none;
 }
 
+/* A printer loses the palest tints, such as those under both shades. */
+@media print {
+  .shade {
+    opacity: 0.8;
+  }
+}
+
 .before {
   left: 0;
   box-shadow: inset -1px 0 var(--foreground);

@@ -1,4 +1,6 @@
+/* It's night in the picture, even on paper. */
 .valley {
+  color-scheme: dark;
   display: block;
   width: calc(100% + 2rem);
   max-width: none;

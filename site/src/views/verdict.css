@@ -19,7 +19,7 @@
 }
 
 #headline {
-  color: var(--buildup);
+  color: light-dark(#8f5200, var(--buildup));
   font: 700 1.6rem/1.15 var(--font-heading);
 }
 
