@@ -58,6 +58,9 @@ The links below go after the page's address. The counts were measured once, with
   split unless 3 others in its neighborhood were reporting, and the blackout's estimates are left whole
   (`?view=61560-61920`).
 - **It's drawn striped,** in its layers' colors, and its card says that it's estimated.
+- **It's also underlined** in white, or in black on paper. That marks a column that's too narrow or too
+  low for stripes, whatever is peeled off, and it's never dimmed. Under a very narrow one it's a dot
+  (`?view=70560-80640`, Salkhit 2 on 24 Jan).
 - **A column that has a real reading** is the average of its real readings alone. One that lies in a
   bridged gap is the average of its estimates.
 - **No figure outside the card uses an estimate.** The ranking, the cautions, the charts, the strip
@@ -234,9 +237,9 @@ those that a sum fits its type, or that a period and its columns lie inside the 
   day, and working out the Split percentage.
 - Reading the hours from an address, the count of minutes beside the period, which hours are dimmed,
   and when the layers of a card or an opened lane are unknown.
-- That an estimate goes in the striped drawing and its card says so, and that a bridge follows your
-  stove. How the stripes look, and that a phone's names stand in front of the shades, were only
-  checked in pictures.
+- That an estimate is striped and underlined and its card says so, and that a bridge follows your
+  stove. test/estimates.py checks by the pixels that an estimated column looks neither measured nor
+  empty. That a phone's names stand in front of the shades was only checked in pictures.
 - That the card is inside the window, in four sizes of window.
 - That a printout can be read and has its marks. test/paper.py measures every line of text on A4,
   upright and sideways. Where the sheets break was only checked in pictures.

@@ -93,6 +93,16 @@ pub fn Columns.outline(self, heights: [Int]) -> Text {
   path + "H{@start + heights.size * @width}V0Z"
 }
 
+// An SVG path along each column that has estimates, however low they are.
+pub fn Columns.underline(self, estimates: [Parts?]) -> Text {
+  var path = ""
+  for column, parts in estimates {
+    if parts is not none { path.add("M{@start + column * @width} 0h{@width}") }
+  }
+
+  path
+}
+
 // In the order that they're stacked, from the bottom.
 pub table Layer | label: Str             | meaning: Str {
   haze          | "Citywide haze"        | "shared by all"

@@ -78,11 +78,15 @@ view HoursAndDays() {
 
 view Bridges() {
   <p>
-    <b>"Stripes are estimates. "</b>
+    <b>"Estimates are striped and underlined. "</b>
     "A gap of 120 silent minutes or fewer is bridged with a straight line, from the sensor's last "
     "reading before it to its first after it, with your stove's smoke if they have any. A longer "
     "gap stays empty, and so does one with no reading at one end. A step that has a real reading is "
     "drawn from its real readings alone."
+  </p>
+  <p>
+    "The underline is white, or black on paper. It shows even where an estimate is too narrow or too "
+    "low for stripes, and under a very narrow one it's a dot."
   </p>
   <p>
     "An estimate is peeled like a reading, against what the other sensors really read in that "

@@ -63,6 +63,19 @@ test "a column is drawn from its real readings if it has any, and otherwise from
   expect estimated_tops(tab, "#lane-11", 60540) == [114, 163, 163, 163]
 }
 
+test "just the estimated columns are underlined, whatever is peeled off" {
+  set_time_limit(2m)
+  tab = open_page("/?view=60480-60840")
+  bridge = List.filled_by(109, passed => "M{60494 + passed} 0h1").join("")
+  for layer in Layer.all {
+    expect tab.attribute(css("#lane-11 .underline path"), "d") == some(bridge)
+    tab.click(layer.label)
+  }
+
+  expect tab.attribute(css("#lane-11 .underline path"), "d") == some(bridge)
+  expect tab.count(css("#lane-10 .underline")) == 0
+}
+
 test "a gap is bridged though both its ends are out of view, but not if it's too long" {
   set_time_limit(2m)
   tab = open_page("/?view=61620-61740")

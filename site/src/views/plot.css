@@ -18,3 +18,18 @@ svg {
 path {
   fill: var(--layer);
 }
+
+/* Stripes need room, but this is at least a dot, and stands in front of the shades. */
+.underline {
+  bottom: -1px;
+  z-index: 1;
+  height: 3px;
+  pointer-events: none;
+}
+
+.underline path {
+  stroke: var(--foreground);
+  stroke-linecap: round;
+  stroke-width: 3px;
+  vector-effect: non-scaling-stroke;
+}

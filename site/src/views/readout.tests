@@ -181,6 +181,18 @@ test "a column's card is estimated only if it has no real reading" {
   ]
 }
 
+test "the narrowest estimates have their cards" {
+  set_time_limit(2m)
+  tab = open_page("/?view=70560-80640")
+  narrow = card_at(tab, 1, 274, 336)
+  expect narrow[0] == "Salkhit 2 24 Jan, 17:00 – 17:30" and narrow.has("Estimated average 48")
+  tab.visit("/?view=50400-60480")
+  wait(4s)
+  tab.click("Citywide haze")
+  low = card_at(tab, 23, 107, 336)
+  expect low[0] == "Guur 4 7 Jan, 05:30 – 06:00" and low.has("Estimated average 125")
+}
+
 test "an estimate that's far above its neighbors has a plume" {
   set_time_limit(2m)
   tab = open_page("/?view=69840-70200")
