@@ -1,4 +1,4 @@
-import test_tabs { BoundingBox, BrowserTab, css, wait }
+import test_tabs { BoundingBox, BrowserTab, css, open_tab, wait }
 import ../calendar { day, hour, period_near }
 import ../district { all_sensors }
 import ../examples { even }
@@ -219,6 +219,21 @@ test "120 silent minutes have estimates, and 123 have none" {
   tab.visit("/?winter=3&view=10800-11160")
   wait(4s)
   expect card_at(tab, 2, 90, 360) == ["Salkhit 3 8 Dec, 13:30", "This sensor wasn't reporting."]
+}
+
+test "until its column has been invented, the card says that the reading hasn't come" {
+  set_time_limit(2m)
+  tab = open_tab("/?view=126360-126720")
+  waiting: List<Text> = ["Salkhit 3 26 Feb, 19:46", "The reading hasn't come yet."]
+  expect card_at(tab, 2, 106, 360) == waiting
+  expect text_of(tab, "#headline") == "Inventing the winter…"
+  wait(1s)
+  expect tab.texts(css(".readout p")).has("Reading 139")
+
+  tab.press_in("Invent another winter", "enter")
+  expect card_at(tab, 2, 106, 360) == waiting
+  wait(1s)
+  expect tab.texts(css(".readout p")).has("Reading 61")
 }
 
 test "a reading in a blackout is blamed on the district and not on its neighbors" {
