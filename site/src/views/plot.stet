@@ -3,7 +3,8 @@ import ../calendar { Period }
 import ../chart { Columns, Layer, stack_height }
 import ../totals { Parts }
 
-// The estimates have a drawing of their own, which lies over the gaps and is striped and underlined.
+// The estimates have a drawing of their own, which lies over the gaps and is striped and
+// underlined.
 pub view Plot(
   means: List<Parts>,
   layers: List<Layer>,
@@ -16,7 +17,12 @@ pub view Plot(
     if estimates.any(parts => parts is not none) {
       bridged = estimates.map(parts => parts else Parts {})
       <Stack kind="estimated" means={bridged} layers={layers} shown={shown} ceiling={ceiling}/>
-      <svg class="underline" viewBox="{shown.start} -1 {shown.length()} 2" preserveAspectRatio="none" aria-hidden="true">
+      <svg
+        class="underline"
+        viewBox="{shown.start} -1 {shown.length()} 2"
+        preserveAspectRatio="none"
+        aria-hidden="true"
+      >
         <path d={Columns(shown).underline(estimates)}/>
       </svg>
     }
