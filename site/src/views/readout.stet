@@ -1,8 +1,8 @@
 // The card that spells out the reading under the mouse.
 import widgets/floating
 import ../agreement { count_reporting }
-import ../bridges { estimated_totals }
 import ../calendar { Period }
+import ../card { card_for }
 import ../chart { Layer }
 import ../district { Sensor }
 import ../minute { Minute }
@@ -26,27 +26,42 @@ pub view Readout(sensor: Sensor, column: Period, across: F64) {
     anchor={:point(pointing.in_window.0, pointing.in_window.1)}
     placement={@placement}
   >
-    <Card sensor={sensor} column={column}/>
+    <Lines sensor={sensor} column={column}/>
   </floating.Panel>
 }
 
-view Card(sensor: Sensor, column: Period) {
-  live estimates = estimated_totals(readings.scene.winter.minutes, sensor, column)
-  live totals = @estimates else readings.scene.winter.totals(sensor, column)
-  live label = sum_label(@estimates is not none, column.length() == 1)
-
+view Lines(sensor: Sensor, column: Period) {
   <div class="readout">
     <p><b>{sensor.label()}</b> " {column.text()}"</p>
-    if @totals.reported == 0 {
-      <p>"This sensor wasn't reporting."</p>
-    } else if column.length() == 1 and @totals.declined == 1 {
-      <p class="sum"><span>"{@label} " <b>"{@totals.reading}"</b></span></p>
-      <p>{why_declined(readings.scene.winter.minutes[column.start], sensor)}</p>
-    } else {
-      <Sum totals={@totals} label={@label}/>
+    match card_for(readings.scene.winter, sensor, column) {
+      :not_yet => <p>"The reading hasn't come yet."</p>
+      :silent => <p>"This sensor wasn't reporting."</p>
+      :measured(totals) => <Reading
+        sensor={sensor}
+        column={column}
+        totals={totals}
+        is_estimated={false}
+      />
+      :estimated(totals) => <Reading
+        sensor={sensor}
+        column={column}
+        totals={totals}
+        is_estimated={true}
+      />
     }
-    if @estimates is not none { <p>"Not measured: it's on a line across a short gap."</p> }
   </div>
+}
+
+view Reading(sensor: Sensor, column: Period, totals: Totals, is_estimated: Bool) {
+  live label = sum_label(is_estimated, column.length() == 1)
+
+  if column.length() == 1 and totals.declined == 1 {
+    <p class="sum"><span>"{@label} " <b>"{totals.reading}"</b></span></p>
+    <p>{why_declined(readings.scene.winter.minutes[column.start], sensor)}</p>
+  } else {
+    <Sum totals={totals} label={@label}/>
+  }
+  if is_estimated { <p>"Not measured: it's on a line across a short gap."</p> }
 }
 
 table sum_label(is_estimated: Bool, is_one_minute: Bool) -> Str {
