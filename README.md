@@ -28,7 +28,8 @@ The links below go after the page's address. The counts were measured once, with
   weren't split for want of sensors in its neighborhood, and for want of neighborhoods. Where both
   were short, it counts the first.
 - **The card** stays beside the pointer, and wholly inside any window that's large enough for it. If
-  nothing in a column of several minutes was split, it gives the three layers as unknown.
+  nothing in a column of several minutes was split, it gives the three layers as unknown. Until a
+  column has been invented, it says that the reading hasn't come yet.
 - **Light a stove** beside an opened lane's sensor, and compare what that does to a plain average
   and to the ranking. "Try to fool it" does so for you. A stove isn't kept in the address.
 - **Print it** for a meeting. A printout is dark on white, and the same with backgrounds or without.
@@ -178,6 +179,8 @@ are close to the neighbors', and [those can raise a rank and win money](#where-t
 - **The whole-number averages add up too,** with "Not split" as a fourth part. Rounding moves each by
   less than 1 µg/m³, so an empty layer stays empty (`Totals.mean_parts`). A reading that wasn't split
   counts as 0 in the three layers, so they look low where many weren't.
+- **The card only says that a sensor wasn't reporting if it read nothing in the whole column.** It says
+  that the reading hasn't come yet exactly when some of the column has yet to be invented (`card_for`).
 - **A column has estimates exactly when it lies in a gap of 120 minutes or fewer** with a reading at
   each end (`bridge_over`, `Columns.estimates`). So no estimate takes the place of a real reading
   (`estimated_totals`).
@@ -298,7 +301,8 @@ order. hours says which minutes count, tally adds them up in one pass, and repor
 days rank them. lone_spikes, drawn_plumes, lower_levels, funding and any_hours have the proofs that
 span them. cautions, close_calls and unknowns find what a finding can't be trusted for. totals,
 winter and scene keep the sums that are drawn, and sums says what those should be. bridges works out
-the estimates, which are never stored among the readings. invent/ makes the readings, state/ has the
+the estimates, which are never stored among the readings, and card decides what a column's card
+says. invent/ makes the readings, state/ has the
 vars, and views/ draws them.
 
 The page uses Stet's look, data_table, gestures, range_slider, dialog, floating, shortcuts, list_keys

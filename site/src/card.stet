@@ -21,6 +21,7 @@ pub fn card_for(winter: Winter, sensor: Sensor, column: Period) -> Card {
     totals.reported > 0 and totals.sums() == sums_of(winter.during(column), sensor)
   }
 
+  if not winter.has(column) { return :not_yet }
   if estimated_totals(winter.minutes, sensor, column) is some(estimates) {
     return :estimated(estimates)
   }

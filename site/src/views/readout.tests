@@ -236,6 +236,17 @@ test "until its column has been invented, the card says that the reading hasn't 
   expect tab.texts(css(".readout p")).has("Reading 61")
 }
 
+test "a card that grows as its reading comes stays inside the window" {
+  set_time_limit(2m)
+  tab = open_page("/?view=126360-126720")
+  tab.press_in("Invent another winter", "enter")
+  tab.scroll_by(css("#lane-10"), 0.0, 400.0)
+  tab.point_at(css("html"), 400.0, 90.0 - tab.bounding_box(css("html")).y)
+  expect tab.has_text(css(".readout"), "hasn't come yet") and is_card_inside(tab, 1280, 800)
+  wait(4s)
+  expect tab.has_text(css(".readout"), "Stove plumes") and is_card_inside(tab, 1280, 800)
+}
+
 test "a reading in a blackout is blamed on the district and not on its neighbors" {
   sensor = all_sensors[0]
   expect why_declined(even([100, 100, 100, none, none, none]), sensor)
