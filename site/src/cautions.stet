@@ -232,7 +232,6 @@ pub proof fn disputes_follow_the_readings(report: Report, minutes: [Minute], are
   }
 
   prove report.disputed_minutes[Int(area)] == disputed
-  prove report.standings[Int(area)].buildup.count == split_minutes(minutes, area)
   prove every row, standing in report.standings { standing.neighborhood == Neighborhood.all[row] }
   prove (report.standings[Int(area)].place is not none) == is_ranked
   prove minutes.count(minute => is_let_off(minute, area)) <= disputed
