@@ -69,7 +69,7 @@ pub fn agrees_on_nothing(readings: [Smoke?]) -> Bool {
 }
 
 pub fn is_spotless(readings: [Smoke?]) -> Bool {
-  shared_level(readings) == some(0) and readings.has(some(0)) and is_agreed(readings, 0)
+  readings.has(some(0)) and is_agreed(readings, 0) and shared_level(readings) == some(0)
 }
 
 // Whether `after` differs from `before` only by a spike at this sensor: it reports in both, and its

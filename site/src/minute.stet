@@ -55,7 +55,7 @@ pub fn Minute.is_disputed(self, neighborhood: Neighborhood) -> Bool {
     == (has_company(@readings, neighborhood) and agrees_on_nothing(@readings[Int(neighborhood)]))
 
   row = Int(neighborhood)
-  @haze is not none and @levels[row] == some(0) and agrees_on_nothing(@readings[row])
+  @haze is not none and @levels[row] == some(0) and not is_spotless(@readings[row])
 }
 
 // Whether the haze is 0 because two or more neighborhoods agree on nothing. If two others really

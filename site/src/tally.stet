@@ -75,7 +75,9 @@ fn Tally.count(edit self, minute: Minute) {
     level = minute.levels[row] else continue
     @buildups[row].total += max(0, level - haze)
     @buildups[row].count += 1
-    if minute.is_disputed(Neighborhood.all[row]) { @disputed_minutes[row] += 1 }
+
+    // Only a level of 0 can be disputed, and testing that first spares a call in most minutes.
+    if level == 0 and minute.is_disputed(Neighborhood.all[row]) { @disputed_minutes[row] += 1 }
   }
 }
 
