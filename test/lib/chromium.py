@@ -137,7 +137,8 @@ def open_tab():
     """Serves the folder that SITE names. It gives up after five minutes."""
     signal.signal(signal.SIGALRM, lambda *_: sys.exit("the script ran out of time"))
     signal.alarm(300)
-    program = os.environ.get("CHROME_PATH") or shutil.which("chromium") or sys.exit("no Chromium")
+    program = os.environ.get("CHROME") or os.environ.get("CHROME_PATH") or shutil.which("chromium")
+    assert program, "Chromium wasn't found on PATH, or by CHROME or CHROME_PATH"
     files = functools.partial(QuietFiles, directory=os.environ["SITE"])
     server = http.server.ThreadingHTTPServer(("127.0.0.1", 0), files)
     threading.Thread(target=server.serve_forever, daemon=True).start()
