@@ -214,10 +214,11 @@ are close to the neighbors', and [those can raise a rank and win money](#where-t
 - **Two cautions name exactly the neighborhoods that [they should](#when-the-page-cautions):** those
   ranked on less than nine tenths of the period, and those that the haze was found without
   (`cautions_follow_the_readings`).
-- **A ranked neighborhood is cautioned about exactly when its sensors agreed on nothing in over a
-  tenth of the minutes,** counting only those that were split for it, and its count is right
-  (`disputes_follow_the_readings`, `agrees_on_nothing`). So it's always named if, in over a tenth of
-  them, it's charged nothing while all its reporting sensors read above the haze.
+- **The caution about agreeing on nothing names exactly the ranked neighborhoods whose sensors did so
+  in over a tenth of the counted minutes,** and each one's count is right. Only a minute that was split
+  for it adds to that (`disputes_follow_the_readings`, `agrees_on_nothing`). So a ranked one is always
+  named if, in over a tenth of the counted minutes, it's charged nothing while all its reporting
+  sensors read above the haze.
 - **The caution that the haze fell to 0 is raised exactly when someone is ranked and over a tenth of
   the minutes were flagged** (`cautions_follow_the_readings`). A minute with a haze of 0 is always
   flagged if no neighborhood's sensors really agree on 0 (`Minute.has_fallen_haze`). Whether any other
@@ -296,14 +297,14 @@ evenings of winters 1 to 3, a neighborhood's own plumes raised its rank twice, a
 
 ## The code
 
-All of it is in site/src. The rules are in agreement, haze, minute, ranking and advice, in that
+The page is all in site/src. The rules are in agreement, haze, minute, ranking and advice, in that
 order. hours says which minutes count, tally adds them up in one pass, and report, typical_day and
 days rank them. lone_spikes, drawn_plumes, lower_levels, funding and any_hours have the proofs that
 span them. cautions, close_calls and unknowns find what a finding can't be trusted for. totals,
 winter and scene keep the sums that are drawn, and sums says what those should be. bridges works out
 the estimates, which are never stored among the readings, and card decides what a column's card
-says. invent/ makes the readings, state/ has the
-vars, and views/ draws them.
+says. invent/ makes the readings, state/ has the vars, and views/ draws them. The scripts in test/
+judge the built page by its pixels, which a page test can't read.
 
 The page uses Stet's look, data_table, gestures, range_slider, dialog, floating, shortcuts, list_keys
 and icons. Day by day isn't a data_table, since each of its 90 columns is one button. The page also
