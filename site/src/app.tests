@@ -56,6 +56,16 @@ test "another winter puts out the stove, and a second press starts afresh" {
   expect table_rows(tab) == expected_rows(invented(3), whole_winter)
 }
 
+test "the last winter is followed by the first, with the same money and hours" {
+  set_time_limit(2m)
+  tab = open_page("/?winter=9999&hours=6-10&budget=1")
+  expect table_rows(tab)[0].starts_with("1 Denj 127.7 ")
+  tab.click("Invent another winter")
+  wait(4s)
+  expect tab.is_visible("No. 1") and table_rows(tab)[0].starts_with("1 Denj 132.3 ")
+  expect tab.address() == "/?winter=1&view=0-129600&rank=&budget=1&hours=6-10"
+}
+
 test "the page fits a phone and a tablet" {
   set_time_limit(2m)
   tab = open_page()

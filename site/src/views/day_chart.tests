@@ -58,6 +58,12 @@ test "a night is named for the date on which it starts, and a press selects it" 
   expect tab.count(css(".day-chart")) == 0
 }
 
+test "a screen reader hears who is paid on a day, who isn't and who is unranked" {
+  set_time_limit(2m)
+  expect open_page("/?hours=18-24").name_of(css("#day-45"))
+    == "15 Jan. Paid: Khonkhor and Guur. Not paid: Salkhit, Denj and Bulag. Unranked: Zakh."
+}
+
 test "the keyboard reaches every day from one stop, and keeps the focus when it selects one" {
   set_time_limit(2m)
   tab = open_page()

@@ -75,3 +75,18 @@ test "a stove that burns in none of the hours has no ranks to compare" {
   expect text_of(tab, ".stove p")
     .ends_with("24:00. That has none of the hours 06–10, so there are no ranks to compare.")
 }
+
+test "a stove can lower its neighborhood's figure, and cost it its money" {
+  set_time_limit(2m)
+  tab = open_page("/?view=48600-48960")
+  expect text_of(tab, "#headline") == "Insulate Guur and Khonkhor."
+  before = table_rows(tab)
+  expect before[1].starts_with("2 Khonkhor 51.9 ") and before[2].starts_with("3 Zakh 50.9 ")
+  tab.click("Lane of Khonkhor 1")
+  tab.click("Light a stove beside it")
+  expect table_rows(tab)[2].starts_with("3 Khonkhor 50.4 ")
+  expect text_of(tab, "#headline") == "Insulate Guur and Zakh."
+  expect text_of(tab, ".stove p").ends_with(
+    "By a plain average, Khonkhor climbs from rank 3 to 1. By its own smoke, it drops from rank 2 to 3."
+  )
+}

@@ -252,3 +252,12 @@ test "a reading in a blackout is blamed on the district and not on its neighbors
   expect why_declined(even([100, 100, 100, none, none, none]), sensor)
     == "Not split: only 3 of the 6 neighborhoods had enough sensors, and it takes 4."
 }
+
+test "a reading in the blackout is left whole, and its card says how many neighborhoods had enough" {
+  set_time_limit(2m)
+  expect card_at(open_page("/?view=61620-61740"), 5, 60, 120) == [
+    "Denj 1 12 Jan, 20:00",
+    "Reading 146",
+    "Not split: only 3 of the 6 neighborhoods had enough sensors, and it takes 4.",
+  ]
+}

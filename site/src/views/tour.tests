@@ -1,7 +1,7 @@
 import test_tabs { css, open_tab }
 import ../calendar { day, hour, period_near }
 import ../district { all_sensors }
-import ../reading_back { go, open_page, text_of }
+import ../reading_back { go, open_page, table_rows, text_of }
 
 with test_tabs
 
@@ -33,6 +33,17 @@ test "each sight sets the page up afresh, and its caption goes when it's no long
   expect tab.count(css("#lane-10 .estimated")) == 1
   go(tab, "Later")
   expect text_of(tab, "#caption") == hint
+}
+
+test "the worst evening's caption gives the district's average" {
+  set_time_limit(2m)
+  tab = open_page()
+  go(tab, "The worst evening")
+  expect text_of(tab, "#in-view") == "21 Jan, 18:00 – 24:00"
+  expect text_of(tab, "#caption")
+    == "The district averaged 389 µg/m³. Peel off the haze to see who added the rest."
+  rows = table_rows(tab)
+  expect rows[0].starts_with("1 Khonkhor 524.9 ") and rows[1].starts_with("2 Guur 262.0 ")
 }
 
 test "there's nothing to visit until the winter has been invented" {

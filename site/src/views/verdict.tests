@@ -46,6 +46,44 @@ test "no advice is given from half of a winter" {
   expect text_of(tab, "#headline") == "Insulate Khonkhor and Guur."
 }
 
+test "a tie for first place is paid once the money covers both" {
+  set_time_limit(2m)
+  tab = open_page("/?rank=58095-58110&budget=1")
+  rows = table_rows(tab)
+  expect rows[0].starts_with("1 Denj 117.3 ") and rows[1].starts_with("1 Khonkhor 117.3 ")
+  expect rows[2].starts_with("3 Guur ") and text_of(tab, "#headline") == "It's a tie."
+  expect tab.texts(css(".remark"))[0]
+    == "Denj and Khonkhor are tied, and the money won't cover them all."
+  tab.click("Money for 2")
+  expect text_of(tab, "#headline") == "Insulate Denj and Khonkhor."
+  expect tab.count(css(".remark")) == 0
+}
+
+test "nobody is paid if nobody adds anything, though a plain average would pay two" {
+  set_time_limit(2m)
+  tab = open_page("/?rank=47697-47698")
+  rows = table_rows(tab)
+  for row, area in Neighborhood.all { expect rows[row].starts_with("1 {area.label} 0.0 ") }
+  expect text_of(tab, "#headline") == "No neighborhood stands out."
+  expect text_of(tab, ".remark")
+    == "A plain average of the readings would have sent money to Khonkhor and Guur."
+}
+
+test "six kinds of remark come in their own order" {
+  set_time_limit(2m)
+  tab = open_page("/?rank=97670-97680&budget=3")
+  expect text_of(tab, "#headline") == "Insulate Guur, Denj and Bulag."
+  expect tab.texts(css(".remark")) == [
+    "It's a close call between Bulag and Salkhit.",
+    "Khonkhor can't be ranked: too few sensors were reporting for most of this period.",
+    "Denj's sensors agreed on nothing in 6 of 10 minutes, and Zakh's in 6. "
+      + "Such minutes count as 0, so their figures may be too low.",
+    "The haze fell to 0 in 3 of 10 minutes, when sensors disagreed, so the figures may be too high.",
+    without("Khonkhor"),
+    "A plain average of the readings would have sent money to Zakh.",
+  ]
+}
+
 fn without(name: Str) -> Text {
   "The haze was found without {name} for over a tenth of the period, so the figures may be too low."
 }
