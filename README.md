@@ -151,7 +151,7 @@ numbers that the page works out. Getting those onto the screen is [only tested](
 - **The smokier comes first.** A neighborhood is ranked if at least half of the period was split. Its
   place is one more than the number of ranked ones with a higher average (`place_among`,
   `smokier_comes_first`).
-- **The money goes to the smokiest** (`choose`, `money_goes_to_the_smokiest`). A neighborhood is
+- **The money goes to the smokiest** (`paid_standings`, `money_goes_to_the_smokiest`). A neighborhood is
   paid exactly when it's ranked, adds some smoke, and there's money for it and for every ranked one
   that adds as much or more. They're listed with the smokiest first.
 
@@ -299,7 +299,7 @@ evenings of winters 1 to 3, a neighborhood's own plumes raised its rank twice, a
 
 The page is all in site/src. The rules are in agreement, haze, minute, ranking and advice, in that
 order. hours says which minutes count, tally adds them up in one pass, and report, typical_day and
-days rank them. lone_spikes, drawn_plumes, lower_levels, funding and any_hours have the proofs that
+days rank them. lone_spikes, drawn_plumes, lower_levels, who_is_paid and any_hours have the proofs that
 span them. cautions, close_calls and unknowns find what a finding can't be trusted for. totals,
 winter and scene keep the sums that are drawn, and sums says what those should be. bridges works out
 the estimates, which are never stored among the readings, and card decides what a column's card

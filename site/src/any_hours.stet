@@ -4,7 +4,6 @@ import ./advice { is_paid }
 import ./calendar { Period }
 import ./days { Day, is_paid_on, is_ranked_on }
 import ./district { Neighborhood }
-import ./funding { is_chosen }
 import ./hours { Hours, all_day, stretch_counts }
 import ./lone_spikes { counted_spikes_are_lone, lone_spikes_never_raise_rank, may_have_spikes }
 import ./minute { Minute }
@@ -124,8 +123,6 @@ proof fn in_one_ranking(before: [Minute], after: [Minute], area: Neighborhood, b
   claim has_gained_nothing(rank(before), rank(after), area, budget)
 
   lone_spikes_never_raise_rank(before, after, area)
-  prove is_paid(area, rank(before), budget) == is_chosen(before, area, budget)
-  prove is_paid(area, rank(after), budget) == is_chosen(after, area, budget)
 }
 
 proof fn over_the_days(was: [Day], now: [Day], area: Neighborhood, budget: Size) {

@@ -1,5 +1,5 @@
 // Says when the advice on a period rests on too little.
-import ./advice { is_paid, names, paid_for, tied }
+import ./advice { is_paid, names, paid_neighborhoods, tied }
 import ./agreement { agrees_on_nothing }
 import ./close_calls { close_call }
 import ./days { is_paid_on, is_ranked_on, score_of }
@@ -156,7 +156,7 @@ fn seldom_paid(report: Report, budget: Size) -> List<Neighborhood> {
       == (is_paid(area, report.standings, budget) and ranked >= 7 and paid < ranked - paid)
   }
 
-  paid_for(report.standings, budget).filter(area => {
+  paid_neighborhoods(report.standings, budget).filter(area => {
     score = score_of(area, report.days, budget)
     score.ranked >= fewest_days_to_doubt and 2 * score.paid < score.ranked
   })

@@ -1,40 +1,40 @@
 // Finds whether the money only just went where it did.
-import ./advice { choose }
+import ./advice { paid_standings }
 import ./minute { Minute }
 import ./ranking { Average, Standing, average_buildups, rank, smokier_comes_first }
 
 const close_margin = 3  // In µg/m³.
 
-// The last that's chosen and the runner-up, if a sensor's error could have swapped them.
+// The last that's paid and the runner-up, if a sensor's error could have swapped them.
 pub fn close_call(standings: [Standing], budget: Size) -> List<Standing>? {
-  spec paid = choose(standings, budget)
-  claim if paid.last() is some(one)
-      and runner_up(standings, paid) is some(other)
+  spec all_paid = paid_standings(standings, budget)
+  claim if all_paid.last() is some(one)
+      and runner_up(standings, all_paid) is some(other)
       and is_close(one.buildup, other.buildup) {
     result is some(pair) and pair == [one, other]
   } else {
     result is none
   }
 
-  chosen = choose(standings, budget)
-  (last, next) = (try chosen.last(), try runner_up(standings, chosen))
+  paid = paid_standings(standings, budget)
+  (last, next) = (try paid.last(), try runner_up(standings, paid))
   if not last.buildup.leads_by_under(close_margin, next.buildup) { return none }
   [last, next]
 }
 
-// The first in the table that's ranked and isn't chosen.
-fn runner_up(standings: [Standing], chosen: [Standing]) -> Standing? {
+// The first in the table that's ranked and isn't paid.
+fn runner_up(standings: [Standing], paid: [Standing]) -> Standing? {
   claim if result is some(next) {
-    standings.has(next) and next.place is not none and not chosen.has(next)
+    standings.has(next) and next.place is not none and not paid.has(next)
   }
 
   claim every other in standings {
-    if other.place is some(place) and not chosen.has(other) {
+    if other.place is some(place) and not paid.has(other) {
       result is some(next) and (next.place else 0) <= place
     }
   }
 
-  others = standings.filter(standing => standing.place is not none and not chosen.has(standing))
+  others = standings.filter(standing => standing.place is not none and not paid.has(standing))
   others.min_by(standing => standing.place else 0)
 }
 
@@ -42,23 +42,24 @@ fn runner_up(standings: [Standing], chosen: [Standing]) -> Standing? {
 pub proof fn no_close_call_is_hidden(
   minutes: [Minute],
   budget: Size,
-  paid: Standing,
+  one: Standing,
   other: Standing,
 ) {
   spec standings = rank(minutes)
 
-  require choose(standings, budget).has(paid), not choose(standings, budget).has(other)
+  require paid_standings(standings, budget).has(one),
+    not paid_standings(standings, budget).has(other)
   require standings.has(other), other.place is not none
 
-  claim if is_close(paid.buildup, other.buildup) { close_call(standings, budget) is not none }
+  claim if is_close(one.buildup, other.buildup) { close_call(standings, budget) is not none }
 
   // The last one paid and the runner-up lie between these two, so their gap is no wider.
-  (chosen, averages) = (choose(standings, budget), average_buildups(minutes))
-  if chosen.last() is some(last) and runner_up(standings, chosen) is some(next) {
-    prove standings.has(paid) and standings.has(last)
-    smokier_comes_first(averages, last.buildup, paid.buildup, minutes.size)
+  (paid, averages) = (paid_standings(standings, budget), average_buildups(minutes))
+  if paid.last() is some(last) and runner_up(standings, paid) is some(next) {
+    prove standings.has(one) and standings.has(last)
+    smokier_comes_first(averages, last.buildup, one.buildup, minutes.size)
     smokier_comes_first(averages, other.buildup, next.buildup, minutes.size)
-    inner_gap_is_no_wider(paid.buildup, last.buildup, next.buildup, other.buildup)
+    inner_gap_is_no_wider(one.buildup, last.buildup, next.buildup, other.buildup)
   }
 }
 

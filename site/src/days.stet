@@ -1,5 +1,5 @@
 // Ranks each day of a period alone. A day is one run of the chosen hours.
-import ./advice { is_paid, paid_for }
+import ./advice { is_paid, paid_neighborhoods }
 import ./calendar { Period }
 import ./district { Neighborhood, neighborhood_count }
 import ./hours { Hours, stretch_counts }
@@ -46,7 +46,7 @@ pub fn Day.outcome(self, area: Neighborhood, budget: Size) -> Outcome {
   claim (result == :unranked) == not is_ranked_on(self, area)
 
   if @standings[Int(area)].place is none { return :unranked }
-  if paid_for(@standings, budget).has(area) { :paid } else { :unpaid }
+  if paid_neighborhoods(@standings, budget).has(area) { :paid } else { :unpaid }
 }
 
 // On how many days a neighborhood would be paid, of those on which it's ranked.

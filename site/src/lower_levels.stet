@@ -1,11 +1,12 @@
 // The proof that a neighborhood whose level is no higher is no nearer to first place. The proofs
 // about spikes and plumes only have to show that they don't raise a level.
+import ./advice { is_paid }
 import ./counting { count_is_no_less }
 import ./district { Neighborhood, neighborhood_count }
-import ./funding { is_as_smoky, is_chosen, money_goes_to_the_smokiest }
 import ./haze { haze_follows_a_fall }
 import ./minute { Minute }
 import ./ranking { Average, average_buildup, average_buildups, is_ahead, rank }
+import ./who_is_paid { is_as_smoky, money_goes_to_the_smokiest }
 
 // Whether two minutes have the same levels, but that the area's may have fallen.
 pub spec fn is_level_no_higher(before: Minute, after: Minute, area: Neighborhood) -> Bool {
@@ -25,10 +26,10 @@ pub spec fn is_rank_no_higher(before: [Minute], after: [Minute], area: Neighborh
     and now.buildup.total <= was.buildup.total
 }
 
-// Whatever the budget, the area is only chosen if it was before.
+// Whatever the budget, the area is only paid if it was before.
 pub spec fn wins_no_money(before: [Minute], after: [Minute], area: Neighborhood) -> Bool {
   every budget: Size {
-    if is_chosen(after, area, budget) { is_chosen(before, area, budget) }
+    if is_paid(area, rank(after), budget) { is_paid(area, rank(before), budget) }
   }
 }
 
@@ -59,7 +60,7 @@ pub proof fn lower_levels_never_raise_rank(before: [Minute], after: [Minute], ar
     rival => is_as_smoky(rival, own_now, length),
   )
   prove every budget: Size {
-    if is_chosen(after, area, budget) { is_chosen(before, area, budget) }
+    if is_paid(area, rank(after), budget) { is_paid(area, rank(before), budget) }
   } by {
     money_goes_to_the_smokiest(before, area, budget)
     money_goes_to_the_smokiest(after, area, budget)

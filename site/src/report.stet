@@ -1,5 +1,5 @@
 // All that the page says about the chosen hours of one period.
-import ./advice { paid_for }
+import ./advice { paid_neighborhoods }
 import ./calendar { Period }
 import ./days { Day, are_days_of, rank_days }
 import ./district { Neighborhood, neighborhood_count, sensor_at, sensor_count }
@@ -195,6 +195,7 @@ pub fn Report.wrongly_blamed(self, budget: Size) -> List<Neighborhood> {
     Standing { neighborhood, buildup: plain.reading, place: plain.place }
   })
 
-  (blamed, paid) = (paid_for(by_plain_average, budget), paid_for(@standings, budget))
+  (blamed, paid) =
+    (paid_neighborhoods(by_plain_average, budget), paid_neighborhoods(@standings, budget))
   Neighborhood.all.filter(area => { blamed.has(area) and not paid.has(area) and @is_ranked(area) })
 }

@@ -1,5 +1,5 @@
 // What the page has found for the period and the hours that are being ranked.
-import ../advice { paid_for }
+import ../advice { paid_neighborhoods }
 import ../hours { Hours }
 import ../link { Budget, Link }
 import ../report { report_on }
@@ -16,7 +16,7 @@ pub live period = selection.period else timeline.in_view
 pub live report = report_on(readings.scene.winter, @period, @hours)
 pub live standings = @report?.standings else []
 pub live days = @report?.days else []
-pub live chosen = paid_for(@standings, @budget)
+pub live paid = paid_neighborhoods(@standings, @budget)
 
 pub fn set_budget(count: Budget) { @budget = count }
 

@@ -81,7 +81,7 @@ view Heading(neighborhood: Neighborhood) {
     {neighborhood.label}
     <small>{neighborhood.meaning}</small>
     if findings.standings.get(Int(neighborhood)) is some(standing) {
-      <Place place={standing.place} is_chosen={findings.chosen.has(neighborhood)}/>
+      <Place place={standing.place} is_paid={findings.paid.has(neighborhood)}/>
     }
   </h3>
 }

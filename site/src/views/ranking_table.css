@@ -35,7 +35,7 @@
   font-weight: 600;
 }
 
-.place.chosen {
+.place.paid {
   border-color: var(--buildup);
   background: var(--buildup);
   color: light-dark(var(--foreground), var(--night));

@@ -43,7 +43,7 @@ pub view RankingTable() {
   <data_table.Table table={@table} label="Ranking" cards={false} class="ranking">
     view cell(row, field) {
       match field {
-        "place" => <Place place={row.place} is_chosen={findings.chosen.has(row.neighborhood)}/>
+        "place" => <Place place={row.place} is_paid={findings.paid.has(row.neighborhood)}/>
         "name" => "{row.name}"
         "adds" => <Amount adds={row.adds} most={@most}/>
         "percent_split" => <span class="muted">
@@ -55,8 +55,8 @@ pub view RankingTable() {
   </data_table.Table>
 }
 
-pub view Place(place: Int?, is_chosen: Bool) {
-  <span class="place" class.chosen={is_chosen}>{place_text(place)}</span>
+pub view Place(place: Int?, is_paid: Bool) {
+  <span class="place" class.paid={is_paid}>{place_text(place)}</span>
 }
 
 fn place_text(place: Int?) -> Text { place.map(number => "{number}") else "–" }

@@ -17,7 +17,7 @@ test "the ranking and the advice follow the view and the budget" {
   expect text_of(tab, ".remark") == "A plain average of the readings would have sent money to Zakh."
   expect text_of(tab, ".surface .place") == "6 | 3 | 1 | 4 | 2 | 5"
 
-  expect text_of(tab, ".surface .chosen") == "1 | 2"
+  expect text_of(tab, ".surface .paid") == "1 | 2"
 
   // The bars are in proportion to the figures, to within their rounding.
   figures = tab.texts(css(".amount b")).filter_map(figure => figure.to_float())
@@ -30,7 +30,7 @@ test "the ranking and the advice follow the view and the budget" {
   expect text_of(tab, "#headline") == "Insulate Khonkhor." and text_of(tab, ".remark") == ""
   tab.click("Money for 3")
   expect text_of(tab, "#headline") == "Insulate Khonkhor, Guur and Denj."
-  expect text_of(tab, ".ranking .chosen") == "1 | 2 | 3"
+  expect text_of(tab, ".ranking .paid") == "1 | 2 | 3"
 
   go(tab, "Evening")
   expect text_of(tab, "#ranked-period") == "In view: 15 Jan, 18:00 – 24:00 · 6 h"

@@ -1,28 +1,23 @@
 // The proofs that follow the money from the readings, through the ranking, to the advice.
-import ./advice { choose, is_claimant, is_funded }
+import ./advice { is_claimant, is_paid, is_paid_standing }
 import ./counting { count_is_no_less }
 import ./district { Neighborhood }
 import ./minute { Minute }
 import ./ranking { Average, average_buildups, place_among, rank, smokier_comes_first }
 
-// Whether the advice on this period names the area.
-pub spec fn is_chosen(minutes: [Minute], area: Neighborhood, budget: Size) -> Bool {
-  choose(rank(minutes), budget).any(standing => standing.neighborhood == area)
-}
-
-// A neighborhood is chosen exactly when it's ranked, adds some smoke, and the money covers every
+// A neighborhood is paid exactly when it's ranked, adds some smoke, and the money covers every
 // ranked one whose average is at least as high, itself included.
 pub proof fn money_goes_to_the_smokiest(minutes: [Minute], area: Neighborhood, budget: Size) {
   spec averages = average_buildups(minutes)
   spec own = averages[Int(area)]
-  claim is_chosen(minutes, area, budget)
+  claim is_paid(area, rank(minutes), budget)
     == (covers_half(own, minutes.size)
       and own.total > 0
       and averages.count(rival => is_as_smoky(rival, own, minutes.size)) <= budget)
 
   standings = rank(minutes)
   standing = standings[Int(area)]
-  prove is_chosen(minutes, area, budget) == is_funded(standing, standings, budget)
+  prove is_paid(area, rank(minutes), budget) == is_paid_standing(standing, standings, budget)
   if standing.place is some(place) and own.total > 0 {
     prove every row in 0..averages.size {
       is_claimant(standings[row], place) == is_as_smoky(averages[row], own, minutes.size)
