@@ -216,7 +216,7 @@ are close to the neighbors', and [those can raise a rank and win money](#where-t
   (`cautions_follow_the_readings`).
 - **The caution about agreeing on nothing names exactly the ranked neighborhoods whose sensors did so
   in over a tenth of the counted minutes,** and each one's count is right. Only a minute that was split
-  for it adds to that (`disputes_follow_the_readings`, `agrees_on_nothing`). So a ranked one is always
+  for it adds to that (`disputes_follow_the_readings`, `is_disputed`). So a ranked one is always
   named if, in over a tenth of the counted minutes, it's charged nothing while all its reporting
   sensors read above the haze.
 - **The caution that the haze fell to 0 is raised exactly when someone is ranked and over a tenth of

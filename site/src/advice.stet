@@ -74,7 +74,7 @@ fn deserves(standing: Standing, places: Int) -> Bool {
 pub fn headline(standings: [Standing], budget: Size) -> Text {
   paid = paid_standings(standings, budget)
   if not paid.is_empty() { return "Insulate {names(paid)}." }
-  if standings.all(standing => standing.place is none) { return "Nobody can be ranked." }
+  if not standings.any(standing => standing.is_ranked()) { return "Nobody can be ranked." }
   if tied(standings, budget).is_empty() { "No neighborhood stands out." } else { "It's a tie." }
 }
 

@@ -35,8 +35,8 @@ pub fn is_agreed(readings: [Smoke?], level: Smoke) -> Bool {
 
 // The highest reading that's agreed, or none if too few sensors are reporting.
 //
-// If they agree on nothing, the level is 0 and not none. Otherwise a spike could strike a clean
-// minute from the record, and so raise its neighborhood's average.
+// If no reading is agreed, they're disputed, and the level is 0 and not none. Otherwise a spike
+// could strike a clean minute from the record, and so raise its neighborhood's average.
 pub fn shared_level(readings: [Smoke?]) -> Smoke? {
   claim (result is none) == (readings.count(reading => reading is not none) < 3)
   claim if result is some(level) {
@@ -59,7 +59,7 @@ pub fn shared_level(readings: [Smoke?]) -> Smoke? {
 }
 
 // These are the two ways to have a level of 0: no reading is agreed, or the air is really clean.
-pub fn agrees_on_nothing(readings: [Smoke?]) -> Bool {
+pub fn is_disputed(readings: [Smoke?]) -> Bool {
   claim result
     == (readings.count(reading => reading is not none) >= 3 and every reading in readings {
       if reading is some(smoke) { not is_agreed(readings, smoke) }

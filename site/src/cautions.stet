@@ -1,6 +1,6 @@
 // Says when the advice on a period rests on too little.
 import ./advice { is_paid, names, paid_neighborhoods, tied }
-import ./agreement { agrees_on_nothing }
+import ./agreement { is_disputed }
 import ./close_calls { close_call }
 import ./days { is_paid_on, is_ranked_on, score_of }
 import ./district { Neighborhood }
@@ -28,7 +28,7 @@ pub fn cautions(report: Report, budget: Size) -> List<Text> {
     found.push("It's a close call between {names(pair)}.")
   }
 
-  unranked = standings.filter(standing => standing.place is none)
+  unranked = standings.filter(standing => not standing.is_ranked())
   if unranked.size == standings.size {
     found.push("Too few sensors were reporting for most of {whole(report, "this period")}.")
   } else if not unranked.is_empty() {
@@ -84,14 +84,14 @@ fn is_over_a_tenth(report: Report, minutes: Int) -> Bool { 10 * minutes > report
 // Those that are ranked on less than nine tenths of the period.
 fn thinly_ranked(report: Report) -> List<Standing> {
   report.standings.filter(standing => {
-    standing.place is not none
+    standing.is_ranked()
       and is_over_a_tenth(report, report.counted_minutes - standing.buildup.count)
   })
 }
 
-// Those that are ranked, and whose sensors agreed on nothing in over a tenth of the period.
+// Those that are ranked, and were disputed in over a tenth of the period.
 fn often_disputed(report: Report) -> List<Neighborhood> {
-  ranked = report.standings.filter(standing => standing.place is not none)
+  ranked = report.standings.filter(standing => standing.is_ranked())
   ranked
     .map(standing => standing.neighborhood)
     .filter(area => is_over_a_tenth(report, report.disputed_minutes[Int(area)]))
@@ -116,7 +116,7 @@ fn disputes(report: Report, areas: [Neighborhood]) -> Text {
 
 // The haze is only doubted if there's a figure for it to spoil.
 fn spoils_figures(report: Report, minutes: Int) -> Bool {
-  report.standings.any(standing => standing.place is not none) and is_over_a_tenth(report, minutes)
+  report.standings.any(standing => standing.is_ranked()) and is_over_a_tenth(report, minutes)
 }
 
 fn has_doubtful_fall(report: Report) -> Bool { spoils_figures(report, report.fallen_minutes) }
@@ -207,20 +207,20 @@ pub proof fn cautions_follow_the_readings(report: Report, minutes: [Minute], are
   }
 
   prove 0 <= report.haze.count <= minutes.size
-  prove report.standings.any(standing => standing.place is not none) == is_anyone_ranked
+  prove report.standings.any(standing => standing.is_ranked()) == is_anyone_ranked
   prove report.haze.count - split == found_without
   own = report.standings[Int(area)]
   prove is_among(area, thinly_ranked(report)) == thinly_ranked(report).has(own)
   prove is_among(area, missed_by_haze(report)) == missed_by_haze(report).has(own)
 }
 
-// The same for the caution about sensors that agreed on nothing, and for the count that it gives.
+// The same for the caution about disputes, and for the count that it gives.
 pub proof fn disputes_follow_the_readings(report: Report, minutes: [Minute], area: Neighborhood) {
   require report.is_about(minutes), report.has_disputes_of(minutes)
 
   spec is_ranked = minutes.size > 0 and 2 * split_minutes(minutes, area) >= minutes.size
   spec disputed = minutes.count(minute => {
-    minute.buildup(area) is not none and agrees_on_nothing(minute.readings[Int(area)])
+    minute.buildup(area) is not none and is_disputed(minute.readings[Int(area)])
   })
 
   claim report.disputed_minutes[Int(area)] == disputed

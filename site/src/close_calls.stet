@@ -34,7 +34,7 @@ fn runner_up(standings: [Standing], paid: [Standing]) -> Standing? {
     }
   }
 
-  others = standings.filter(standing => standing.place is not none and not paid.has(standing))
+  others = standings.filter(standing => standing.is_ranked() and not paid.has(standing))
   others.min_by(standing => standing.place else 0)
 }
 

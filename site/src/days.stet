@@ -35,6 +35,8 @@ fn rank_day(minutes: [Minute], run: Period, hours: Hours) -> Day {
   Day { period: run, standings: tally.standings() }
 }
 
+fn Day.is_ranked(self, area: Neighborhood) -> Bool { @standings[Int(area)].is_ranked() }
+
 pub table Outcome | label: Str {
   paid            | "Paid"
   unpaid          | "Not paid"
@@ -45,7 +47,7 @@ pub fn Day.outcome(self, area: Neighborhood, budget: Size) -> Outcome {
   claim (result == :paid) == is_paid_on(self, area, budget)
   claim (result == :unranked) == not is_ranked_on(self, area)
 
-  if @standings[Int(area)].place is none { return :unranked }
+  if not @is_ranked(area) { return :unranked }
   if paid_neighborhoods(@standings, budget).has(area) { :paid } else { :unpaid }
 }
 
@@ -58,7 +60,7 @@ pub fn score_of(area: Neighborhood, days: [Day], budget: Size) -> Score {
 
   Score {
     paid: days.count(one => one.outcome(area, budget) == :paid),
-    ranked: days.count(one => one.standings[Int(area)].place is not none),
+    ranked: days.count(one => one.is_ranked(area)),
   }
 }
 

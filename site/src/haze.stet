@@ -6,8 +6,8 @@ pub const neighborhood_quorum = 4
 
 // The level that every neighborhood reaches, bar one at most. It's none if too few have a level.
 //
-// One is let off because a neighborhood whose sensors disagree has a level of 0. If that could set
-// the haze, the whole city's smoke would be blamed on the others.
+// One is let off because a disputed neighborhood has a level of 0. If that could set the haze, the
+// whole city's smoke would be blamed on the others.
 pub fn city_haze(levels: [Smoke?]) -> Smoke? {
   claim (result is none) == (levels.count(level => level is not none) < 4)
 

@@ -1,5 +1,5 @@
 // One minute's readings across the district, and how each is peeled into its layers.
-import ./agreement { Smoke, agrees_on_nothing, is_far_above, is_spotless, reach, shared_level }
+import ./agreement { Smoke, is_disputed, is_far_above, is_spotless, reach, shared_level }
 import ./district { Neighborhood, Sensor, neighborhood_count, sensors_per_neighborhood }
 import ./haze { city_haze }
 
@@ -48,24 +48,24 @@ pub fn Minute.buildup(self, neighborhood: Neighborhood) -> Smoke? {
   max(0, level - (try @haze))
 }
 
-// Whether the minute is split for this neighborhood, and counts as 0 because its sensors agree on
-// nothing.
+// Whether the minute is split for this neighborhood, and counts as 0 because its readings are
+// disputed.
 pub fn Minute.is_disputed(self, neighborhood: Neighborhood) -> Bool {
   claim result
-    == (has_company(@readings, neighborhood) and agrees_on_nothing(@readings[Int(neighborhood)]))
+    == (has_company(@readings, neighborhood) and is_disputed(@readings[Int(neighborhood)]))
 
   row = Int(neighborhood)
   @haze is not none and @levels[row] == some(0) and not is_spotless(@readings[row])
 }
 
-// Whether the haze is 0 because two or more neighborhoods agree on nothing. If two others really
+// Whether the haze is 0 because two or more neighborhoods are disputed. If two others really
 // have a level of 0, it would have been 0 anyway.
 pub fn Minute.has_fallen_haze(self) -> Bool {
   // Any other haze of 0 has a neighborhood whose sensors really agree on 0.
   claim if @haze == some(0) and not result { @readings.any(row => is_spotless(row)) }
 
   @haze == some(0)
-    and @readings.count(row => agrees_on_nothing(row)) >= 2
+    and @readings.count(row => is_disputed(row)) >= 2
     and @readings.count(row => is_spotless(row)) < 2
 }
 
@@ -125,8 +125,8 @@ pub fn Minute.peel_smoke(self, smoke: Smoke, neighborhood: Neighborhood) -> Peel
   :split(split(smoke, shared, haze))
 }
 
-// Overlapping plumes can leave a neighborhood's sensors agreeing on nothing. The ranking then gives
-// it the benefit of the doubt, but smoke that every one of them saw is still no lone plume.
+// Overlapping plumes can leave a neighborhood's readings disputed. The ranking then gives it the
+// benefit of the doubt, but smoke that every one of them saw is still no lone plume.
 fn lowest(row: [Smoke?]) -> Smoke {
   claim every reading in row {
     if reading is some(smoke) { result <= smoke }
@@ -137,8 +137,8 @@ fn lowest(row: [Smoke?]) -> Smoke {
   row.filter_map(reading => reading).min() else 0
 }
 
-// What a plume stands on: the neighborhood's level, or its lowest reading if it agreed on nothing,
-// or the haze if that's higher.
+// What a plume stands on: the neighborhood's level, or its lowest reading if it's disputed, or the
+// haze if that's higher.
 spec fn Minute.background(self, neighborhood: Neighborhood) -> Int {
   level = @levels[Int(neighborhood)] else 0
   max(@haze else 0, if level > 0 { level } else { lowest(@readings[Int(neighborhood)]) })

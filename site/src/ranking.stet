@@ -67,9 +67,12 @@ pub fn place_among(own: Average, rivals: [Average], length: Int) -> Int? {
 pub data Standing { neighborhood: Neighborhood, buildup: Average, place: Int? }
   where (place else 1) >= 1
 
+// Claims test the place itself, so that they don't share a slip in this.
+pub fn Standing.is_ranked(self) -> Bool { @place is not none }
+
 // The average buildup, unless too little of the period was split to rank it.
 pub fn Standing.ranked_buildup(self) -> F64? {
-  if @place is none { none } else { @buildup.value() }
+  if @is_ranked() { @buildup.value() } else { none }
 }
 
 // A standing for each neighborhood, in the district's own order.

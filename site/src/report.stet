@@ -23,11 +23,11 @@ pub data Report {
   standings: List<Standing>,
   plain: List<PlainAverage>,
   haze: Average,
-  fallen_minutes: Int,    // How many had a haze that disagreement brought to 0.
+  fallen_minutes: Int,    // How many had a haze that disputes brought to 0.
   plumes: List<Average>,  // Each sensor's, over the minutes that were split.
   days: List<Day>,
 
-  // For each neighborhood, how many were split while its sensors agreed on nothing.
+  // For each neighborhood, how many were split while its readings were disputed.
   disputed_minutes: [Int; neighborhood_count],
 }
 
@@ -178,9 +178,7 @@ fn average_reading(minutes: [Minute], area: Neighborhood) -> Average {
   average
 }
 
-pub fn Report.is_ranked(self, area: Neighborhood) -> Bool {
-  @standings[Int(area)].place is not none
-}
+pub fn Report.is_ranked(self, area: Neighborhood) -> Bool { @standings[Int(area)].is_ranked() }
 
 // The Split figure. It's rounded down, so that 100% means every minute that counts.
 pub fn Report.percent_split(self, standing: Standing) -> Int? {

@@ -39,7 +39,7 @@ fn typical_hour(minutes: [Minute], period: Period, hours: Hours) -> TypicalHour 
   )
   figures = tally.standings().map(standing => {
     if tally.length == 0 { return Figure.blank }
-    if standing.place is none { Figure.unknown } else { Figure.adds(standing.buildup) }
+    if standing.is_ranked() { Figure.adds(standing.buildup) } else { Figure.unknown }
   })
 
   TypicalHour { hours, figures }

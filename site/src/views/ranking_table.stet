@@ -17,7 +17,8 @@ data Row {
 Row is fields.Fields
 
 fn rows_of(report: Report) -> List<Row> {
-  in_order = report.standings.sorted_by(standing => (standing.place is none, standing.place else 0))
+  in_order =
+    report.standings.sorted_by(standing => (not standing.is_ranked(), standing.place else 0))
   in_order.map(standing => Row {
     place: standing.place,
     name: standing.neighborhood.label,

@@ -88,7 +88,7 @@ fn without(name: Str) -> Text {
   "The haze was found without {name} for over a tenth of the period, so the figures may be too low."
 }
 
-fn disagreed(name: Str, share: Str) -> Text {
+fn disputed(name: Str, share: Str) -> Text {
   "{name}'s sensors agreed on nothing in {share} minutes. "
     + "Such minutes count as 0, so its figure may be too low."
 }
@@ -143,7 +143,7 @@ test "a haze that fell to 0 is doubted in one minute of nine, and not in one of 
       + "Such minutes count as 0, so their figures may be too low.",
     "The haze fell to 0 in 1 of 9 minutes, when sensors disagreed, so the figures may be too high.",
   ]
-  expect cautions_on(open_page("/?rank=72481-72491")) == [disagreed("Salkhit", "3 of 10")]
+  expect cautions_on(open_page("/?rank=72481-72491")) == [disputed("Salkhit", "3 of 10")]
 }
 
 test "a neighborhood that loses its money while its sensors agree on nothing is named" {
@@ -153,7 +153,7 @@ test "a neighborhood that loses its money while its sensors agree on nothing is 
   expect table_rows(tab)[3].starts_with("4 Zakh 45.5 100% ")
 
   // Bulag's 26 minutes are too few.
-  expect cautions_on(tab) == [disagreed("Zakh", "223 of 1,440")]
+  expect cautions_on(tab) == [disputed("Zakh", "223 of 1,440")]
 }
 
 test "one remark names all whose sensors often agreed on nothing, with the most minutes first" {
@@ -170,7 +170,7 @@ test "one remark names all whose sensors often agreed on nothing, with the most 
 test "agreeing on nothing in 6 minutes of 60 needs no caution, and in 7 does" {
   set_time_limit(2m)
   expect cautions_on(open_page("/?rank=42300-42360")).is_empty()
-  expect cautions_on(open_page("/?rank=42840-42900")) == [disagreed("Zakh", "7 of 60")]
+  expect cautions_on(open_page("/?rank=42840-42900")) == [disputed("Zakh", "7 of 60")]
 }
 
 test "the whole winter has no caution about agreeing on nothing, in any of the preset hours" {
@@ -188,7 +188,7 @@ test "the minutes of agreeing on nothing are a share of those that count" {
   expect not text_of(tab, ".remark").contains("agreed on nothing")
   tab.click("Evenings 18–24")
   expect cautions_on(tab)
-    == ["It's a close call between Khonkhor and Zakh.", disagreed("Zakh", "55 of 360")]
+    == ["It's a close call between Khonkhor and Zakh.", disputed("Zakh", "55 of 360")]
 }
 
 test "the minutes of agreeing on nothing include those that your stove causes" {
@@ -198,7 +198,7 @@ test "the minutes of agreeing on nothing include those that your stove causes" {
   count = stoked.count(minute => minute.levels[3] == some(0))
   tab.click("Lane of Zakh 1")
   tab.click("Light a stove beside it")
-  expect count > 6 and cautions_on(tab).has(disagreed("Zakh", "{count} of 60"))
+  expect count > 6 and cautions_on(tab).has(disputed("Zakh", "{count} of 60"))
   tab.click("Put it out")
   expect cautions_on(tab).is_empty()
 }
