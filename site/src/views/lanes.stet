@@ -11,11 +11,11 @@ import ../state/readings
 import ../state/selection
 import ../state/timeline
 import ../totals { Parts }
+import ./card { Card }
 import ./close_up { CloseUp }
 import ./handles { Handles }
 import ./plot { Plot }
 import ./ranking_table { Place }
-import ./readout { Readout }
 import ./surface { Surface }
 
 pub view Lanes() {
@@ -71,7 +71,7 @@ view Lane(sensor: Sensor, means: List<Parts>, ceiling: Int) {
       />
     }
     if @is_pointed_at and pointing.column is some(column) and pointing.across is some(across) {
-      <Readout sensor={sensor} column={column} across={across}/>
+      <Card sensor={sensor} column={column} across={across}/>
     }
   </div>
 }

@@ -12,7 +12,7 @@ import ../totals { Totals }
 
 // It stands off the pointer by a corner, so that a narrow or a low window can slide it along an
 // edge without covering what's pointed at.
-pub view Readout(sensor: Sensor, column: Period, across: F64) {
+pub view Card(sensor: Sensor, column: Period, across: F64) {
   live placement = floating.Placement {
     side: :top,
     align: if across > 0.5 { :end } else { :start },
@@ -22,7 +22,7 @@ pub view Readout(sensor: Sensor, column: Period, across: F64) {
   }
 
   <floating.Panel
-    id="readout"
+    id="card"
     anchor={:point(pointing.in_window.0, pointing.in_window.1)}
     placement={@placement}
   >
@@ -31,7 +31,7 @@ pub view Readout(sensor: Sensor, column: Period, across: F64) {
 }
 
 view Lines(sensor: Sensor, column: Period) {
-  <div class="readout">
+  <div class="lines">
     <p><b>{sensor.label()}</b> " {column.text()}"</p>
     match card_for(readings.scene.winter, sensor, column) {
       :not_yet => <p>"The reading hasn't come yet."</p>

@@ -1,8 +1,8 @@
-:global(#readout) {
+:global(#card) {
   pointer-events: none;
 }
 
-.readout {
+.lines {
   display: grid;
   gap: 0.15rem;
   width: 14.5rem;

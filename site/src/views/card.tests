@@ -11,7 +11,7 @@ test "the card adds a reading up, or says why it can't" {
   (tab, minutes) = (open_page(), invented())
   tops = expected_tops(minutes, all_sensors[16], period_near(20 * day, day))
   point_at_column(tab, 16, 20, 90)
-  expect tab.texts(css(".readout p")) == [
+  expect tab.texts(css("#card p")) == [
     "Zakh 2 21 Dec",
     "Citywide haze {tops[0]}",
     "Neighborhood buildup {tops[1] - tops[0]}",
@@ -22,14 +22,14 @@ test "the card adds a reading up, or says why it can't" {
   // Part of 15 January wasn't split, so its average has a fourth part.
   mixed = expected_tops(minutes, all_sensors[16], period_near(45 * day, day))
   point_at_column(tab, 16, 45, 90)
-  expect tab.texts(css(".readout p"))[4..]
+  expect tab.texts(css("#card p"))[4..]
     == ["Not split {mixed[3] - mixed[2]}", "Average reading {mixed[3]}"]
 
   go(tab, "Evening")
   minute = minutes[45 * day + 20 * hour]
   :split(layers) = minute.peel(all_sensors[11]) else panic("the hollow is reporting")
   point_at_column(tab, 11, 120, 360)
-  expect tab.texts(css(".readout p")) == [
+  expect tab.texts(css("#card p")) == [
     "Khonkhor 2 15 Jan, 20:00",
     "Citywide haze {layers.haze}",
     "Neighborhood buildup {layers.buildup}",
@@ -39,23 +39,23 @@ test "the card adds a reading up, or says why it can't" {
 
   // The market's power is out that evening.
   point_at_column(tab, 15, 120, 360)
-  expect text_of(tab, ".readout") == "Zakh 1 15 Jan, 20:00 This sensor wasn't reporting."
+  expect text_of(tab, "#card") == "Zakh 1 15 Jan, 20:00 This sensor wasn't reporting."
   point_at_column(tab, 16, 120, 360)
-  expect tab.texts(css(".readout p")) == [
+  expect tab.texts(css("#card p")) == [
     "Zakh 2 15 Jan, 20:00",
     "Reading {minute.readings[3][1] else -1}",
     "Not split: only 2 of the 5 sensors here reported, and it takes 3.",
   ]
 
   tab.hover("Winter")
-  expect tab.count(css(".readout")) == 0
+  expect tab.count(css("#card")) == 0
 }
 
 test "the three layers are unknown in a column where nothing was split" {
   set_time_limit(2m)
   tab = open_page("/?view=64800-66240")
   point_at_column(tab, 16, 216, 288)
-  expect tab.texts(css(".readout p")) == [
+  expect tab.texts(css("#card p")) == [
     "Zakh 2 15 Jan, 18:00 – 18:05",
     "Citywide haze unknown",
     "Neighborhood buildup unknown",
@@ -65,11 +65,11 @@ test "the three layers are unknown in a column where nothing was split" {
   ]
 
   point_at_column(tab, 15, 216, 288)
-  expect text_of(tab, ".readout") == "Zakh 1 15 Jan, 18:00 – 18:05 This sensor wasn't reporting."
+  expect text_of(tab, "#card") == "Zakh 1 15 Jan, 18:00 – 18:05 This sensor wasn't reporting."
 }
 
 fn is_card_inside(tab: BrowserTab, width: Int, height: Int) -> Bool {
-  box = tab.bounding_box(css(".readout"))
+  box = tab.bounding_box(css("#card .lines"))
   0.0 <= box.x <= F64(width) - box.width and 0.0 <= box.y <= F64(height) - box.height
 }
 
@@ -78,8 +78,8 @@ test "the busiest stove's card is inside the window, with no scrolling" {
   tab = open_page()
   go(tab, "The busiest stove")
   tab.point_at(css("html"), 406.0, 760.0)
-  expect tab.bounding_box(css(".page")).y == 0.0 and tab.has_text(css(".readout"), "20:17")
-  expect tab.texts(css(".readout b")) == ["Zakh 2", "71", "11", "83", "165"]
+  expect tab.bounding_box(css(".page")).y == 0.0 and tab.has_text(css("#card"), "20:17")
+  expect tab.texts(css("#card b")) == ["Zakh 2", "71", "11", "83", "165"]
   expect is_card_inside(tab, 1280, 800)
 }
 
@@ -87,7 +87,7 @@ test "the card is inside the window on the lowest lane, the highest and a narrow
   set_time_limit(2m)
   tab = open_page("/?view=60480-60840")
   point_at_column(tab, 21, 100, 360)
-  expect text_of(tab, ".readout").starts_with("Guur 2 12 Jan, 01:40")
+  expect text_of(tab, "#card").starts_with("Guur 2 12 Jan, 01:40")
   expect tab.bounding_box(css(".page")).y == 0.0 and is_card_inside(tab, 1280, 800)
 
   tab.scroll_by(css("#lane-10"), 0.0, 400.0)
@@ -98,7 +98,7 @@ test "the card is inside the window on the lowest lane, the highest and a narrow
 
   tab.resize(390, 800)
   point_at_column(tab, 3, 175, 360)
-  expect text_of(tab, ".readout").starts_with("Salkhit 4 12 Jan, 02:55")
+  expect text_of(tab, "#card").starts_with("Salkhit 4 12 Jan, 02:55")
   expect is_card_inside(tab, 390, 800)
 }
 
@@ -128,7 +128,7 @@ test "in any window, however it's scrolled, the card is inside it and beside the
         x = lanes[0].x + across * lanes[0].width
         tab.point_at(css("html"), x, y - page.y)
         expect tab.bounding_box(css("html")).y == page.y and is_card_inside(tab, width, height)
-        expect 0.0 < distance(tab.bounding_box(css(".readout")), x, y) <= 24.0
+        expect 0.0 < distance(tab.bounding_box(css("#card .lines")), x, y) <= 24.0
       }
     }
   }
@@ -138,7 +138,7 @@ const not_measured = "Not measured: it's on a line across a short gap."
 
 fn card_at(tab: BrowserTab, lane: Int, column: Int, count: Int) -> List<Text> {
   point_at_column(tab, lane, column, count)
-  tab.texts(css(".readout p"))
+  tab.texts(css("#card p"))
 }
 
 fn card(title: Str, sum: Str, haze: Int, buildup: Int, plume: Int) -> List<Text> {
@@ -228,12 +228,12 @@ test "until its column has been invented, the card says that the reading hasn't 
   expect card_at(tab, 2, 106, 360) == waiting
   expect text_of(tab, "#headline") == "Inventing the winter…"
   wait(1s)
-  expect tab.texts(css(".readout p")).has("Reading 139")
+  expect tab.texts(css("#card p")).has("Reading 139")
 
   tab.press_in("Invent another winter", "enter")
   expect card_at(tab, 2, 106, 360) == waiting
   wait(1s)
-  expect tab.texts(css(".readout p")).has("Reading 61")
+  expect tab.texts(css("#card p")).has("Reading 61")
 }
 
 test "a card that grows as its reading comes stays inside the window" {
@@ -242,9 +242,9 @@ test "a card that grows as its reading comes stays inside the window" {
   tab.press_in("Invent another winter", "enter")
   tab.scroll_by(css("#lane-10"), 0.0, 400.0)
   tab.point_at(css("html"), 400.0, 90.0 - tab.bounding_box(css("html")).y)
-  expect tab.has_text(css(".readout"), "hasn't come yet") and is_card_inside(tab, 1280, 800)
+  expect tab.has_text(css("#card"), "hasn't come yet") and is_card_inside(tab, 1280, 800)
   wait(4s)
-  expect tab.has_text(css(".readout"), "Stove plumes") and is_card_inside(tab, 1280, 800)
+  expect tab.has_text(css("#card"), "Stove plumes") and is_card_inside(tab, 1280, 800)
 }
 
 test "a reading in a blackout is blamed on the district and not on its neighbors" {
