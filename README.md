@@ -213,14 +213,14 @@ are close to the neighbors', and [those can raise a rank and win money](#where-t
   (`no_close_call_is_hidden`).
 - **Two cautions name exactly the neighborhoods that [they should](#when-the-page-cautions):** those
   ranked on less than nine tenths of the period, and those that the haze was found without
-  (`cautions_follow_the_readings`).
+  (`thin_ranks_follow_the_readings`, `haze_cautions_follow_the_readings`).
 - **The caution about agreeing on nothing names exactly the ranked neighborhoods whose sensors did so
   in over a tenth of the counted minutes,** and each one's count is right. Only a minute that was split
   for it adds to that (`disputes_follow_the_readings`, `is_disputed`). So a ranked one is always
   named if, in over a tenth of the counted minutes, it's charged nothing while all its reporting
   sensors read above the haze.
 - **The caution that the haze fell to 0 is raised exactly when someone is ranked and over a tenth of
-  the minutes were flagged** (`cautions_follow_the_readings`). A minute with a haze of 0 is always
+  the minutes were flagged** (`haze_cautions_follow_the_readings`). A minute with a haze of 0 is always
   flagged if no neighborhood's sensors really agree on 0 (`Minute.has_fallen_haze`). Whether any other
   minute is flagged is only tested.
 - **The neighborhoods that are unknown in the picture are just the unranked ones,** and the haze is

@@ -72,20 +72,18 @@ fn deserves(standing: Standing, places: Int) -> Bool {
 }
 
 pub fn headline(standings: [Standing], budget: Size) -> Text {
-  paid = paid_standings(standings, budget)
-  if not paid.is_empty() { return "Insulate {names(paid)}." }
+  paid = paid_neighborhoods(standings, budget)
+  if not paid.is_empty() { return "Insulate {listed(paid)}." }
   if not standings.any(standing => standing.is_ranked()) { return "Nobody can be ranked." }
   if tied(standings, budget).is_empty() { "No neighborhood stands out." } else { "It's a tie." }
 }
 
 // Those that are in a place that's paid for, but share it with more than the money covers.
-pub fn tied(standings: [Standing], budget: Size) -> List<Standing> {
+pub fn tied(standings: [Standing], budget: Size) -> List<Neighborhood> {
   paid = paid_standings(standings, budget)
-  standings.filter(standing => deserves(standing, budget) and not paid.has(standing))
-}
-
-pub fn names(standings: [Standing]) -> Text {
-  listed(standings.map(standing => standing.neighborhood))
+  standings
+    .filter(standing => deserves(standing, budget) and not paid.has(standing))
+    .map(standing => standing.neighborhood)
 }
 
 // A list such as "Denj, Guur and Zakh".

@@ -1,10 +1,10 @@
 import ./agreement { Smoke }
-import ./cautions { cautions }
+import ./caution_words { worded_cautions }
 import ./examples { even, report_of }
 
 fn advice(levels: [Smoke?; 6], budget: Size) -> Text {
   report = report_of([even(levels)])
-  ([headline(report.standings, budget)] + cautions(report, budget)).join(" ")
+  ([headline(report.standings, budget)] + worded_cautions(report, budget)).join(" ")
 }
 
 expect advice([100, 200, 400, 100, 300, 150], 1) == "Insulate Khonkhor."

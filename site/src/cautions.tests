@@ -1,13 +1,15 @@
 import ./agreement { Smoke }
 import ./calendar { period_near }
+import ./caution_words { worded_cautions }
 import ./days { Day }
 import ./district { Neighborhood }
 import ./examples { Air, Episode, Short, Spells, even, has_haze, report_of }
+import ./minute { Minute }
 import ./ranking { rank }
 
 // The caution that has these words, or nothing. There's never more than one of a kind.
 fn caution_with(words: Str, report: Report, budget: Size = 2) -> Text {
-  found = cautions(report, budget).filter(caution => caution.contains(words))
+  found = worded_cautions(report, budget).filter(caution => caution.contains(words))
   expect found.size <= 1
   found.join("")
 }
@@ -98,7 +100,7 @@ test "minutes without a neighborhood are counted for each one, and not together"
     ([:dark, :calm, :calm, :calm, :calm, :calm], 1),
     ([:calm, :dark, :calm, :calm, :calm, :calm], 1),
   ]
-  expect cautions(report_of(Episode { spells, lull: 8 }.minutes()), 2).is_empty()
+  expect worded_cautions(report_of(Episode { spells, lull: 8 }.minutes()), 2).is_empty()
   expect caution_with("found without", report_of(Episode { spells, lull: 7 }.minutes()))
     == "The haze was found without each of Salkhit and Denj for over a tenth of the period, so the figures may be too low."
 }
@@ -117,14 +119,14 @@ test "it takes two that agree on nothing, and a haze that wouldn't have been 0 a
 
 test "the haze isn't doubted if nobody is ranked" {
   spells: Spells = [([:scattered, :scattered, :dark, :calm, :calm, :calm], 1), ([Air.dark; 6], 2)]
-  expect cautions(report_of(Episode { spells, lull: 0 }.minutes()), 2)
+  expect worded_cautions(report_of(Episode { spells, lull: 0 }.minutes()), 2)
     == ["Too few sensors were reporting for most of this period."]
 }
 
 // In floating point, 4.1 - 1.1 is a little under 3.
 test "a gap of exactly 3 isn't a close call" {
   minutes = [even([100, 100, 141, 111, 100, 100])] + List.filled(9, even([100; 6]))
-  expect cautions(report_of(minutes), 1).is_empty()
+  expect worded_cautions(report_of(minutes), 1).is_empty()
 }
 
 type Little = Int where 0 <= it <= 12

@@ -1,25 +1,26 @@
 // Finds whether the money only just went where it did.
 import ./advice { paid_standings }
+import ./district { Neighborhood }
 import ./minute { Minute }
 import ./ranking { Average, Standing, average_buildups, rank, smokier_comes_first }
 
 const close_margin = 3  // In µg/m³.
 
 // The last that's paid and the runner-up, if a sensor's error could have swapped them.
-pub fn close_call(standings: [Standing], budget: Size) -> List<Standing>? {
+pub fn close_call(standings: [Standing], budget: Size) -> List<Neighborhood> {
   spec all_paid = paid_standings(standings, budget)
   claim if all_paid.last() is some(one)
       and runner_up(standings, all_paid) is some(other)
       and is_close(one.buildup, other.buildup) {
-    result is some(pair) and pair == [one, other]
+    result == [one.neighborhood, other.neighborhood]
   } else {
-    result is none
+    result.is_empty()
   }
 
   paid = paid_standings(standings, budget)
-  (last, next) = (try paid.last(), try runner_up(standings, paid))
-  if not last.buildup.leads_by_under(close_margin, next.buildup) { return none }
-  [last, next]
+  (some(last), some(next)) = (paid.last(), runner_up(standings, paid)) else return []
+  if not last.buildup.leads_by_under(close_margin, next.buildup) { return [] }
+  [last.neighborhood, next.neighborhood]
 }
 
 // The first in the table that's ranked and isn't paid.
@@ -51,7 +52,7 @@ pub proof fn no_close_call_is_hidden(
     not paid_standings(standings, budget).has(other)
   require standings.has(other), other.place is not none
 
-  claim if is_close(one.buildup, other.buildup) { close_call(standings, budget) is not none }
+  claim if is_close(one.buildup, other.buildup) { not close_call(standings, budget).is_empty() }
 
   // The last one paid and the runner-up lie between these two, so their gap is no wider.
   (paid, averages) = (paid_standings(standings, budget), average_buildups(minutes))

@@ -23,26 +23,22 @@ pub data Report {
   standings: List<Standing>,
   plain: List<PlainAverage>,
   haze: Average,
-  fallen_minutes: Int,    // How many had a haze that disputes brought to 0.
-  plumes: List<Average>,  // Each sensor's, over the minutes that were split.
+  fallen_minutes: Int,                          // How many had a haze that disputes brought to 0.
+  disputed_minutes: [Int; neighborhood_count],  // How many were split but disputed, for each.
+  plumes: List<Average>,                        // Each sensor's, over the minutes that were split.
   days: List<Day>,
-
-  // For each neighborhood, how many were split while its readings were disputed.
-  disputed_minutes: [Int; neighborhood_count],
-}
+} where standings.size == neighborhood_count
 
 // Whether the report's ranking and its counts are those of these minutes.
 pub spec fn Report.is_about(self, minutes: [Minute]) -> Bool {
-  @counted_minutes == minutes.size
+  minutes.size <= Size.max_items()
+    and @counted_minutes == minutes.size
     and @standings == rank(minutes)
     and @haze.count == minutes.count(minute => minute.haze is not none)
     and @fallen_minutes == minutes.count(minute => minute.has_fallen_haze())
-}
-
-pub spec fn Report.has_disputes_of(self, minutes: [Minute]) -> Bool {
-  every row, count in @disputed_minutes {
-    count == minutes.count(minute => minute.is_disputed(Neighborhood.all[row]))
-  }
+    and every row, count in @disputed_minutes {
+      count == minutes.count(minute => minute.is_disputed(Neighborhood.all[row]))
+    }
 }
 
 // It's none until the whole period has been invented.
@@ -60,7 +56,6 @@ pub fn report_on(winter: Winter, period: Period, hours: Hours) -> Report? {
     }
   }
 
-  claim if result is some(report) { report.has_disputes_of(counted) }
   claim if result is some(report) { has_plain_places(report.plain) }
   claim if result is some(report) {
     are_days_of(report.days, winter.minutes, hours.whole_runs(period))
@@ -95,9 +90,9 @@ pub fn report_on(winter: Winter, period: Period, hours: Hours) -> Report? {
     plain: with_places(readings),
     haze: tally.haze,
     fallen_minutes: tally.fallen_minutes,
+    disputed_minutes: tally.disputed_minutes,
     plumes: totals.map(average_plume),
     days: rank_days(winter.minutes, period, hours),
-    disputed_minutes: tally.disputed_minutes,
   }
 }
 
@@ -180,9 +175,15 @@ fn average_reading(minutes: [Minute], area: Neighborhood) -> Average {
 
 pub fn Report.is_ranked(self, area: Neighborhood) -> Bool { @standings[Int(area)].is_ranked() }
 
+pub fn Report.unranked(self) -> List<Neighborhood> {
+  Neighborhood.all.filter(area => not @is_ranked(area))
+}
+
+pub fn Report.split_minutes(self, area: Neighborhood) -> Int { @standings[Int(area)].buildup.count }
+
 // The Split figure. It's rounded down, so that 100% means every minute that counts.
-pub fn Report.percent_split(self, standing: Standing) -> Int? {
-  if @counted_minutes == 0 { none } else { 100 * standing.buildup.count / @counted_minutes }
+pub fn Report.percent_split(self, area: Neighborhood) -> Int? {
+  if @counted_minutes == 0 { none } else { 100 * @split_minutes(area) / @counted_minutes }
 }
 
 // Those that a plain average would have paid for, and the ranking doesn't. One that can't be ranked

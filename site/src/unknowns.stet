@@ -18,7 +18,7 @@ pub fn unknowns_in(report: Report?) -> Unknowns {
     else return Unknowns { is_haze_unknown: true, buildups: Neighborhood.all, plumes: [] }
   Unknowns {
     is_haze_unknown: known.haze.count == 0,
-    buildups: Neighborhood.all.filter(area => not known.is_ranked(area)),
+    buildups: known.unranked(),
     plumes: all_sensors.filter(sensor => {
       known.is_ranked(sensor.neighborhood) and known.plumes[sensor.index()].count == 0
     }),

@@ -25,7 +25,7 @@ fn rows_of(report: Report) -> List<Row> {
     neighborhood: standing.neighborhood,
     adds: standing.ranked_buildup(),
     plain_place: report.plain[Int(standing.neighborhood)].place,
-    percent_split: report.percent_split(standing),
+    percent_split: report.percent_split(standing.neighborhood),
   })
 }
 

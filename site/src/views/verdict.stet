@@ -1,7 +1,7 @@
 // The answer for the period: where the money should go, and the ranking behind that.
 import ../advice { headline, listed }
 import ../calendar { length_text }
-import ../cautions { cautions }
+import ../caution_words { worded_cautions }
 import ../hours { all_day }
 import ../link { largest_budget }
 import ../report { Report }
@@ -78,7 +78,7 @@ view Budget() {
 view Remarks(report: Report) {
   live blamed = report.wrongly_blamed(findings.budget)
 
-  for caution in cautions(report, findings.budget) {
+  for caution in worded_cautions(report, findings.budget) {
     <p class="remark unsplit">{caution}</p>
   }
   if not @blamed.is_empty() {
