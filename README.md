@@ -174,7 +174,7 @@ are close to the neighbors', and [those can raise a rank and win money](#where-t
 #### The lanes and the card
 
 - **A column that has real readings is their average,** layer by layer (`Winter.totals`,
-  `Winter.pooled`, `Columns.means`). That stays true while the winter is invented, and as stoves are
+  `Winter.pooled`, `Grid.means`). That stays true while the winter is invented, and as stoves are
   lit and put out.
 - **The whole-number averages add up too,** with "Not split" as a fourth part. Rounding moves each by
   less than 1 µg/m³, so an empty layer stays empty (`Totals.mean_parts`). A reading that wasn't split
@@ -182,11 +182,11 @@ are close to the neighbors', and [those can raise a rank and win money](#where-t
 - **The card only says that a sensor wasn't reporting if it read nothing in the whole column.** It says
   that the reading hasn't come yet exactly when some of the column has yet to be invented (`card_for`).
 - **A column has estimates exactly when it lies in a gap of 120 minutes or fewer** with a reading at
-  each end (`bridge_over`, `Columns.estimates`). So no estimate takes the place of a real reading
+  each end (`bridge_over`, `Grid.estimates`). So no estimate takes the place of a real reading
   (`estimated_totals`).
 - **An estimate is the whole number nearest to the line, and lies between the two readings that it
   joins** (`Bridge.estimate`). An estimated column is the average of its estimates, and lies between
-  them too (`estimated_totals`, `Columns.estimates`).
+  them too (`estimated_totals`, `Grid.estimates`).
 - **An estimate's layers add up to it,** and end where a reading's would against that minute's real
   level and haze. It's split exactly when enough real sensors were reporting (`Bridge.peel`,
   `Minute.peel_smoke`).

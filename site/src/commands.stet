@@ -1,6 +1,6 @@
 // What the keyboard can do. The same list feeds the keys and the help.
 import widgets/shortcuts { Command }
-import ./chart { Layer }
+import ./layer { Layer }
 import ./state/opened
 import ./state/peeling
 import ./state/selection

@@ -2,9 +2,9 @@
 import test_tabs { BrowserTab, css, open_tab, wait }
 import ./agreement { Smoke }
 import ./calendar { Period, winter_days }
-import ./chart { Layer }
 import ./district { Neighborhood, Sensor }
 import ./invent/inventor { Inventor }
+import ./layer { Layer }
 import ./minute { Minute }
 
 // Opens the page, and waits until it has invented its winter.

@@ -1,5 +1,5 @@
 // The layers that have been peeled off the lanes.
-import ../chart { Layer }
+import ../layer { Layer }
 
 var peeled = Set<Layer>()
 

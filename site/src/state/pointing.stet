@@ -1,5 +1,5 @@
 // Where the mouse is on the lanes.
-import ../chart { Columns }
+import ../grid { Grid }
 import ../district { Sensor }
 import ../viewport { minute_at }
 import ./timeline
@@ -12,7 +12,7 @@ pub var across: F64? = none
 // The same place in the window's pixels, for the card.
 pub var in_window = (0.0, 0.0)
 
-pub live column = @across.map(at => Columns(timeline.drawn).around(minute_at(timeline.drawn, at)))
+pub live column = @across.map(at => Grid(timeline.drawn).around(minute_at(timeline.drawn, at)))
 
 pub fn enter(lane: Sensor?) { @sensor = lane }
 

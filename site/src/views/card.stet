@@ -3,8 +3,8 @@ import widgets/floating
 import ../agreement { count_reporting }
 import ../calendar { Period }
 import ../card { card_for }
-import ../chart { Layer }
 import ../district { Sensor }
+import ../layer { Layer }
 import ../minute { Minute }
 import ../state/pointing
 import ../state/readings

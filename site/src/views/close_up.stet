@@ -1,9 +1,10 @@
 // One lane taken apart: the whole reading, and under it each layer by itself.
 import icons { Icon }
-import ../chart { Layer, round_ceiling, stack_height }
 import ../district { Sensor }
 import ../hours { all_day }
+import ../layer { Layer, stack_height }
 import ../minute { Shortage }
+import ../scale { round_ceiling }
 import ../state/findings
 import ../state/opened
 import ../state/readings

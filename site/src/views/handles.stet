@@ -1,19 +1,20 @@
 // Two handles above the lanes for the ends of the ranked period, which the keyboard can move too.
 import widgets/range_slider { Range }
-import ../chart { Columns }
+import ../grid { Grid }
+import ../handle_moves { move_end, move_start }
 import ../state/findings
 import ../state/selection
 import ../state/timeline
 
 pub view Handles() {
   var range = Range { low: 0, high: 0 }
-  live columns = Columns(timeline.in_view)
-  live end = @columns.start + @columns.count * @columns.width
+  live grid = Grid(timeline.in_view)
+  live end = @grid.start + @grid.count * @grid.width
 
   // The handles can only stand between the columns in view, and the period's ends may be elsewhere.
   live resting = Range {
-    low: @columns.around(findings.period.start).start.clamp(@columns.start, @end),
-    high: @columns.around(findings.period.end - 1).end.clamp(@columns.start, @end),
+    low: @grid.around(findings.period.start).start.clamp(@grid.start, @end),
+    high: @grid.around(findings.period.end - 1).end.clamp(@grid.start, @end),
   }
 
   task follow_the_period {
@@ -25,8 +26,8 @@ pub view Handles() {
   // So an end only changes if its own handle has moved.
   fn select() {
     var period = findings.period
-    if @range.low != @resting.low { period = @columns.move_start(period, @range.low) }
-    if @range.high != @resting.high { period = @columns.move_end(period, @range.high) }
+    if @range.low != @resting.low { period = move_start(@grid, period, @range.low) }
+    if @range.high != @resting.high { period = move_end(@grid, period, @range.high) }
     selection.set(period)
     @range = @resting
   }
@@ -36,9 +37,9 @@ pub view Handles() {
       aria-label="Period to rank"
       low_label="Start of the period"
       high_label="End of the period"
-      min={@columns.start}
+      min={@grid.start}
       max={@end}
-      step={@columns.width}
+      step={@grid.width}
       value={edit @range}
     />
   </div>

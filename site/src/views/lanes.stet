@@ -1,8 +1,9 @@
 // The thirty lanes, in their neighborhoods, under a time axis.
 import ../axis { percent_across, ticks }
 import ../calendar { Period, length_text }
-import ../chart { Columns, lane_ceiling }
 import ../district { Neighborhood, Sensor, all_sensors }
+import ../grid { Grid }
+import ../scale { lane_ceiling }
 import ../state/findings
 import ../state/opened
 import ../state/peeling
@@ -20,7 +21,7 @@ import ./surface { Surface }
 
 pub view Lanes() {
   live shown = timeline.drawn
-  live means = all_sensors.map(sensor => Columns(@shown).means(readings.scene.winter, sensor))
+  live means = all_sensors.map(sensor => Grid(@shown).means(readings.scene.winter, sensor))
   live ceiling = lane_ceiling(@means, peeling.shown)
 
   <div class="ruler">
@@ -40,7 +41,7 @@ pub view Lanes() {
 }
 
 view Lane(sensor: Sensor, means: List<Parts>, ceiling: Int) {
-  live estimates = Columns(timeline.drawn).estimates(readings.scene.winter, sensor)
+  live estimates = Grid(timeline.drawn).estimates(readings.scene.winter, sensor)
   live is_open = opened.sensor == some(sensor)
   live is_pointed_at = pointing.sensor == some(sensor) and not selection.is_sweeping
 
@@ -87,7 +88,7 @@ view Heading(neighborhood: Neighborhood) {
 }
 
 view Axis(shown: Period, ceiling: Int) {
-  live column = length_text(Columns(shown).width)
+  live column = length_text(Grid(shown).width)
 
   <div class="scales">
     <p id="scale">"Lanes: 0–{ceiling} µg/m³" <br/> <span>" Steps: {@column}"</span></p>

@@ -1,10 +1,10 @@
 import test_tabs { css, wait }
 import ../calendar { day, period_near }
-import ../chart { Layer }
-import ../stove { with_stove }
+import ../layer { Layer }
 import ../reading_back {
   estimated_tops, expected_tops, invented, lane_top, number, open_page, text_of,
 }
+import ../stove { with_stove }
 
 with test_tabs
 

@@ -1,5 +1,5 @@
 // The key to the colors, whose entries peel their layers off the lanes and put them back.
-import ../chart { Layer }
+import ../layer { Layer }
 import ../state/peeling
 
 pub view Legend() {

@@ -1,8 +1,9 @@
 // The whole winter in one strip, with a window on the part that's in view.
 import ../axis { percent_across }
 import ../calendar { day, period_near, whole_winter, winter_days }
-import ../chart { Layer, lane_ceiling }
 import ../district { all_sensors }
+import ../layer { Layer }
+import ../scale { lane_ceiling }
 import ../state/readings
 import ../state/timeline
 import ../totals { Parts }

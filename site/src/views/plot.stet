@@ -1,6 +1,8 @@
 // Draws layers of smoke over time, stretched to fill the element that it's in.
 import ../calendar { Period }
-import ../chart { Columns, Layer, stack_height }
+import ../grid { Grid }
+import ../layer { Layer, stack_height }
+import ../paths { outline, underline }
 import ../totals { Parts }
 
 // The estimates have a drawing of their own, which lies over the gaps and is striped and
@@ -23,7 +25,7 @@ pub view Plot(
         preserveAspectRatio="none"
         aria-hidden="true"
       >
-        <path d={Columns(shown).underline(estimates)}/>
+        <path d={underline(Grid(shown), estimates)}/>
       </svg>
     }
   </div>
@@ -31,7 +33,7 @@ pub view Plot(
 
 // Each layer is drawn from the ground up, behind those that it sits on.
 view Stack(kind: Literal, means: List<Parts>, layers: List<Layer>, shown: Period, ceiling: Int) {
-  live columns = Columns(shown)
+  live grid = Grid(shown)
 
   <svg
     class={kind}
@@ -41,10 +43,7 @@ view Stack(kind: Literal, means: List<Parts>, layers: List<Layer>, shown: Period
   >
     for layer in layers.reversed() {
       stack = layers.filter(other => Int(other) <= Int(layer))
-      <path
-        class={layer.name}
-        d={@columns.outline(means.map(parts => stack_height(parts, stack)))}
-      />
+      <path class={layer.name} d={outline(@grid, means.map(parts => stack_height(parts, stack)))}/>
     }
   </svg>
 }

@@ -2,7 +2,7 @@
 import extra/gestures
 import ../axis { percent_across }
 import ../calendar { Period, hour }
-import ../chart { Columns }
+import ../grid { Grid }
 import ../district { Sensor }
 import ../state/findings
 import ../state/opened
@@ -71,7 +71,7 @@ pub view Surface(children: view()) {
 pub fn is_plain_press(event: PointerEvent) -> Bool { event.button == 0 and not event.ctrl }
 
 fn column_under(event: PointerEvent) -> Period {
-  Columns(timeline.drawn).around(minute_at(timeline.drawn, event.x / event.width))
+  Grid(timeline.drawn).around(minute_at(timeline.drawn, event.x / event.width))
 }
 
 fn turn_wheel(event: PointerEvent) {
@@ -97,7 +97,7 @@ view Shade(selected: Period, shown: Period) {
 
 // Dims the hours that aren't being ranked, unless a step is so long that it would mix the two.
 view OtherHours(shown: Period) {
-  if Columns(shown).width <= hour and findings.hours.others() is some(others) {
+  if Grid(shown).width <= hour and findings.hours.others() is some(others) {
     for run in others.runs(shown) key run.start {
       (left, right) = (percent_across(shown, run.start), percent_across(shown, run.end))
       <div class="shade other-hours" style.left="{left}%" style.width="{right - left}%"></div>

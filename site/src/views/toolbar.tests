@@ -1,7 +1,7 @@
 import test_tabs { css, wait }
 import ../calendar { day, hour, period_near }
-import ../chart { Layer }
 import ../district { all_sensors }
+import ../layer { Layer }
 import ../reading_back { expected_tops, go, invented, lane_top, open_page, style_number, text_of }
 
 with test_tabs

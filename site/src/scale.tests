@@ -1,26 +1,3 @@
-import ./calendar { whole_winter }
-
-expect Columns(whole_winter) == Columns { start: 0, width: 1440, count: 90 }
-expect Columns(period_near(1020, 360)) == Columns { start: 1020, width: 1, count: 360 }
-
-test "the columns cover the view, with less than one to spare at each end" (shown: Period) {
-  columns = Columns(shown)
-  end = columns.start + columns.count * columns.width
-  expect columns.start <= shown.start < columns.start + columns.width
-  expect end - columns.width < shown.end <= end
-  expect columns.count <= 481 and columns.around(shown.end - 1).end == end
-}
-
-test "an outline steps from each column's height to the next" {
-  columns = Columns { start: 30, width: 5, count: 4 }
-  expect columns.outline([7, 7, 0, 12]) == "M30 0H30V-7H40V0H45V-12H50V0Z"
-}
-
-test "an underline has just the estimated columns, even one with no smoke" {
-  columns = Columns { start: 30, width: 5, count: 4 }
-  expect columns.underline([none, Parts { haze: 7 }, none, Parts {}]) == "M35 0h5M45 0h5"
-}
-
 test "lanes are as tall as the shared smoke, or else as what's left" {
   lanes: List<List<Parts>> = [[Parts { haze: 90, buildup: 120 }], [Parts { haze: 90, plume: 640 }]]
   expect lane_ceiling(lanes, Layer.all) == 250
