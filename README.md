@@ -174,19 +174,19 @@ are close to the neighbors', and [those can raise a rank and win money](#where-t
 #### The lanes and the card
 
 - **A column that has real readings is their average,** layer by layer (`Winter.totals`,
-  `Winter.pooled`, `Grid.means`). That stays true while the winter is invented, and as stoves are
+  `Winter.pooled`, `lane_columns`). That stays true while the winter is invented, and as stoves are
   lit and put out.
 - **The whole-number averages add up too,** with "Not split" as a fourth part. Rounding moves each by
   less than 1 µg/m³, so an empty layer stays empty (`Totals.mean_parts`). A reading that wasn't split
   counts as 0 in the three layers, so they look low where many weren't.
 - **The card only says that a sensor wasn't reporting if it read nothing in the whole column.** It says
-  that the reading hasn't come yet exactly when some of the column has yet to be invented (`card_for`).
+  that the reading hasn't come yet exactly when some of the column has yet to be invented (`column_for`).
 - **A column has estimates exactly when it lies in a gap of 120 minutes or fewer** with a reading at
-  each end (`bridge_over`, `Grid.estimates`). So no estimate takes the place of a real reading
+  each end (`bridge_over`, `lane_columns`). So no estimate takes the place of a real reading
   (`estimated_totals`).
 - **An estimate is the whole number nearest to the line, and lies between the two readings that it
   joins** (`Bridge.estimate`). An estimated column is the average of its estimates, and lies between
-  them too (`estimated_totals`, `Grid.estimates`).
+  them too (`estimated_totals`, `lane_columns`).
 - **An estimate's layers add up to it,** and end where a reading's would against that minute's real
   level and haze. It's split exactly when enough real sensors were reporting (`Bridge.peel`,
   `Minute.peel_smoke`).
@@ -302,8 +302,8 @@ order. hours says which minutes count, tally adds them up in one pass, and repor
 days rank them. lone_spikes, drawn_plumes, lower_levels, who_is_paid and any_hours have the proofs that
 span them. cautions, close_calls and unknowns find what a finding can't be trusted for. totals,
 winter and scene keep the sums that are drawn, and sums says what those should be. bridges works out
-the estimates, which are never stored among the readings, and card decides what a column's card
-says. invent/ makes the readings, state/ has the vars, and views/ draws them. The scripts in test/
+the estimates, which are never stored among the readings, and column decides what a lane's
+column holds. invent/ makes the readings, state/ has the vars, and views/ draws them. The scripts in test/
 judge the built page by its pixels, which a page test can't read.
 
 The page uses Stet's look, data_table, gestures, range_slider, dialog, floating, shortcuts, list_keys

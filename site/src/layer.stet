@@ -20,8 +20,6 @@ pub fn Layer.of(self, parts: Parts) -> Int {
 
 // If no reading was split, the three layers are unknown, and not 0.
 pub fn Layer.mean(self, totals: Totals) -> Int? {
-  if self != :unsplit and totals.declined == totals.reported { return none }
+  if self != :unsplit and not totals.is_any_split() { return none }
   totals.mean_parts().map(parts => @of(parts))
 }
-
-pub fn stack_height(parts: Parts, layers: [Layer]) -> Int { layers.sum(layer => layer.of(parts)) }

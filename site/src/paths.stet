@@ -1,13 +1,13 @@
 // The SVG paths that a plot draws.
+import ./column { Column }
 import ./grid { Grid }
-import ./totals { Parts }
 
 // An SVG path round a row of columns. Across it's in minutes, and upward in µg/m³.
 pub fn outline(grid: Grid, heights: [Int]) -> Text {
   var path = "M{grid.start} 0", top = 0
-  for column, height in heights {
+  for at, height in heights {
     if height == top { continue }
-    path.add("H{grid.start + column * grid.width}V{-height}")
+    path.add("H{grid.start + at * grid.width}V{-height}")
     top = height
   }
 
@@ -15,12 +15,10 @@ pub fn outline(grid: Grid, heights: [Int]) -> Text {
 }
 
 // An SVG path along each column that has estimates, however low they are.
-pub fn underline(grid: Grid, estimates: [Parts?]) -> Text {
+pub fn underline(grid: Grid, columns: [Column]) -> Text {
   var path = ""
-  for column, parts in estimates {
-    if parts is not none {
-      path.add("M{grid.start + column * grid.width} 0h{grid.width}")
-    }
+  for at, column in columns {
+    if column.is_estimated() { path.add("M{grid.start + at * grid.width} 0h{grid.width}") }
   }
 
   path

@@ -5,5 +5,11 @@ test "an outline steps from each column's height to the next" {
 
 test "an underline has just the estimated columns, even one with no smoke" {
   grid = Grid { start: 30, width: 5, count: 4 }
-  expect underline(grid, [none, Parts { haze: 7 }, none, Parts {}]) == "M35 0h5M45 0h5"
+  columns = [
+    Column { state: :silent },
+    Column { state: :estimated, haze: 7 },
+    Column { state: :measured, haze: 7 },
+    Column { state: :estimated },
+  ]
+  expect underline(grid, columns) == "M35 0h5M45 0h5"
 }

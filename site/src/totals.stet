@@ -14,6 +14,9 @@ pub type Totals {
   short_of_sensors: Size = 0,       // And how many of those were for want of sensors.
 }
   claim @reading == @parts.haze + @parts.buildup + @parts.plume + @parts.unsplit
+  claim @declined <= @reported
+  claim if @declined == 0 { @parts.unsplit == 0 }
+  claim if @declined == @reported { @parts.unsplit == @reading }
 
 pub spec fn Totals.sums(self) -> Sums {
   Sums {
@@ -80,6 +83,8 @@ pub fn Totals.add(edit self, other: Totals) {
   @declined += other.declined
   @short_of_sensors += other.short_of_sensors
 }
+
+pub fn Totals.is_any_split(self) -> Bool { @declined < @reported }
 
 // How many readings weren't split for this reason.
 pub fn Totals.declined_for(self, shortage: Shortage) -> Int {

@@ -12,7 +12,8 @@ pub var across: F64? = none
 // The same place in the window's pixels, for the card.
 pub var in_window = (0.0, 0.0)
 
-pub live column = @across.map(at => Grid(timeline.drawn).around(minute_at(timeline.drawn, at)))
+// The minutes of the column that's pointed at.
+pub live period = @across.map(at => Grid(timeline.drawn).around(minute_at(timeline.drawn, at)))
 
 pub fn enter(lane: Sensor?) { @sensor = lane }
 

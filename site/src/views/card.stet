@@ -2,17 +2,16 @@
 import widgets/floating
 import ../agreement { count_reporting }
 import ../calendar { Period }
-import ../card { card_for }
+import ../column { Column, State, column_for }
 import ../district { Sensor }
 import ../layer { Layer }
 import ../minute { Minute }
 import ../state/pointing
 import ../state/readings
-import ../totals { Totals }
 
 // It stands off the pointer by a corner, so that a narrow or a low window can slide it along an
 // edge without covering what's pointed at.
-pub view Card(sensor: Sensor, column: Period, across: F64) {
+pub view Card(sensor: Sensor, period: Period, across: F64) {
   live placement = floating.Placement {
     side: :top,
     align: if across > 0.5 { :end } else { :start },
@@ -26,57 +25,48 @@ pub view Card(sensor: Sensor, column: Period, across: F64) {
     anchor={:point(pointing.in_window.0, pointing.in_window.1)}
     placement={@placement}
   >
-    <Lines sensor={sensor} column={column}/>
+    <Lines sensor={sensor} period={period}/>
   </floating.Panel>
 }
 
-view Lines(sensor: Sensor, column: Period) {
+view Lines(sensor: Sensor, period: Period) {
+  live column = column_for(readings.scene.winter, sensor, period)
+
   <div class="lines">
-    <p><b>{sensor.label()}</b> " {column.text()}"</p>
-    match card_for(readings.scene.winter, sensor, column) {
+    <p><b>{sensor.label()}</b> " {period.text()}"</p>
+    match @column.state {
       :not_yet => <p>"The reading hasn't come yet."</p>
       :silent => <p>"This sensor wasn't reporting."</p>
-      :measured(totals) => <Reading
-        sensor={sensor}
-        column={column}
-        totals={totals}
-        is_estimated={false}
-      />
-      :estimated(totals) => <Reading
-        sensor={sensor}
-        column={column}
-        totals={totals}
-        is_estimated={true}
-      />
+      :measured | :estimated => <Reading sensor={sensor} period={period} column={@column}/>
     }
   </div>
 }
 
-view Reading(sensor: Sensor, column: Period, totals: Totals, is_estimated: Bool) {
-  live label = sum_label(is_estimated, column.length() == 1)
+view Reading(sensor: Sensor, period: Period, column: Column) {
+  live label = sum_label(column.state, period.length())
 
-  if column.length() == 1 and totals.declined == 1 {
-    <p class="sum"><span>"{@label} " <b>"{totals.reading}"</b></span></p>
-    <p>{why_declined(readings.scene.winter.minutes[column.start], sensor)}</p>
+  if period.length() == 1 and column.unsplit is some(whole) {
+    <p class="sum"><span>"{@label} " <b>"{whole}"</b></span></p>
+    <p>{why_declined(readings.scene.winter.minutes[period.start], sensor)}</p>
   } else {
-    <Sum totals={totals} label={@label}/>
+    <Sum column={column} label={@label}/>
   }
-  if is_estimated { <p>"Not measured: it's on a line across a short gap."</p> }
+  if column.is_estimated() { <p>"Not measured: it's on a line across a short gap."</p> }
 }
 
-table sum_label(is_estimated: Bool, is_one_minute: Bool) -> Str {
-  false | true  => "Reading"
-  false | false => "Average reading"
-  true  | true  => "Estimated reading"
-  true  | false => "Estimated average"
+table sum_label(state: State, minutes: Int) -> Str {
+  :estimated | 1 => "Estimated reading"
+  :estimated | _ => "Estimated average"
+  _          | 1 => "Reading"
+  _          | _ => "Average reading"
 }
 
-view Sum(totals: Totals, label: Str) {
-  for layer in Layer.all if layer != :unsplit or totals.declined > 0 {
-    mean = layer.mean(totals).map(smoke => "{smoke}") else "unknown"
+view Sum(column: Column, label: Str) {
+  for layer in Layer.all if layer != :unsplit or column.unsplit is not none {
+    mean = column.mean(layer).map(smoke => "{smoke}") else "unknown"
     <p class="part {layer.name}"><span>"{layer.label} " <b>{mean}</b></span></p>
   }
-  <p class="sum"><span>"{label} " <b>"{totals.mean_reading() else 0}"</b></span></p>
+  <p class="sum"><span>"{label} " <b>"{column.height(Layer.all)}"</b></span></p>
 }
 
 fn why_declined(minute: Minute, sensor: Sensor) -> Text {

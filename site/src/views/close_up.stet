@@ -1,21 +1,22 @@
 // One lane taken apart: the whole reading, and under it each layer by itself.
 import icons { Icon }
+import ../column { Column }
 import ../district { Sensor }
 import ../hours { all_day }
-import ../layer { Layer, stack_height }
+import ../layer { Layer }
 import ../minute { Shortage }
 import ../scale { round_ceiling }
 import ../state/findings
 import ../state/opened
 import ../state/readings
 import ../state/timeline
-import ../totals { Parts, Totals }
+import ../totals { Totals }
 import ./experiment { StoveButton }
 import ./plot { Plot }
 
-pub view CloseUp(sensor: Sensor, means: List<Parts>, estimates: List<Parts?>) {
+pub view CloseUp(sensor: Sensor, columns: List<Column>) {
   live totals = readings.scene.winter.counted_totals(sensor, findings.period, findings.hours)
-  live has_unsplit = @totals.declined > 0 or drawn(means, estimates).any(parts => parts.unsplit > 0)
+  live has_unsplit = @totals.declined > 0 or columns.any(column => (column.unsplit else 0) > 0)
   live hours = if findings.hours == all_day { "" } else { ", in the hours {findings.hours.text()}" }
 
   <div class="close-up" id="close-up">
@@ -28,30 +29,18 @@ pub view CloseUp(sensor: Sensor, means: List<Parts>, estimates: List<Parts?>) {
           <Icon name={icons.x}/>
         </button>
       </header>
-      <Row
-        label="Reading"
-        mean={@totals.mean_reading()}
-        means={means}
-        estimates={estimates}
-        layers={Layer.all}
-      />
+      <Row label="Reading" mean={@totals.mean_reading()} columns={columns} layers={Layer.all}/>
       for layer in Layer.all if layer != :unsplit or @has_unsplit {
         <Row
           label="{if layer == :haze { "=" } else { "+" }} {layer.label}"
           mean={layer.mean(@totals)}
-          means={means}
-          estimates={estimates}
+          columns={columns}
           layers={[layer]}
         />
       }
     </div>
     if @totals.declined > 0 { <Reasons sensor={sensor} totals={@totals}/> }
   </div>
-}
-
-// All that's drawn, whether it was measured or estimated.
-fn drawn(means: [Parts], estimates: [Parts?]) -> List<Parts> {
-  means + estimates.filter_map(parts => parts)
 }
 
 view Reasons(sensor: Sensor, totals: Totals) {
@@ -69,18 +58,11 @@ view Reasons(sensor: Sensor, totals: Totals) {
 }
 
 // The rows share the height in proportion to their ceilings, so all are drawn to the same scale.
-view Row(label: Str, mean: Int?, means: List<Parts>, estimates: List<Parts?>, layers: List<Layer>) {
-  live ceiling =
-    round_ceiling(drawn(means, estimates).map(parts => stack_height(parts, layers)).max() else 0)
+view Row(label: Str, mean: Int?, columns: List<Column>, layers: List<Layer>) {
+  live ceiling = round_ceiling(columns.map(column => column.height(layers)).max() else 0)
 
   <p>"{label} " <b>{mean.map(smoke => "{smoke}") else "unknown"}</b></p>
   <div class="chart" style.flex-grow="{@ceiling}">
-    <Plot
-      means={means}
-      estimates={estimates}
-      layers={layers}
-      shown={timeline.drawn}
-      ceiling={@ceiling}
-    />
+    <Plot columns={columns} layers={layers} shown={timeline.drawn} ceiling={@ceiling}/>
   </div>
 }

@@ -1,6 +1,7 @@
 // The thirty lanes, in their neighborhoods, under a time axis.
 import ../axis { percent_across, ticks }
 import ../calendar { Period, length_text }
+import ../column { Column, lane_columns }
 import ../district { Neighborhood, Sensor, all_sensors }
 import ../grid { Grid }
 import ../scale { lane_ceiling }
@@ -11,7 +12,6 @@ import ../state/pointing
 import ../state/readings
 import ../state/selection
 import ../state/timeline
-import ../totals { Parts }
 import ./card { Card }
 import ./close_up { CloseUp }
 import ./handles { Handles }
@@ -21,8 +21,8 @@ import ./surface { Surface }
 
 pub view Lanes() {
   live shown = timeline.drawn
-  live means = all_sensors.map(sensor => Grid(@shown).means(readings.scene.winter, sensor))
-  live ceiling = lane_ceiling(@means, peeling.shown)
+  live lanes = all_sensors.map(sensor => lane_columns(readings.scene.winter, sensor, Grid(@shown)))
+  live ceiling = lane_ceiling(@lanes, peeling.shown)
 
   <div class="ruler">
     <Axis shown={@shown} ceiling={@ceiling}/>
@@ -33,15 +33,14 @@ pub view Lanes() {
       <div class="group" role="group" aria-label={neighborhood.label}>
         <Heading neighborhood={neighborhood}/>
         for sensor in neighborhood.sensors() key sensor.slot {
-          <Lane sensor={sensor} means={@means[sensor.index()]} ceiling={@ceiling}/>
+          <Lane sensor={sensor} columns={@lanes[sensor.index()]} ceiling={@ceiling}/>
         }
       </div>
     }
   </Surface>
 }
 
-view Lane(sensor: Sensor, means: List<Parts>, ceiling: Int) {
-  live estimates = Grid(timeline.drawn).estimates(readings.scene.winter, sensor)
+view Lane(sensor: Sensor, columns: List<Column>, ceiling: Int) {
   live is_open = opened.sensor == some(sensor)
   live is_pointed_at = pointing.sensor == some(sensor) and not selection.is_sweeping
 
@@ -61,18 +60,12 @@ view Lane(sensor: Sensor, means: List<Parts>, ceiling: Int) {
       "{sensor.slot + 1}"
     </button>
     if @is_open {
-      <CloseUp sensor={sensor} means={means} estimates={@estimates}/>
+      <CloseUp sensor={sensor} columns={columns}/>
     } else {
-      <Plot
-        means={means}
-        estimates={@estimates}
-        layers={peeling.shown}
-        shown={timeline.drawn}
-        ceiling={ceiling}
-      />
+      <Plot columns={columns} layers={peeling.shown} shown={timeline.drawn} ceiling={ceiling}/>
     }
-    if @is_pointed_at and pointing.column is some(column) and pointing.across is some(across) {
-      <Card sensor={sensor} column={column} across={across}/>
+    if @is_pointed_at and pointing.period is some(period) and pointing.across is some(across) {
+      <Card sensor={sensor} period={period} across={across}/>
     }
   </div>
 }

@@ -1,23 +1,22 @@
 // The whole winter in one strip, with a window on the part that's in view.
 import ../axis { percent_across }
 import ../calendar { day, period_near, whole_winter, winter_days }
-import ../district { all_sensors }
+import ../column { district_column }
 import ../layer { Layer }
 import ../scale { lane_ceiling }
 import ../state/readings
 import ../state/timeline
-import ../totals { Parts }
 import ../viewport { Viewport, carried_to, minute_at }
 import ./plot { Plot }
 import ./surface { is_plain_press }
 
 pub view Overview() {
   var is_held = false
-  live means = List.filled_by(winter_days, date => {
-    readings.scene.winter.pooled(all_sensors, period_near(date * day, day)).mean_parts()
-      else Parts {}
+  live columns = List.filled_by(winter_days, date => {
+    district_column(readings.scene.winter, period_near(date * day, day))
   })
 
+  live ceiling = lane_ceiling([@columns], Layer.all)
   live left = percent_across(whole_winter, timeline.drawn.start)
   live right = percent_across(whole_winter, timeline.drawn.end)
 
@@ -33,12 +32,7 @@ pub view Overview() {
       on.pointerup={@is_held = false}
       on.pointercancel={@is_held = false}
     >
-      <Plot
-        means={@means}
-        layers={Layer.all}
-        shown={whole_winter}
-        ceiling={lane_ceiling([@means], Layer.all)}
-      />
+      <Plot columns={@columns} layers={Layer.all} shown={whole_winter} ceiling={@ceiling}/>
       <div class="window" style.left="{@left}%" style.width="{@right - @left}%"></div>
     </div>
   </div>

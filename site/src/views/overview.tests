@@ -1,4 +1,5 @@
 import test_tabs { css }
+import ../district { all_sensors }
 import ../reading_back { drawn_height, go, invented, open_page, text_of }
 
 with test_tabs

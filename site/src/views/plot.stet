@@ -1,49 +1,57 @@
 // Draws layers of smoke over time, stretched to fill the element that it's in.
 import ../calendar { Period }
+import ../column { Column, Drawing }
 import ../grid { Grid }
-import ../layer { Layer, stack_height }
+import ../layer { Layer }
 import ../paths { outline, underline }
-import ../totals { Parts }
 
 // The estimates have a drawing of their own, which lies over the gaps and is striped and
 // underlined.
-pub view Plot(
-  means: List<Parts>,
-  layers: List<Layer>,
-  shown: Period,
-  ceiling: Int,
-  estimates: List<Parts?> = [],
-) {
+pub view Plot(columns: List<Column>, layers: List<Layer>, shown: Period, ceiling: Int) {
   <div class="plot">
-    <Stack kind="measured" means={means} layers={layers} shown={shown} ceiling={ceiling}/>
-    if estimates.any(parts => parts is not none) {
-      bridged = estimates.map(parts => parts else Parts {})
-      <Stack kind="estimated" means={bridged} layers={layers} shown={shown} ceiling={ceiling}/>
+    <Stack drawing={:measured} columns={columns} layers={layers} shown={shown} ceiling={ceiling}/>
+    if columns.any(column => column.is_estimated()) {
+      <Stack
+        drawing={:estimated}
+        columns={columns}
+        layers={layers}
+        shown={shown}
+        ceiling={ceiling}
+      />
       <svg
         class="underline"
         viewBox="{shown.start} -1 {shown.length()} 2"
         preserveAspectRatio="none"
         aria-hidden="true"
       >
-        <path d={underline(Grid(shown), estimates)}/>
+        <path d={underline(Grid(shown), columns)}/>
       </svg>
     }
   </div>
 }
 
 // Each layer is drawn from the ground up, behind those that it sits on.
-view Stack(kind: Literal, means: List<Parts>, layers: List<Layer>, shown: Period, ceiling: Int) {
+view Stack(
+  drawing: Drawing,
+  columns: List<Column>,
+  layers: List<Layer>,
+  shown: Period,
+  ceiling: Int,
+) {
   live grid = Grid(shown)
 
   <svg
-    class={kind}
+    class={drawing.name}
     viewBox="{shown.start} {-ceiling} {shown.length()} {ceiling}"
     preserveAspectRatio="none"
     aria-hidden="true"
   >
     for layer in layers.reversed() {
       stack = layers.filter(other => Int(other) <= Int(layer))
-      <path class={layer.name} d={outline(@grid, means.map(parts => stack_height(parts, stack)))}/>
+      <path
+        class={layer.name}
+        d={outline(@grid, columns.map(column => column.height_in(drawing, stack)))}
+      />
     }
   </svg>
 }
