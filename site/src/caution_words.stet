@@ -3,7 +3,7 @@ import ./advice { listed }
 import ./cautions { Caution, cautions }
 import ./days { score_of }
 import ./district { Neighborhood, neighborhood_count }
-import ./hours { all_day }
+import ./hour_words { words_for }
 import ./report { Report }
 
 pub fn worded_cautions(report: Report, budget: Size) -> List<Text> {
@@ -27,7 +27,7 @@ fn worded(caution: Caution, report: Report, budget: Size) -> Text {
 }
 
 fn unranked_words(named: [Neighborhood], report: Report) -> Text {
-  most = "most of {whole(report, "this period")}"
+  most = "most of {words_for(report.hours).this_period}"
   if named.size == neighborhood_count { return "Too few sensors were reporting for {most}." }
   "{listed(named)} can't be ranked: too few sensors were reporting for {most}."
 }
@@ -43,7 +43,7 @@ fn thinly_ranked_words(named: [Neighborhood], report: Report) -> Text {
     groups,
     ((percent, group)) => {
       verb = if group.size == 1 { "is" } else { "are" }
-      "{listed(group)} {verb} ranked on {percent}% of {whole(report, "the period")}"
+      "{listed(group)} {verb} ranked on {percent}% of {words_for(report.hours).the_period}"
     },
     ((percent, group)) => "{listed(group)} on {percent}%",
   )
@@ -70,7 +70,7 @@ fn fallen_haze_words(report: Report) -> Text {
 fn missed_by_haze_words(named: [Neighborhood], report: Report) -> Text {
   each_of = if named.size == 1 { "" } else { "each of " }
   "The haze was found without {each_of}{listed(named)} for over a tenth of "
-    + "{whole(report, "the period")}, so the figures may be too low."
+    + "{words_for(report.hours).the_period}, so the figures may be too low."
 }
 
 fn seldom_paid_words(named: [Neighborhood], report: Report, budget: Size) -> Text {
@@ -93,9 +93,4 @@ fn clauses<T>(items: [T], in_full: fn(T) -> Text, in_short: fn(T) -> Text) -> Te
 // Such as "13 of 60 minutes".
 fn share(minutes: Int, report: Report) -> Text {
   "{minutes.with_commas()} of {report.counted_minutes.with_noun("minute", "minutes")}"
-}
-
-// What a share is a share of, which is only the period if all of that counts.
-fn whole(report: Report, period: Str) -> Text {
-  if report.hours == all_day { period } else { "the counted minutes" }
 }

@@ -28,6 +28,13 @@ pub fn read_link(query: fn(Str) -> Text?) -> Link {
   }
 }
 
+// The hours are left out if they're all day.
+pub fn write_link(link: Link) -> Href {
+  (view, rank) = (period_code(link.view), period_code(link.selected))
+  start: Href = "?winter={link.seed}&view={view}&rank={rank}&budget={link.budget}"
+  if link.hours == all_day { start } else { "{start}&hours={hours_code(link.hours)}" }
+}
+
 fn read_ends(text: Str) -> (Int, Int)? {
   (first, some(second)) = text.cut('-') else return none
   (try first.to_int(), try second.to_int())
@@ -47,4 +54,4 @@ pub fn period_code(period: Period?) -> Text {
   period.map(known => "{known.start}-{known.end}") else ""
 }
 
-pub fn hours_code(hours: Hours) -> Text { "{hours.start}-{hours.end}" }
+fn hours_code(hours: Hours) -> Text { "{hours.start}-{hours.end}" }

@@ -18,3 +18,14 @@ test "hours that make no sense mean all day" {
   text = each("0-24", "6-6", "24-6", "6-25", "6", "22-0", "-1-6", "6--1", "6-10-12", "6.5-10")
   expect read_link(_ => some(text)).hours == all_day
 }
+
+fn link_in(address: Str) -> Link {
+  parts = (address.cut('?').1 else "").split('&').list()
+  read_link(name => parts.filter_map(part => part.strip_prefix("{name}=")).first())
+}
+
+test "a whole link is read back as it was written" (link: Link) {
+  expect link_in(write_link(link)) == link
+}
+
+expect write_link(Link {}) == "?winter=1&view=0-129600&rank=&budget=2"

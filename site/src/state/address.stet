@@ -1,7 +1,6 @@
 // Keeps the page's address in step with what it shows.
 import router
-import ../hours { all_day }
-import ../link { Link, hours_code, period_code, read_link }
+import ../link { Link, read_link, write_link }
 import ../viewport { Viewport }
 import ./findings
 import ./readings
@@ -27,19 +26,10 @@ pub fn open_link() {
   findings.set_hours(link.hours)
 }
 
-task write_link {
+task follow_the_page {
   restart on @shown
 
   // A browser limits how often the address may change, so this waits for a gesture to end.
   await sleep(400ms)
-  if @shown == in_address() { return }
-  (view, rank) = (period_code(@shown.view), period_code(@shown.selected))
-  if @shown.hours == all_day {
-    router.replace("?winter={@shown.seed}&view={view}&rank={rank}&budget={@shown.budget}")
-  } else {
-    hours = hours_code(@shown.hours)
-    router.replace(
-      "?winter={@shown.seed}&view={view}&rank={rank}&budget={@shown.budget}&hours={hours}"
-    )
-  }
+  if @shown != in_address() { router.replace(write_link(@shown)) }
 }

@@ -2,7 +2,7 @@
 import icons { Icon }
 import ../column { Column }
 import ../district { Sensor }
-import ../hours { all_day }
+import ../hour_words { words_for }
 import ../layer { Layer }
 import ../minute { Shortage }
 import ../scale { round_ceiling }
@@ -17,7 +17,7 @@ import ./plot { Plot }
 pub view CloseUp(sensor: Sensor, columns: List<Column>) {
   live totals = readings.scene.winter.counted_totals(sensor, findings.period, findings.hours)
   live has_unsplit = @totals.declined > 0 or columns.any(column => (column.unsplit else 0) > 0)
-  live hours = if findings.hours == all_day { "" } else { ", in the hours {findings.hours.text()}" }
+  live hours = words_for(findings.hours).after_a_period
 
   <div class="close-up" id="close-up">
     <div class="rows">

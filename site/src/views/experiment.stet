@@ -1,7 +1,7 @@
 // The button that lights a stove beside a sensor, and the account of what that did.
 import icons { Icon }
 import ../district { Sensor }
-import ../hours { all_day }
+import ../hour_words { words_for }
 import ../scene { Stove }
 import ../state/findings
 import ../state/readings
@@ -26,11 +26,7 @@ pub view StoveButton(sensor: Sensor) {
 
 pub view StoveReport(stove: Stove) {
   live effect = readings.scene.stove_effect(findings.hours)
-  live hours = if findings.hours == all_day {
-    "all day"
-  } else {
-    "the hours {findings.hours.text()}"
-  }
+  live hours = words_for(findings.hours).in_a_sentence
 
   <section class="panel stove" aria-label="Your stove">
     <p role="status">

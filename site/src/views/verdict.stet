@@ -2,7 +2,7 @@
 import ../advice { headline, listed }
 import ../calendar { length_text }
 import ../caution_words { worded_cautions }
-import ../hours { all_day }
+import ../hour_words { words_for }
 import ../link { largest_budget }
 import ../report { Report }
 import ../state/findings
@@ -39,9 +39,7 @@ view RankedPeriod() {
     </p>
     <p id="counted">
       "Hours: "
-      <b>
-        if findings.hours == all_day { "all day" } else { "{findings.hours.text()}" }
-      </b>
+      <b>{words_for(findings.hours).name}</b>
       match @counted {
         0 => " · no minute counts"
         else => " · {@counted.with_noun("minute counts", "minutes count")}"
