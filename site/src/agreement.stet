@@ -69,6 +69,7 @@ pub fn is_disputed(readings: [Smoke?]) -> Bool {
 }
 
 pub fn is_spotless(readings: [Smoke?]) -> Bool {
+  // The cheapest test comes first, for speed. Hardly any minute has a reading of 0.
   readings.has(some(0)) and is_agreed(readings, 0) and shared_level(readings) == some(0)
 }
 

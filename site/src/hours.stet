@@ -128,7 +128,7 @@ pub spec fn Hours.is_stretch(self, start: Int, end: Int, is_inside: Bool) -> Boo
 }
 
 // Where the first few runs end.
-spec fn reached(start: Int, runs: [Period], done: Int) -> Int {
+pub spec fn reached(start: Int, runs: [Period], done: Int) -> Int {
   if done == 0 { start } else { runs[done - 1].end }
 }
 

@@ -54,6 +54,7 @@ pub fn Minute.is_disputed(self, neighborhood: Neighborhood) -> Bool {
   claim result
     == (has_company(@readings, neighborhood) and is_disputed(@readings[Int(neighborhood)]))
 
+  // For speed, this uses the level that's kept, which `is_disputed` would work out again.
   row = Int(neighborhood)
   @haze is not none and @levels[row] == some(0) and not is_spotless(@readings[row])
 }

@@ -71,6 +71,9 @@ fn Tally.count(edit self, minute: Minute) {
   @haze.total += haze
   @haze.count += 1
   if minute.has_fallen_haze() { @fallen_minutes += 1 }
+
+  // This is `Minute.buildup` written out for speed, so that the haze and each level are read once.
+  // The claims above hold it to the same answers.
   for row in 0..neighborhood_count {
     level = minute.levels[row] else continue
     @buildups[row].total += max(0, level - haze)

@@ -34,8 +34,6 @@ pub spec fn Totals.sums(self) -> Sums {
 pub fn Totals.empty() -> Totals { Totals {} }
 
 pub fn Totals.new(minutes: [Minute], sensor: Sensor) -> Totals {
-  claim result.reading == minutes.sum(minute => Int(minute.reading(sensor) else 0))
-  claim result.reported == minutes.count(minute => minute.reading(sensor) is not none)
   claim result.sums() == sums_of(minutes, sensor)
 
   var totals = Totals {}

@@ -1,7 +1,7 @@
 // Holds the winter's minutes, with totals by the quarter hour so that any zoom is quick to draw.
 import ./calendar { Period }
 import ./district { Sensor, sensor_at, sensor_count }
-import ./hours { Hours, all_runs_count, next_run_counts }
+import ./hours { Hours, reached, stretch_counts }
 import ./minute { Minute, Shortage }
 import ./sums { Sums, pooled_sums, sums_join, sums_of }
 import ./totals { Totals }
@@ -116,8 +116,8 @@ pub fn Winter.totals(self, sensor: Sensor, period: Period) -> Totals {
   for done, quarter in @quarters[sensor.index()][first..last] {
     invariant totals.sums() == sums_of(@minutes[start..(first + done) * quarter_hour], sensor)
 
-    spec reached = (first + done) * quarter_hour
-    proof sums_join(@minutes, start, reached, reached + quarter_hour, sensor)
+    spec middle = (first + done) * quarter_hour
+    proof sums_join(@minutes, start, middle, middle + quarter_hour, sensor)
     totals.add(quarter)
   }
 
@@ -128,32 +128,57 @@ pub fn Winter.totals(self, sensor: Sensor, period: Period) -> Totals {
 
 // The same for just the minutes that are in these hours.
 pub fn Winter.counted_totals(self, sensor: Sensor, period: Period, hours: Hours) -> Totals {
-  spec during = @during(period)
-  claim if @has(period) { result.sums() == sums_of(@counted(period, hours), sensor) }
+  claim result.sums() == sums_of(@counted(period, hours), sensor)
 
   var totals = Totals.empty()
   runs = hours.runs(period)
   for done, run in runs {
-    invariant if @has(period) {
-      totals.sums() == sums_of(hours.counted_in(during, period.start, runs, done), sensor)
-    }
+    invariant totals.sums()
+      == sums_of(@counted_to(period, hours, reached(period.start, runs, done)), sensor)
 
+    proof stretch_adds_up(self, period, hours, reached(period.start, runs, done), run.start, false)
+    proof stretch_adds_up(self, period, hours, run.start, run.end, true)
     totals.add(@totals(sensor, run))
-    prove if @has(period) {
-      totals.sums() == sums_of(hours.counted_in(during, period.start, runs, done + 1), sensor)
-    } by {
-      next_run_counts(hours, during, period.start, runs, done)
-      prove identical(during[run.start - period.start..run.end - period.start], @during(run))
-    }
   }
 
-  prove if @has(period) {
-    totals.sums() == sums_of(hours.counted(during, period.start), sensor)
-  } by {
-    all_runs_count(hours, during, period.start, runs)
-  }
-
+  proof stretch_adds_up(
+    self,
+    period,
+    hours,
+    reached(period.start, runs, runs.size),
+    period.end,
+    false,
+  )
   totals
+}
+
+// The counted minutes that have come, as far as this one.
+spec fn Winter.counted_to(self, period: Period, hours: Hours, end: Int) -> [Minute] {
+  hours.counted(@during(period)[..min(end - period.start, @during(period).size)], period.start)
+}
+
+// A stretch in the hours adds as much of it as has come, and one outside them adds nothing.
+proof fn stretch_adds_up(
+  winter: Winter,
+  period: Period,
+  hours: Hours,
+  from: Int,
+  to: Int,
+  is_inside: Bool,
+) {
+  require period.start <= from <= to <= period.end, hours.is_stretch(from, to, is_inside)
+
+  spec before = winter.counted_to(period, hours, from)
+  spec known = winter.minutes.size
+  claim identical(
+    winter.counted_to(period, hours, to),
+    if is_inside { before + winter.minutes[min(from, known)..min(to, known)] } else { before },
+  )
+
+  if from < known {
+    (first, last) = (from - period.start, min(to, known) - period.start)
+    stretch_counts(hours, winter.during(period), period.start, first, last, is_inside)
+  }
 }
 
 // The totals of several sensors together.
@@ -165,15 +190,16 @@ pub fn Winter.pooled(self, sensors: [Sensor], period: Period) -> Totals {
   pool
 }
 
-// Each reason's count is that of the sensor's readings that weren't split for that reason.
+// Each reason's count is that of the sensor's counted readings that weren't split for that reason.
 pub proof fn reasons_are_counted(
   winter: Winter,
   sensor: Sensor,
   period: Period,
+  hours: Hours,
   shortage: Shortage,
 ) {
-  claim if winter.totals(sensor, period) returns totals {
-    totals.declined_for(shortage) == winter.during(period)
+  claim if winter.counted_totals(sensor, period, hours) returns totals {
+    totals.declined_for(shortage) == winter.counted(period, hours)
       .count(minute => minute.peel(sensor) is :unsplit(_, why) and why == shortage)
   }
 }
