@@ -1,16 +1,12 @@
 import ./calendar { period_near }
-import ./examples { even }
+import ./examples { even, with_reading, with_row }
 import ./totals { Parts }
 
 const sensor = Sensor { neighborhood: :denj, slot: 0 }
 
 // Minutes in which the sensor reads these, and all the others read 100.
 fn reading(values: [Smoke?]) -> List<Minute> {
-  values.map(value => {
-    var readings = even([100; 6]).readings
-    readings[1][0] = value
-    Minute(readings)
-  })
+  values.map(value => with_reading(even([100; 6]), :denj, 0, value))
 }
 
 fn estimates(values: [Smoke?]) -> List<Smoke?> {
@@ -48,9 +44,8 @@ test "a period with a reading in it has no bridge" {
 
 // The middle minute's estimate, on a level line, where its neighborhood reads this.
 fn peeled_among(row: [Smoke?; 5], height: Smoke) -> Parts? {
-  var minutes = reading([height, none, height]), readings = minutes[1].readings
-  readings[1] = row
-  minutes[1] = Minute(readings)
+  var minutes = reading([height, none, height])
+  minutes[1] = with_row(minutes[1], :denj, row)
   estimated_totals(minutes, sensor, period_near(1, 1))?.parts
 }
 

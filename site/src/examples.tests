@@ -2,7 +2,7 @@
 import random
 import ./agreement { Smoke }
 import ./calendar { Period, period_near }
-import ./district { Neighborhood }
+import ./district { Neighborhood, Slot }
 import ./hours { all_day }
 import ./minute { Minute }
 import ./report { Report, report_on }
@@ -20,11 +20,30 @@ pub fn even(levels: [Smoke?; 6]) -> Minute {
   ])
 }
 
-// The report on a period that has just these minutes.
-pub fn report_of(minutes: [Minute]) -> Report {
+// The same minute, but that this neighborhood's sensors read these.
+pub fn with_row(minute: Minute, area: Neighborhood, row: [Smoke?; 5]) -> Minute {
+  var readings = minute.readings
+  readings[Int(area)] = row
+  Minute(readings)
+}
+
+// And the same for one of its sensors.
+pub fn with_reading(minute: Minute, area: Neighborhood, slot: Slot, reading: Smoke?) -> Minute {
+  var row = minute.readings[Int(area)]
+  row[slot] = reading
+  with_row(minute, area, row)
+}
+
+pub fn winter_of(take minutes: List<Minute>) -> Winter {
   var winter = Winter()
   winter.append(minutes)
-  report_on(winter, period_near(0, minutes.size), all_day) else panic("the winter has that period")
+  winter
+}
+
+// The report on a period that has just these minutes.
+pub fn report_of(minutes: [Minute]) -> Report {
+  report_on(winter_of(minutes), period_near(0, minutes.size), all_day)
+    else panic("the winter has that period")
 }
 
 // What a neighborhood's sensors read in a generated period. With so few values, they often tie.

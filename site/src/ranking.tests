@@ -1,4 +1,4 @@
-import ./examples { even }
+import ./examples { even, with_reading, with_row }
 
 fn places(minutes: [Minute]) -> List<Int?> { rank(minutes).map(standing => standing.place) }
 
@@ -21,11 +21,9 @@ test "a neighborhood that's split for less than half of the period isn't ranked"
 test "an empty period ranks nobody" { expect places([]) == [none, none, none, none, none, none] }
 
 test "a spike at the lowest sensor doesn't overtake a close rival" {
-  var readings = even([100, 100, 201, 200, 100, 100]).readings
-  readings[3] = [190, 195, 200, 205, 210]
-  expect places([Minute(readings)])[3] == some(2)
-  readings[3][0] = 9999
-  expect places([Minute(readings)])[3] == some(2)
+  calm = with_row(even([100, 100, 201, 200, 100, 100]), :zakh, [190, 195, 200, 205, 210])
+  expect places([calm])[3] == some(2)
+  expect places([with_reading(calm, :zakh, 0, 9999)])[3] == some(2)
 }
 
 // This is why such a ranking comes with a caution.

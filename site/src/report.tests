@@ -1,15 +1,15 @@
 import ./agreement { Smoke }
 import ./calendar { period_near }
-import ./examples { Episode, FewDays, changeable, even, report_of }
+import ./examples {
+  Episode, FewDays, changeable, even, report_of, winter_of, with_reading, with_row,
+}
 import ./hours { all_day }
 import ./reading_back { by_the_clock }
 
 test "a plume at one sensor fools the plain average, and not the ranking" {
   calm = even([100, 100, 200, 120, 150, 100])
-  var readings = calm.readings
-  readings[3][0] = 1120
-  var winter = Winter()
-  winter.append([even([900, 100, 100, 100, 100, 100]), calm, Minute(readings)])
+  plumed = with_reading(calm, :zakh, 0, 1120)
+  winter = winter_of([even([900, 100, 100, 100, 100, 100]), calm, plumed])
 
   report = report_on(winter, period_near(1, 2), all_day) else panic("the winter has that period")
   expect report.standings.map(standing => standing.place) == [4, 4, 1, 3, 2, 4]
@@ -21,14 +21,12 @@ test "a plume at one sensor fools the plain average, and not the ranking" {
 
 // The report on a minute with these levels, and a plume this high at one sensor of each row.
 fn report_with(levels: [Smoke?; 6], plumes: [Int]) -> Report {
-  var readings = even(levels).readings
-  for row, plume in plumes {
-    readings[row][0] = levels[row].map(level => Smoke(level + plume))
+  var minute = even(levels)
+  for row, area in Neighborhood.all {
+    minute = with_reading(minute, area, 0, levels[row].map(level => Smoke(level + plumes[row])))
   }
 
-  var winter = Winter()
-  winter.append([Minute(readings)])
-  report_on(winter, period_near(0, 1), all_day) else panic("the winter has that period")
+  report_of([minute])
 }
 
 test "a plain average wouldn't have paid for a tie that the money doesn't cover" {
@@ -66,11 +64,8 @@ fn is_paid(scores: [Int], row: Int, budget: Int) -> Bool {
 }
 
 test "a neighborhood that can't be ranked isn't said to be wrongly blamed" {
-  var readings = even([100, 100, 200, 100, 100, 100]).readings
-  readings[3] = [500, 500, none, none, none]
-  var winter = Winter()
-  winter.append([Minute(readings)])
-  report = report_on(winter, period_near(0, 1), all_day) else panic("the winter has that period")
+  usual = even([100, 100, 200, 100, 100, 100])
+  report = report_of([with_row(usual, :zakh, [500, 500, none, none, none])])
   expect report.plain[3].place == some(1) and report.wrongly_blamed(1).is_empty()
 }
 
@@ -81,8 +76,7 @@ test "a report on some hours is that of a winter with no other minutes" (
 ) {
   set_time_limit(2m)
   period = days.period()
-  var winter = Winter()
-  winter.append(changeable(seed, period.end))
+  winter = winter_of(changeable(seed, period.end))
   report = report_on(winter, period, hours) else panic("the winter has that period")
   counted = by_the_clock(winter.minutes, period, hours.start, hours.end)
   if counted.is_empty() {

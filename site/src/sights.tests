@@ -1,19 +1,16 @@
 import ./calendar { hour, winter_length }
-import ./examples { even }
-import ./minute { Minute }
+import ./examples { even, winter_of, with_reading }
 
 test "each sight is found on the evening that has it" {
   calm = even([100, 100, 100, 100, 100, 90])
-  var minutes = List.filled(winter_length, calm), spiked = calm.readings
-  spiked[4][2] = 900
+  var minutes = List.filled(winter_length, calm)
   minutes[3 * day + 20 * hour] = even([9100; 6])
-  minutes[5 * day + 20 * hour] = Minute(spiked)
+  minutes[5 * day + 20 * hour] = with_reading(calm, :guur, 2, 900)
   minutes[7 * day + 20 * hour] = even([100, 100, 100, none, none, none])
 
   // This is the worst minute of all, but it's in the morning.
   minutes[9 * day + 8 * hour] = even([9999; 6])
-  var winter = Winter()
-  winter.append(minutes)
+  winter = winter_of(minutes)
 
   worst = plan_visit(winter, :worst_evening)
   expect worst.period.text() == "4 Dec, 18:00 – 24:00" and worst.caption.contains(" 123 µg")

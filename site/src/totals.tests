@@ -1,19 +1,14 @@
-import ./examples { even }
+import ./examples { even, with_row }
 
 const sensor = Sensor { neighborhood: :denj, slot: 0 }
-
-fn with_denj(row: [Int?; 5]) -> Minute {
-  var readings = even([100, 100, 100, 100, 100, 100]).readings
-  for slot, reading in row { readings[1][slot] = reading }
-  Minute(readings)
-}
+const calm = even([100; 6])
 
 test "silent minutes are left out of an average, and unsplit ones are kept apart" {
   totals = Totals(
     [
-      with_denj([700, 250, 250, 250, 250]),
-      with_denj([none, 250, 250, 250, 250]),
-      with_denj([300, 250, none, none, none]),
+      with_row(calm, :denj, [700, 250, 250, 250, 250]),
+      with_row(calm, :denj, [none, 250, 250, 250, 250]),
+      with_row(calm, :denj, [300, 250, none, none, none]),
     ],
     sensor,
   )
@@ -23,8 +18,13 @@ test "silent minutes are left out of an average, and unsplit ones are kept apart
 }
 
 test "two halves aren't both rounded up" {
-  totals =
-    Totals([with_denj([402, 201, 201, 201, 201]), with_denj([100, 100, 100, 100, 100])], sensor)
+  totals = Totals(
+    [
+      with_row(calm, :denj, [402, 201, 201, 201, 201]),
+      with_row(calm, :denj, [100, 100, 100, 100, 100]),
+    ],
+    sensor,
+  )
   expect totals.parts == Parts { haze: 200, buildup: 101, plume: 201 }
   expect totals.mean_parts() == some(Parts { haze: 100, buildup: 51, plume: 100 })
 }

@@ -1,13 +1,11 @@
-import ./examples { even, report_of }
-import ./minute { Minute }
+import ./examples { even, report_of, with_reading }
 
 test "a silent sensor's plumes are unknown, and one minute is enough to know them" {
   calm = even([100, 100, 100, 100, 100, none])
-  var readings = calm.readings
-  (readings[1][0], readings[4][4]) = (none, none)
-  expect unknowns_in(report_of([Minute(readings)])).sentences()
+  gappy = with_reading(with_reading(calm, :denj, 0, none), :guur, 4, none)
+  expect unknowns_in(report_of([gappy])).sentences()
     == ["The buildup is unknown in Bulag.", "The plumes are unknown at Denj 1, Guur 5."]
-  expect unknowns_in(report_of([Minute(readings), calm])).plumes.is_empty()
+  expect unknowns_in(report_of([gappy, calm])).plumes.is_empty()
 }
 
 test "one minute is enough to know the haze, though nobody is ranked" {
