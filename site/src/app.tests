@@ -1,6 +1,7 @@
 import test_tabs { css, role, wait }
 import ./calendar { day, period_near, whole_winter }
-import ./reading_back { expected_rows, go, invented, open_page, table_rows, text_of }
+import ./reading_back { go, open_page, table_rows, text_of }
+import ./slow_models { expected_rows, invented }
 
 with test_tabs
 

@@ -4,7 +4,7 @@ import ./examples {
   Episode, FewDays, changeable, even, report_of, winter_of, with_reading, with_row,
 }
 import ./hours { all_day }
-import ./reading_back { by_the_clock }
+import ./slow_models { by_the_clock }
 
 test "a plume at one sensor fools the plain average, and not the ranking" {
   calm = even([100, 100, 200, 120, 150, 100])

@@ -1,6 +1,6 @@
 import ./examples { FewDays, changeable }
 import ./ranking { rank }
-import ./reading_back { by_the_clock }
+import ./slow_models { by_the_clock }
 
 test "one pass finds what the plain rules do" (seed: u8, days: FewDays, hours: Hours) {
   minutes = changeable(seed, days.period().end)

@@ -2,46 +2,45 @@ import test_tabs { BoundingBox, BrowserTab, css, open_tab, wait }
 import ../calendar { day, hour, period_near }
 import ../district { all_sensors }
 import ../examples { even }
-import ../reading_back { expected_tops, go, invented, open_page, point_at_column, text_of }
+import ../reading_back { go, open_page, point_at_column, text_of }
+import ../slow_models { expected_tops, invented }
 
 with test_tabs
+
+const not_measured = "Not measured: it's on a line across a short gap."
+
+fn card_at(tab: BrowserTab, lane: Int, column: Int, count: Int) -> List<Text> {
+  point_at_column(tab, lane, column, count)
+  tab.texts(css("#card p"))
+}
+
+fn card(title: Str, sum: Str, haze: Int, buildup: Int, plume: Int) -> List<Text> {
+  [title, "Citywide haze {haze}", "Neighborhood buildup {buildup}", "Stove plumes {plume}", sum]
+}
 
 test "the card adds a reading up, or says why it can't" {
   set_time_limit(2m)
   (tab, minutes) = (open_page(), invented())
   tops = expected_tops(minutes, all_sensors[16], period_near(20 * day, day))
-  point_at_column(tab, 16, 20, 90)
-  expect tab.texts(css("#card p")) == [
-    "Zakh 2 21 Dec",
-    "Citywide haze {tops[0]}",
-    "Neighborhood buildup {tops[1] - tops[0]}",
-    "Stove plumes {tops[2] - tops[1]}",
-    "Average reading {tops[3]}",
-  ]
+  (haze, buildup, plume) = (tops[0], tops[1] - tops[0], tops[2] - tops[1])
+  expect card_at(tab, 16, 20, 90)
+    == card("Zakh 2 21 Dec", "Average reading {tops[3]}", haze, buildup, plume)
 
   // Part of 15 January wasn't split, so its average has a fourth part.
   mixed = expected_tops(minutes, all_sensors[16], period_near(45 * day, day))
-  point_at_column(tab, 16, 45, 90)
-  expect tab.texts(css("#card p"))[4..]
+  expect card_at(tab, 16, 45, 90)[4..]
     == ["Not split {mixed[3] - mixed[2]}", "Average reading {mixed[3]}"]
 
   go(tab, "Evening")
   minute = minutes[45 * day + 20 * hour]
   :split(layers) = minute.peel(all_sensors[11]) else panic("the hollow is reporting")
-  point_at_column(tab, 11, 120, 360)
-  expect tab.texts(css("#card p")) == [
-    "Khonkhor 2 15 Jan, 20:00",
-    "Citywide haze {layers.haze}",
-    "Neighborhood buildup {layers.buildup}",
-    "Stove plumes {layers.plume}",
-    "Reading {minute.readings[2][1] else -1}",
-  ]
+  sum = "Reading {minute.readings[2][1] else -1}"
+  expect card_at(tab, 11, 120, 360)
+    == card("Khonkhor 2 15 Jan, 20:00", sum, layers.haze, layers.buildup, layers.plume)
 
   // The market's power is out that evening.
-  point_at_column(tab, 15, 120, 360)
-  expect text_of(tab, "#card") == "Zakh 1 15 Jan, 20:00 This sensor wasn't reporting."
-  point_at_column(tab, 16, 120, 360)
-  expect tab.texts(css("#card p")) == [
+  expect card_at(tab, 15, 120, 360) == ["Zakh 1 15 Jan, 20:00", "This sensor wasn't reporting."]
+  expect card_at(tab, 16, 120, 360) == [
     "Zakh 2 15 Jan, 20:00",
     "Reading {minute.readings[3][1] else -1}",
     "Not split: only 2 of the 5 sensors here reported, and it takes 3.",
@@ -54,8 +53,7 @@ test "the card adds a reading up, or says why it can't" {
 test "the three layers are unknown in a column where nothing was split" {
   set_time_limit(2m)
   tab = open_page("/?view=64800-66240")
-  point_at_column(tab, 16, 216, 288)
-  expect tab.texts(css("#card p")) == [
+  expect card_at(tab, 16, 216, 288) == [
     "Zakh 2 15 Jan, 18:00 – 18:05",
     "Citywide haze unknown",
     "Neighborhood buildup unknown",
@@ -64,8 +62,8 @@ test "the three layers are unknown in a column where nothing was split" {
     "Average reading 353",
   ]
 
-  point_at_column(tab, 15, 216, 288)
-  expect text_of(tab, "#card") == "Zakh 1 15 Jan, 18:00 – 18:05 This sensor wasn't reporting."
+  expect card_at(tab, 15, 216, 288)
+    == ["Zakh 1 15 Jan, 18:00 – 18:05", "This sensor wasn't reporting."]
 }
 
 fn is_card_inside(tab: BrowserTab, width: Int, height: Int) -> Bool {
@@ -132,17 +130,6 @@ test "in any window, however it's scrolled, the card is inside it and beside the
       }
     }
   }
-}
-
-const not_measured = "Not measured: it's on a line across a short gap."
-
-fn card_at(tab: BrowserTab, lane: Int, column: Int, count: Int) -> List<Text> {
-  point_at_column(tab, lane, column, count)
-  tab.texts(css("#card p"))
-}
-
-fn card(title: Str, sum: Str, haze: Int, buildup: Int, plume: Int) -> List<Text> {
-  [title, "Citywide haze {haze}", "Neighborhood buildup {buildup}", "Stove plumes {plume}", sum]
 }
 
 test "the card adds an estimate up and says that it is one, but never says so of a reading" {

@@ -3,9 +3,9 @@ import ../calendar { day, period_near, whole_winter }
 import ../district { all_sensors }
 import ../minute { Minute }
 import ../reading_back {
-  by_the_clock, drawn_height, estimated_tops, expected_tops, invented, number, open_page,
-  point_at_column, text_of,
+  drawn_height, estimated_tops, number, open_page, point_at_column, text_of, view_box,
 }
+import ../slow_models { by_the_clock, expected_tops, invented }
 
 with test_tabs
 
@@ -29,9 +29,8 @@ test "an opened lane shows each layer by itself, with averages that add up" {
 
   // Every row is drawn to the same scale.
   pixels = List.filled_by(3, row => {
-    plot = css(".chart:nth-of-type({row + 1}) svg")
-    ceiling = number((tab.attribute(plot, "viewBox") else "").words().list()[3])
-    tab.bounding_box(plot).height / F64(ceiling)
+    plot = ".chart:nth-of-type({row + 1}) svg"
+    tab.bounding_box(css(plot)).height / F64(view_box(tab, plot).height)
   })
 
   expect pixels.all(scale => (scale / pixels[0] - 1.0).abs() < 0.01)

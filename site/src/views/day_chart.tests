@@ -1,6 +1,7 @@
 import test_tabs { BrowserTab, css, wait }
 import ../minute { Minute }
-import ../reading_back { invented, open_page, table_rows, text_of }
+import ../reading_back { open_page, table_rows, text_of }
+import ../slow_models { expected_adds, invented }
 
 with test_tabs
 
@@ -29,18 +30,11 @@ test "each neighborhood's paid days follow the hours and the budget" {
 
 // With money for one, worked out without the page's ranking.
 fn expected_marks(during: [Minute]) -> List<Text> {
-  adds = Neighborhood.all.map(area => {
-    known = during.filter_map(minute => minute.buildup(area))
-    if 2 * known.size < during.size {
-      -1.0
-    } else {
-      F64(known.sum(one => Int(one))) / F64(known.size)
-    }
-  })
-
-  adds.map(own => {
-    if own < 0.0 { return ".unranked" }
-    if own > 0.0 and adds.count(rival => rival >= own) == 1 { ".paid" } else { ".unpaid" }
+  adds = Neighborhood.all.map(area => expected_adds(during, area))
+  ranked = adds.filter_map(own => own)
+  adds.map(figure => {
+    own = figure else return ".unranked"
+    if own > 0.0 and ranked.count(rival => rival >= own) == 1 { ".paid" } else { ".unpaid" }
   })
 }
 

@@ -1,7 +1,8 @@
 import test_tabs { css }
 import ../calendar { day, hour, period_near }
 import ../district { all_sensors }
-import ../reading_back { expected_rows, go, invented, lane_top, open_page, table_rows, text_of }
+import ../reading_back { go, lane_top, open_page, table_rows, text_of }
+import ../slow_models { expected_rows, invented }
 import ../stove { with_stove }
 
 with test_tabs

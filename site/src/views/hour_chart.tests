@@ -1,7 +1,8 @@
 import test_tabs { BrowserTab, css }
 import ../calendar { Period, whole_winter }
 import ../minute { Minute }
-import ../reading_back { by_the_clock, invented, open_page, style_number }
+import ../reading_back { open_page, style_number }
+import ../slow_models { by_the_clock, expected_adds, invented }
 
 with test_tabs
 
@@ -13,10 +14,8 @@ fn column(tab: BrowserTab, area: Neighborhood) -> List<Text> {
 fn expected_column(minutes: [Minute], period: Period, area: Neighborhood) -> List<Text> {
   List.filled_by(24, start => {
     during = by_the_clock(minutes, period, start, start + 1)
-    known = during.filter_map(minute => minute.buildup(area))
     if during.is_empty() { return "" }
-    if 2 * known.size < during.size { return "unknown" }
-    (F64(known.sum(adds => Int(adds))) / F64(known.size)).to_fixed(1)
+    expected_adds(during, area)?.to_fixed(1) else "unknown"
   })
 }
 

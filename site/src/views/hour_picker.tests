@@ -1,8 +1,7 @@
 import test_tabs { css, wait }
 import ../calendar { day, period_near, whole_winter }
-import ../reading_back {
-  by_the_clock, cautions_on, go, invented, open_page, rows_for, table_rows, text_of,
-}
+import ../reading_back { cautions_on, go, open_page, table_rows, text_of }
+import ../slow_models { by_the_clock, invented, rows_for }
 
 with test_tabs
 

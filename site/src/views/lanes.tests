@@ -1,9 +1,8 @@
 import test_tabs { css, wait }
 import ../calendar { day, period_near }
 import ../layer { Layer }
-import ../reading_back {
-  estimated_tops, expected_tops, invented, lane_top, number, open_page, text_of,
-}
+import ../reading_back { estimated_tops, lane_top, open_page, text_of, view_box }
+import ../slow_models { expected_tops, invented }
 import ../stove { with_stove }
 
 with test_tabs
@@ -26,7 +25,7 @@ test "the lanes show the readings in a blackout, when none of them is split" {
   set_time_limit(2m)
   tab = open_page("/?view=61620-61740")
   expect text_of(tab, "#headline") == "Nobody can be ranked."
-  ceiling = number((tab.attribute(css("#lane-0 svg"), "viewBox") else "").words().list()[3])
+  ceiling = view_box(tab, "#lane-0 svg").height
   (ridge, hollow) = (all_sensors[0], all_sensors[12])
   expect 0
     < lane_top(tab, ridge, :unsplit, 61620)

@@ -1,7 +1,8 @@
 import test_tabs { css }
 import ../calendar { day, period_near }
 import ../district { Sensor }
-import ../reading_back { expected_tops, invented, lane_top, open_page, table_rows, text_of }
+import ../reading_back { lane_top, open_page, table_rows, text_of }
+import ../slow_models { expected_tops, invented }
 
 with test_tabs
 

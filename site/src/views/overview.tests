@@ -1,6 +1,7 @@
 import test_tabs { css }
 import ../district { all_sensors }
-import ../reading_back { drawn_height, go, invented, open_page, text_of }
+import ../reading_back { drawn_height, go, open_page, text_of }
+import ../slow_models { invented }
 
 with test_tabs
 

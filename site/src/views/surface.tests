@@ -1,8 +1,7 @@
 import test_tabs { BrowserTab, css }
 import ../calendar { day, period_near }
-import ../reading_back {
-  expected_rows, go, invented, number, open_page, point_at_column, table_rows, text_of,
-}
+import ../reading_back { go, open_page, point_at_column, table_rows, text_of, view_box }
+import ../slow_models { expected_rows, invented }
 
 with test_tabs
 
@@ -63,9 +62,9 @@ test "a touch that's interrupted, or becomes a pinch, leaves the selection as it
   expect text_of(tab, "#ranked-period b") == "10 Jan – 19 Jan"
 
   // The fingers are twice as far apart, and 6 January is still under the first, to within a pixel.
-  view_box = (tab.attribute(css("#lane-0 svg"), "viewBox") else "").words().list().map(number)
+  shown = view_box(tab, "#lane-0 svg")
   pixel = F64(90 * day) / width
-  expect F64((view_box[0] - 18 * day).abs()) < pixel and F64((view_box[2] - 45 * day).abs()) < pixel
+  expect F64((shown.x - 18 * day).abs()) < pixel and F64((shown.width - 45 * day).abs()) < pixel
 }
 
 test "the wheel pans sideways, and otherwise scrolls the page" {

@@ -2,7 +2,8 @@ import test_tabs { css, wait }
 import ../calendar { day, hour, period_near }
 import ../district { all_sensors }
 import ../layer { Layer }
-import ../reading_back { expected_tops, go, invented, lane_top, open_page, style_number, text_of }
+import ../reading_back { go, lane_top, open_page, style_number, text_of, view_box }
+import ../slow_models { expected_tops, invented }
 
 with test_tabs
 
@@ -19,7 +20,7 @@ test "the lanes zoom from the winter to the minutes of one evening, and back" {
   expect style_number(tab, ".axis span:nth-of-type(4)") == 50.0
 
   evening = 45 * day + 18 * hour
-  expect tab.attribute(css("#lane-0 svg"), "viewBox")?.starts_with("{evening} ") else false
+  expect view_box(tab, "#lane-0 svg").x == evening
   for sensor in all_sensors {
     minute = period_near(evening + 12 * sensor.index(), 1)
     drawn = Layer.all.map(layer => lane_top(tab, sensor, layer, minute.start))

@@ -1,7 +1,8 @@
 import random
 import test_tabs { BrowserTab, css, open_tab, wait }
 import ../calendar { day, hour, period_near }
-import ../reading_back { expected_tops, go, invented, open_page }
+import ../reading_back { go, open_page }
+import ../slow_models { expected_tops, invented }
 
 with test_tabs
 

@@ -1,10 +1,8 @@
 import test_tabs { css, open_tab, wait }
 import ../calendar { day, hour, period_near, whole_winter }
 import ../district { Neighborhood, all_sensors }
-import ../reading_back {
-  by_the_clock, cautions_on, expected_rows, go, invented, open_page, rows_for, style_number,
-  table_rows, text_of,
-}
+import ../reading_back { cautions_on, go, open_page, style_number, table_rows, text_of }
+import ../slow_models { by_the_clock, expected_rows, invented, rows_for }
 import ../stove { with_stove }
 
 with test_tabs
