@@ -30,9 +30,3 @@
   color: var(--muted-foreground);
   font-size: 0.85rem;
 }
-
-.remark {
-  padding-left: 0.6rem;
-  border-left: 3px solid var(--layer);
-  font-size: 0.85rem;
-}

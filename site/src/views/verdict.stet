@@ -1,14 +1,13 @@
 // The answer for the period: where the money should go, and the ranking behind that.
-import ../advice { headline, listed }
+import ../advice { headline }
 import ../calendar { length_text }
-import ../caution_words { worded_cautions }
 import ../hour_words { words_for }
 import ../link { largest_budget }
-import ../report { Report }
 import ../state/findings
 import ../state/selection
 import ../state/timeline
 import ./ranking_table { RankingTable }
+import ./remarks { Remarks }
 import ./valley { Valley }
 
 pub view Verdict() {
@@ -71,17 +70,4 @@ view Budget() {
     </span>
     if findings.budget == 1 { "neighborhood" } else { "neighborhoods" }
   </div>
-}
-
-view Remarks(report: Report) {
-  live blamed = report.wrongly_blamed(findings.budget)
-
-  for caution in worded_cautions(report, findings.budget) {
-    <p class="remark unsplit">{caution}</p>
-  }
-  if not @blamed.is_empty() {
-    <p class="remark plume">
-      "A plain average of the readings would have sent money to {listed(@blamed)}."
-    </p>
-  }
 }
