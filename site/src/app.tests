@@ -1,9 +1,32 @@
 import test_tabs { css, role, wait }
 import ./calendar { day, period_near, whole_winter }
-import ./reading_back { go, open_page, table_rows, text_of }
+import ./reading_back { cautions_on, go, open_page, point_at_column, table_rows, text_of }
 import ./slow_models { expected_rows, invented }
 
 with test_tabs
+
+test "the example in README.md runs as shown" {
+  set_time_limit(2m)
+  tab = open_page()
+  point_at_column(tab, 2, 3, 90)
+  tab.pointer_down()
+  point_at_column(tab, 2, 9, 90)
+  tab.pointer_up()
+  expect text_of(tab, "#ranked-period b") == "4 Dec – 10 Dec"
+  expect text_of(tab, "#headline") == "Insulate Khonkhor and Guur."
+  expect table_rows(tab) == [
+    "1 Khonkhor 54.9 100% 2",
+    "2 Guur 42.8 100% 3",
+    "3 Denj 37.8 100% 4",
+    "4 Zakh 34.0 100% 1",
+    "5 Bulag 0.3 100% 5",
+    "6 Salkhit 0.0 100% 6",
+  ]
+  expect cautions_on(tab) == ["Ranked day by day, Guur would be paid on only 3 of 7 days."]
+  go(tab, "Mornings 06–10")
+  expect text_of(tab, "#headline") == "Insulate Denj and Khonkhor."
+  expect tab.address().contains("&rank=4320-14400&")
+}
 
 test "the keys do what the help says, but not from behind it" {
   set_time_limit(2m)
