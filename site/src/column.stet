@@ -13,7 +13,7 @@ pub type State = not_yet | silent | measured | estimated
 // The layers are the averages of its estimates, or else of the real readings that have come. One is
 // none if nothing went into it, so the first three are if nothing was split.
 //
-// It's flat and keeps no totals for speed, since each frame makes and compares up to 14,000.
+// For speed, it's flat and keeps no totals, since a frame may make and compare some 14,000.
 pub data Column {
   state: State,
   haze: Size? = none,

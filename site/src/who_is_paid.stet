@@ -27,6 +27,7 @@ pub proof fn money_goes_to_the_smokiest(minutes: [Minute], area: Neighborhood, b
       }
     }
 
+    // Each of the two counts is no less than the other, so they're equal.
     count_is_no_less(
       standings,
       averages,
@@ -39,6 +40,8 @@ pub proof fn money_goes_to_the_smokiest(minutes: [Minute], area: Neighborhood, b
       rival => is_as_smoky(rival, own, minutes.size),
       rival => is_claimant(rival, place),
     )
+
+    // So money for the whole tie also reaches its place.
     place_is_within_tie(averages, own, minutes.size)
   }
 }

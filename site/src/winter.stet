@@ -175,6 +175,7 @@ proof fn stretch_adds_up(
     if is_inside { before + winter.minutes[min(from, known)..min(to, known)] } else { before },
   )
 
+  // The part that has come is a stretch too.
   if from < known {
     (first, last) = (from - period.start, min(to, known) - period.start)
     stretch_counts(hours, winter.during(period), period.start, first, last, is_inside)
