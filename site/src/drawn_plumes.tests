@@ -24,13 +24,8 @@ test "nor do two plumes that agree with each other" {
 
 // The rest are the cases at which README.md says that the proofs stop.
 test "the edge of a plume, which agrees with the neighbors, is buildup and can raise the rank" {
-  period = [190, 240, 400, 900, 400, 240, 190].map(smoke => with_row(close_race, :zakh, [
-    smoke,
-    195,
-    200,
-    205,
-    210,
-  ]))
+  calm = with_row(close_race, :zakh, [190, 195, 200, 205, 210])
+  period = [190, 240, 400, 900, 400, 240, 190].map(smoke => with_reading(calm, :zakh, 0, smoke))
   expect period.map(minute => zakh_place([minute])) == [2, 1, 2, 2, 2, 1, 2]
   expect period[1].peel(first_sensor) == :split(Layers { haze: 100, buildup: 140, plume: 0 })
   expect zakh_place(period) == some(1)
