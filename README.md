@@ -9,11 +9,10 @@ over any period. The places are made up, and the page invents its own winter of 
 ## Running it
 
 The page runs in a browser, and needs no server of its own. With Stet installed, run this in the
-project's folder, and open http://127.0.0.1:8080.
+project's folder, and open http://127.0.0.1:8080. Stet's pages are experimental, and this one has
+only been tried in Chromium.
 
     stet run --watch
-
-Stet's pages are experimental, and this one has only been tried in Chromium.
 
 ## Getting advice for a period
 
@@ -38,7 +37,7 @@ them. Say that you want advice for the week of 4 to 10 December, with money for 
    minutes in which enough sensors were reporting to tell. Plain rank is the place that a plain
    average of the readings would give.
 4. Read the remarks under the table before you act. Here one cautions that "Ranked day by day, Guur
-   would be paid on only 3 of 7 days."
+   would be paid on only 3 of 7 days." The other says that a plain average would have paid Zakh.
 5. Press Mornings to rank just the hours from 6 to 10. The advice becomes "Insulate Denj and Khonkhor."
 
 The address follows what you choose, so you can copy it to share a finding.
@@ -191,11 +190,10 @@ of the counted ones (proved: `haze_cautions_follow_the_readings`).
   less than 1 µg/m³, so an empty layer stays empty (proved: `Totals.mean_parts`). A reading that wasn't
   split counts as 0 in the three layers, so they look low where many weren't.
 - **Point at a lane** for a card that adds up a column. It stays beside the pointer, and wholly inside
-  any window that's large enough for it. If nothing in a column of several minutes was split, it gives
-  the three layers as unknown.
+  any window that's large enough for it.
 - **The card only says that a sensor wasn't reporting if it read nothing in the whole column.** It says
-  that the reading hasn't come yet exactly when some of the column has yet to be invented (proved:
-  `column_for`).
+  that the reading hasn't come yet exactly when some of the column has yet to be invented. If nothing
+  in a column of several minutes was split, its three layers are unknown (proved: `column_for`).
 - **Click a lane** to see its layers apart. It adds up the counted minutes alone, and counts their
   readings that weren't split for want of sensors in its neighborhood, and for want of neighborhoods.
   Where both were short, it counts the first (proved: `Winter.counted_totals`, `reasons_are_counted`).
@@ -281,7 +279,8 @@ evenings of winters 1 to 3, a neighborhood's own plumes raised its rank twice, a
     stet prove
     stet release        # writes the site to site/dist
 
-The page is all in site/src.
+The page is all in site/src. In the code, a neighborhood that gets the money is *paid*, and readings
+that agree on nothing are *disputed*.
 
 | For | Read |
 |-|-|
@@ -294,9 +293,6 @@ The page is all in site/src.
 | The proofs that span several files | `lone_spikes`, `drawn_plumes`, `lower_levels`, `who_is_paid`, `any_hours`, `caution_proofs` |
 | The invented readings, the vars and the views | invent/, state/, views/ |
 | The tests' own minutes, models and page helpers | `examples`, `slow_models`, `reading_back` |
-
-In the code, a neighborhood that gets the money is *paid*, and readings that agree on nothing are
-*disputed*.
 
 The page uses Stet's look, data_table, gestures, range_slider, dialog, floating, shortcuts, list_keys
 and icons. Day by day isn't a data_table, since each of its 90 columns is one button. The page also
